@@ -1,0 +1,26 @@
+# Notes
+
+## Open questions
+SPEC.md is silent on these. Each says what the program does today.
+
+1. **Does a frame swap restart a region's look-back?** No. The look-back counts from the last day in
+   the zone, whichever hive stood there, so frames are as suspect as the hive they came from. If each
+   swap restarted it, an apiary that shares frames would never be free of one old exposure. But a
+   certificate does have to be dated after the swap.
+2. **Does a certified hive still pass its exposure on?** Yes. Its certificate covers only itself, so
+   a colony split from it, or a hive that swaps frames with it, needs a certificate of its own.
+3. **Do hives expose each other by sharing a site or a truck?** No. Only zones, splits and swaps do.
+4. **What about the time before a hive's records begin?** It counts as exposure to every hazard, up
+   to and including the first recorded day, and is passed on like any other.
+5. **Is a move inside one region an entry?** Yes. Every stop is tested against its region's rules.
+
+## Rules that must always hold
+1. A load clears only when every hive on it clears at every stop.
+2. No exposure is lost: a hive carries what it met where it stood, what came with swapped frames, and
+   what its parent colony carried up to the split.
+3. A certificate helps only the hives that it lists, and only for the hazards that it names.
+4. A certificate never excuses an exposure on or after its date.
+5. What the load meets at one stop counts against it at every later stop.
+6. If I arrange the inspections that I'm told to, and they pass, those hives may travel. A hive is
+   told to stay only if no inspection could get it in.
+7. A misspelled name or an impossible date is refused, and never read as "no exposure".
