@@ -1,0 +1,37 @@
+pub module
+
+import time
+
+// A calendar day, which is written as 2027-03-01. It's a number so that the rules can do plain
+// arithmetic on it.
+pub data Day { number: time.DayNumber }
+
+pub Day is Ordered
+
+pub Day is Shown {
+  fn text(self) -> Text { "{@date()}" }
+}
+
+pub Day is FromText {
+  misfit = "must be a date, such as 2027-03-01"
+
+  fn read(text: Str) -> Day? { Day.of(try time.Date.parse(text)) }
+}
+
+pub fn Day.of(date: time.Date) -> Day { Day { number: date.day_number() } }
+
+pub fn Day.date(self) -> time.Date { time.Date.from_day_number(@number) }
+
+// This is negative if `earlier` is the later of the two.
+pub fn Day.days_since(self, earlier: Day) -> Int { @number - earlier.number }
+
+test "a day reads back as it's written" (day: Day) { expect Day.read("{day}") == day }
+
+test "days are counted across a leap day" {
+  expect Day.read("2028-03-01") is some(march)
+    and Day.read("2028-02-28") is some(february)
+    and march.days_since(february) == 2
+    and february < march
+}
+
+expect Day.read("2027-02-29") is none
