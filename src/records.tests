@@ -1,5 +1,4 @@
-const sample_records: Str = embed "../examples/records.json"
-const sample_route: Str = embed "../examples/summer.json"
+import ./samples { sample_records, sample_route }
 
 test "the sample files are read" {
   records = Records.parse(sample_records)
