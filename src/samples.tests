@@ -1,4 +1,30 @@
 // Helpers that the tests share.
+import ./calendar { Day }
+import ./records { Hive, Move, Name, Records, Region, Zone }
 
 pub const sample_records: Str = embed "../examples/records.json"
 pub const sample_route: Str = embed "../examples/summer.json"
+
+pub fn day(number: Int) -> Day { Day { number } }
+
+// On day 100, hives A, B and C have stood at home since day 0. The marsh is in zone Z from day 10.
+pub fn quiet_records() -> Records {
+  Records {
+    as_of: day(100),
+    hazards: ["rot", "mites"],
+    regions: [
+      Region { id: "South", sites: ["home", "marsh"], rules: [] },
+      Region { id: "North", sites: ["moor"], rules: [] },
+    ],
+    zones: [Zone { id: "Z", hazard: "rot", sites: ["marsh"], from: day(10) }],
+    hives: ["A", "B", "C"].map(id => Hive { id, site: "home", since: day(0) }),
+  }
+}
+
+// The moves that take a hive to the marsh and back.
+pub fn marsh_visit(hive: Name, first: Int, last: Int) -> List<Move> {
+  [
+    Move { hives: [hive], site: "marsh", date: day(first) },
+    Move { hives: [hive], site: "home", date: day(last) },
+  ]
+}

@@ -1,0 +1,60 @@
+pub module
+
+import json { Json }
+import ./calendar { Day }
+import ./records { Name, Zone }
+
+// One way in which a hazard may have reached a hive.
+pub data Exposure {
+  source: Source,
+  first: Day,  // It could reach this hive on any day from `first` to `last`.
+  last: Day,
+  contact: Day,  // The last day at the source, which a look-back is measured from.
+}
+
+pub type Source =
+  | zone(ZoneHazard)
+  | unrecorded  // Wherever a hive was before its records begin.
+
+pub data ZoneHazard { id: Name, hazard: Name }
+
+pub Source is Json { tag = :member("type") }
+
+// The days from `first` to `last` at one site.
+pub data Stay { site: Name, region: Name, first: Day, last: Day }
+
+pub fn before_records(since: Day) -> Exposure {
+  Exposure { source: :unrecorded, first: since, last: since, contact: since }
+}
+
+pub fn Stay.exposures(self, zones: [Zone]) -> List<Exposure> {
+  zones.filter_map(zone => @exposure_to(zone))
+}
+
+spec fn is_inside(stay: Stay, zone: Zone, day: Day) -> Bool {
+  (zone.sites.has(stay.site) or zone.regions.has(stay.region))
+    and stay.first.number <= day.number <= stay.last.number
+    and zone.from.number <= day.number
+    and (zone.to is none or (zone.to is some(to) and day.number <= to.number))
+}
+
+fn Stay.exposure_to(self, zone: Zone) -> Exposure? {
+  // The exposure holds exactly the days on which the site was restricted during the stay.
+  claim every day: Day {
+    is_inside(self, zone, day)
+      == (result is some(found) and found.first.number <= day.number <= found.last.number)
+  }
+
+  claim if result is some(found) {
+    found.source == :zone(ZoneHazard { id: zone.id, hazard: zone.hazard })
+      and found.first <= found.last
+      and found.contact == found.last
+  }
+
+  first = max(@first, zone.from)
+  last = min(@last, zone.to else @last)
+  if first > last or not (zone.sites.has(@site) or zone.regions.has(@region)) { return none }
+
+  source = Source.zone(ZoneHazard { id: zone.id, hazard: zone.hazard })
+  Exposure { source, first, last, contact: last }
+}
