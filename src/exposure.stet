@@ -9,7 +9,8 @@ pub data Exposure {
   source: Source,
   first: Day,  // It could reach this hive on any day from `first` to `last`.
   last: Day,
-  contact: Day,  // The last day at the source, which a look-back is measured from.
+  contact: Day,                  // The last day at the source, which a look-back is measured from.
+  inherited_from: Name? = none,  // The ancestor that it reached, before a split.
 }
 
 pub type Source =
@@ -57,4 +58,30 @@ fn Stay.exposure_to(self, zone: Zone) -> Exposure? {
 
   source = Source.zone(ZoneHazard { id: zone.id, hazard: zone.hazard })
   Exposure { source, first, last, contact: last }
+}
+
+// The history that a colony starts with, when it's split on `day` from a parent with this history.
+pub fn inherited(history: [Exposure], parent: Name, day: Day) -> List<Exposure> {
+  // Everything up to the split is inherited, and nothing else.
+  claim every had in history {
+    had.first > day or any got in result { is_cut_short(had, day, got) }
+  }
+
+  claim every got in result {
+    any had in history { had.first <= day and is_cut_short(had, day, got) }
+  }
+
+  history.filter(had => had.first <= day).map(had => Exposure {
+    ..had,
+    last: min(had.last, day),
+    contact: min(had.contact, day),
+    inherited_from: had.inherited_from else parent,
+  })
+}
+
+spec fn is_cut_short(whole: Exposure, day: Day, part: Exposure) -> Bool {
+  part.source == whole.source
+    and part.first == whole.first
+    and part.last.number == min(whole.last.number, day.number)
+    and part.contact.number == min(whole.contact.number, day.number)
 }

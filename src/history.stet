@@ -13,11 +13,25 @@ pub type Histories { by_hive: Map<Name, List<Exposure>> }
 pub fn Histories.new(apiary: Apiary, through: Day) -> Histories {
   require through >= apiary.records.as_of
 
-  Histories { by_hive: from_locations(apiary, through) }
+  var histories = Histories { by_hive: from_locations(apiary, through) }
+  for _, hive in apiary.hives {
+    if hive.split_from is some(parent) {
+      histories.inherit(Split { parent, child: hive.id }, hive.since)
+    }
+  }
+
+  histories
 }
 
 // Returns none if there's no such hive.
 pub fn Histories.of(self, hive: Name) -> [Exposure]? { try @by_hive.get(hive) }
+
+data Split { parent: Name, child: Name }
+
+fn Histories.inherit(edit self, split: Split, day: Day) {
+  inherited = exposure.inherited(@by_hive[split.parent], split.parent, day)
+  @by_hive[split.child].append(inherited)
+}
 
 data Arrival { site: Name, date: Day }
 

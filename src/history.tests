@@ -1,5 +1,5 @@
 import ./records { Move, Records, Zone }
-import ./samples { day, marsh_visit, quiet_records }
+import ./samples { day, marsh_visit, quiet_records, split }
 
 // Lists a hive's exposures to zones, each as its zone and the days on which it reached the hive.
 fn summary(records: Records, hive: Name) -> List<Text> {
@@ -7,7 +7,9 @@ fn summary(records: Records, hive: Name) -> List<Text> {
   exposures = histories.of(hive) else panic("the hive exists")
   exposures.filter_map(found => {
     :zone(zone) = found.source else return none
-    "{zone.id} {found.first.number}-{found.last.number}"
+    var line = "{zone.id} {found.first.number}-{found.last.number}"
+    if found.inherited_from is some(ancestor) { line.add(" as {ancestor}") }
+    line
   })
 }
 
@@ -44,4 +46,26 @@ test "the time before a hive's records is an exposure" {
   histories = Histories(Apiary(quiet_records()), day(100))
   expect histories.of("A") is some([only]) and only.source == :unrecorded and only.last == day(0)
   expect histories.of("nobody") is none
+}
+
+test "a split inherits up to its own day, and no further" {
+  var records = after_moves(marsh_visit("A", 20, 30))
+  records.hives.extend([split("A", "D", 19), split("A", "E", 20), split("A", "F", 25)])
+  expect summary(records, "D") == []
+  expect summary(records, "E") == ["Z 20-20 as A"]
+  expect summary(records, "F") == ["Z 20-25 as A"]
+}
+
+test "history passes down the generations, in whatever order they're listed, and never up" {
+  var records = after_moves(marsh_visit("A", 20, 30) + marsh_visit("E", 60, 70))
+  records.hives = [split("D", "E", 40), split("A", "D", 40)] + records.hives
+  expect summary(records, "E").sorted() == ["Z 20-30 as A", "Z 60-70"]
+  expect summary(records, "D") == ["Z 20-30 as A"]
+  expect summary(records, "A") == ["Z 20-30"]
+}
+
+test "a split's unrecorded past is its parent's" {
+  var records = quiet_records()
+  records.hives.push(split("A", "D", 90))
+  expect Histories(Apiary(records), day(100)).of("D") is some([only]) and only.contact == day(0)
 }

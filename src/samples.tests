@@ -28,3 +28,7 @@ pub fn marsh_visit(hive: Name, first: Int, last: Int) -> List<Move> {
     Move { hives: [hive], site: "home", date: day(last) },
   ]
 }
+
+pub fn split(parent: Name, child: Name, date: Int) -> Hive {
+  Hive { id: child, site: "home", since: day(date), split_from: parent }
+}
