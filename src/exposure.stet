@@ -10,6 +10,7 @@ pub data Exposure {
   first: Day,  // It could reach this hive on any day from `first` to `last`.
   last: Day,
   contact: Day,                  // The last day at the source, which a look-back is measured from.
+  frames_from: Name? = none,     // The hive that carried it, if it came with a swap.
   inherited_from: Name? = none,  // The ancestor that it reached, before a split.
 }
 
@@ -84,4 +85,22 @@ spec fn is_cut_short(whole: Exposure, day: Day, part: Exposure) -> Bool {
     and part.first == whole.first
     and part.last.number == min(whole.last.number, day.number)
     and part.contact.number == min(whole.contact.number, day.number)
+}
+
+// What frames from a hive with this history may carry on `day`: each source, with its last contact.
+pub fn carried(history: [Exposure], day: Day) -> Map<Source, Day> {
+  claim every had in history {
+    had.first > day
+      or (result.get(had.source) is some(contact) and contact >= min(had.contact, day))
+  }
+
+  var contacts = Map<Source, Day>()
+  for had in history {
+    if had.first > day { continue }
+    contact = min(had.contact, day)
+    edit latest = contacts.get_or_insert(had.source, contact)
+    latest = max(latest, contact)
+  }
+
+  contacts
 }

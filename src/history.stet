@@ -3,7 +3,8 @@ pub module
 
 import ./apiary { Apiary }
 import ./calendar { Day }
-import ./exposure { Exposure, Stay }
+import ./exposure { Exposure, Source, Stay }
+import ./pools { Split, Work }
 import ./records { Hive, Name }
 
 pub type Histories { by_hive: Map<Name, List<Exposure>> }
@@ -14,10 +15,9 @@ pub fn Histories.new(apiary: Apiary, through: Day) -> Histories {
   require through >= apiary.records.as_of
 
   var histories = Histories { by_hive: from_locations(apiary, through) }
-  for _, hive in apiary.hives {
-    if hive.split_from is some(parent) {
-      histories.inherit(Split { parent, child: hive.id }, hive.since)
-    }
+  for entry in work_by_day(apiary).entry_list().sorted_by(entry => entry.key) {
+    for split in entry.value.splits { histories.inherit(split, entry.key) }
+    for pool in entry.value.pools() { histories.share(pool, entry.key) }
   }
 
   histories
@@ -26,11 +26,51 @@ pub fn Histories.new(apiary: Apiary, through: Day) -> Histories {
 // Returns none if there's no such hive.
 pub fn Histories.of(self, hive: Name) -> [Exposure]? { try @by_hive.get(hive) }
 
-data Split { parent: Name, child: Name }
+fn work_by_day(apiary: Apiary) -> Map<Day, Work> {
+  var days = Map<Day, Work>()
+  for _, hive in apiary.hives {
+    parent = hive.split_from else continue
+    days.get_or_insert(hive.since, Work {}).splits.push(Split { parent, child: hive.id })
+  }
+
+  for swap in apiary.records.swaps {
+    days.get_or_insert(swap.date, Work {}).swaps.push(swap.hives)
+  }
+
+  days
+}
 
 fn Histories.inherit(edit self, split: Split, day: Day) {
   inherited = exposure.inherited(@by_hive[split.parent], split.parent, day)
   @by_hive[split.child].append(inherited)
+}
+
+data Carrier { hive: Name, contact: Day }
+
+// Exposes each hive of the pool to what the others carry. What it alone carries doesn't come back
+// to it, or a swap with a clean hive would undo its certificate.
+fn Histories.share(edit self, pool: [Name], day: Day) {
+  var by_source = Map<Source, List<Carrier>>()
+  for hive in pool {
+    for source, contact in exposure.carried(@by_hive[hive], day) {
+      by_source.get_or_insert(source, []).push(Carrier { hive, contact })
+    }
+  }
+
+  for source, carriers in by_source {
+    // Every rule that counts an earlier contact counts the latest too, so that one is enough.
+    latest_first = carriers.sorted_by(carrier => -carrier.contact.number)
+    for hive in pool {
+      from = latest_first.first_where(carrier => carrier.hive != hive) else continue
+      @by_hive[hive].push(Exposure {
+        source,
+        first: day,
+        last: day,
+        contact: from.contact,
+        frames_from: from.hive,
+      })
+    }
+  }
 }
 
 data Arrival { site: Name, date: Day }

@@ -1,5 +1,5 @@
-import ./records { Move, Records, Zone }
-import ./samples { day, marsh_visit, quiet_records, split }
+import ./records { Move, Records, Swap, Zone }
+import ./samples { day, marsh_visit, quiet_records, split, swapped }
 
 // Lists a hive's exposures to zones, each as its zone and the days on which it reached the hive.
 fn summary(records: Records, hive: Name) -> List<Text> {
@@ -8,6 +8,7 @@ fn summary(records: Records, hive: Name) -> List<Text> {
   exposures.filter_map(found => {
     :zone(zone) = found.source else return none
     var line = "{zone.id} {found.first.number}-{found.last.number}"
+    if found.frames_from is some(carrier) { line.add(" from {carrier} ({found.contact.number})") }
     if found.inherited_from is some(ancestor) { line.add(" as {ancestor}") }
     line
   })
@@ -68,4 +69,45 @@ test "a split's unrecorded past is its parent's" {
   var records = quiet_records()
   records.hives.push(split("A", "D", 90))
   expect Histories(Apiary(records), day(100)).of("D") is some([only]) and only.contact == day(0)
+}
+
+// A stands in the zone from day 20 to day 30.
+fn after_swaps(swaps: [Swap]) -> Records {
+  Records { ..after_moves(marsh_visit("A", 20, 30)), swaps }
+}
+
+test "a swap passes on, either way, what a hive has met by then" {
+  expect summary(after_swaps([swapped("A", "B", 40)]), "B") == ["Z 40-40 from A (30)"]
+  expect summary(after_swaps([swapped("B", "A", 25)]), "B") == ["Z 25-25 from A (25)"]
+  expect summary(after_swaps([swapped("A", "B", 20)]), "B") == ["Z 20-20 from A (20)"]
+  expect summary(after_swaps([swapped("A", "B", 19)]), "B") == []
+}
+
+test "a chain of swaps carries an exposure only forward in time" {
+  with_b = swapped("A", "B", 40)
+  expect summary(after_swaps([swapped("B", "C", 41), with_b]), "C") == ["Z 41-41 from B (30)"]
+  expect summary(after_swaps([swapped("B", "C", 40), with_b]), "C") == ["Z 40-40 from A (30)"]
+  expect summary(after_swaps([with_b, swapped("B", "C", 39)]), "C") == []
+}
+
+test "a hive's own exposure comes back only with a later swap" {
+  expect summary(after_swaps([swapped("A", "B", 40)]), "A") == ["Z 20-30"]
+  expect summary(after_swaps([swapped("A", "B", 40), swapped("A", "B", 50)]), "A")
+    == ["Z 20-30", "Z 50-50 from B (30)"]
+}
+
+test "in a shared pool, each hive gets the latest contact among the others" {
+  var records = after_swaps([Swap { hives: ["A", "B", "C"], date: day(60) }])
+  records.moves.append(marsh_visit("B", 40, 50))
+  expect summary(records, "A") == ["Z 20-30", "Z 60-60 from B (50)"]
+  expect summary(records, "B") == ["Z 40-50", "Z 60-60 from A (30)"]
+  expect summary(records, "C") == ["Z 60-60 from B (50)"]
+}
+
+test "a split inherits its parent's swaps, including those of the same day" {
+  var records = after_swaps([swapped("A", "B", 40)])
+  records.hives.extend([split("B", "D", 39), split("B", "E", 40), split("B", "F", 41)])
+  expect summary(records, "D") == []
+  expect summary(records, "E") == ["Z 40-40 from A (30)"]
+  expect summary(records, "F") == ["Z 40-40 from A (30) as B"]
 }

@@ -1,6 +1,6 @@
 // Helpers that the tests share.
 import ./calendar { Day }
-import ./records { Hive, Move, Name, Records, Region, Zone }
+import ./records { Hive, Move, Name, Records, Region, Swap, Zone }
 
 pub const sample_records: Str = embed "../examples/records.json"
 pub const sample_route: Str = embed "../examples/summer.json"
@@ -31,4 +31,8 @@ pub fn marsh_visit(hive: Name, first: Int, last: Int) -> List<Move> {
 
 pub fn split(parent: Name, child: Name, date: Int) -> Hive {
   Hive { id: child, site: "home", since: day(date), split_from: parent }
+}
+
+pub fn swapped(one: Name, other: Name, date: Int) -> Swap {
+  Swap { hives: [one, other], date: day(date) }
 }
