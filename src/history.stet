@@ -16,8 +16,10 @@ pub fn Histories.new(apiary: Apiary, through: Day) -> Histories {
 
   var histories = Histories { by_hive: from_locations(apiary, through) }
   for entry in work_by_day(apiary).entry_list().sorted_by(entry => entry.key) {
-    for split in entry.value.splits { histories.inherit(split, entry.key) }
-    for pool in entry.value.pools() { histories.share(pool, entry.key) }
+    schedule = entry.value.schedule()
+    for split in schedule.early_splits { histories.inherit(split, entry.key) }
+    for pool in schedule.pools { histories.share(pool, entry.key) }
+    for split in schedule.late_splits { histories.inherit(split, entry.key) }
   }
 
   histories

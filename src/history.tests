@@ -108,6 +108,13 @@ test "a split inherits its parent's swaps, including those of the same day" {
   var records = after_swaps([swapped("A", "B", 40)])
   records.hives.extend([split("B", "D", 39), split("B", "E", 40), split("B", "F", 41)])
   expect summary(records, "D") == []
-  expect summary(records, "E") == ["Z 40-40 from A (30)"]
+  expect summary(records, "E") == ["Z 40-40 from A (30) as B"]
   expect summary(records, "F") == ["Z 40-40 from A (30) as B"]
+}
+
+test "a hive that's split and swaps on one day isn't exposed by its own new colony" {
+  var records = after_swaps([swapped("A", "B", 40)])
+  records.hives.push(split("A", "D", 40))
+  expect summary(records, "A") == ["Z 20-30"]
+  expect summary(records, "D") == ["Z 20-30 as A"]
 }
