@@ -30,7 +30,21 @@ pub fn before_records(since: Day) -> Exposure {
 }
 
 pub fn Stay.exposures(self, zones: [Zone]) -> List<Exposure> {
+  claim accounts_for(result, self, zones)
+
   zones.filter_map(zone => @exposure_to(zone))
+}
+
+// Whether the history holds every day of the stay that was spent in one of the zones.
+pub spec fn accounts_for(history: [Exposure], stay: Stay, zones: [Zone]) -> Bool {
+  every zone in zones {
+    every day: Day {
+      not is_inside(stay, zone, day) or any had in history {
+        had.source == :zone(ZoneHazard { id: zone.id, hazard: zone.hazard })
+          and had.first.number <= day.number <= min(had.last.number, had.contact.number)
+      }
+    }
+  }
 }
 
 spec fn is_inside(stay: Stay, zone: Zone, day: Day) -> Bool {

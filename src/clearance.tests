@@ -1,0 +1,87 @@
+import ./records { Certificate, Move, Records, Requirement, Stop }
+import ./samples { day, marsh_visit, quiet_records, split, swapped }
+
+// The North, which has the moor, looks back 60 days for rot.
+fn north_needs(needs: Requirement, moves: [Move] = []) -> Records {
+  var records = Records { ..quiet_records(), moves }
+  records.regions[1].rules = [Rule { hazard: "rot", needs, look_back_days: 60 }]
+  records
+}
+
+fn certified(hives: [Name], date: Int) -> Certificate {
+  Certificate { id: "V{date}", hives, hazards: ["rot"], date: day(date) }
+}
+
+fn travel(records: Records, load: [Name], stops: [(Name, Int)]) -> Clearance {
+  route = Route { load, stops: stops.map(((site, date)) => Stop { site, arrive: day(date) }) }
+  decide(Apiary(records), route)
+}
+
+test "one hive holds up the whole load, which clears without it" {
+  records = north_needs(:no_exposure, marsh_visit("B", 70, 80))
+  all = travel(records, ["A", "B", "C"], [("moor", 110)])
+  expect all.verdict == :refused and all.may_travel == ["A", "C"] and all.must_stay == ["B"]
+  expect travel(records, all.may_travel, [("moor", 110)]).verdict == :clear
+}
+
+test "a stop spoils entry to later stops, and not to itself or earlier ones" {
+  var records = north_needs(:no_exposure)
+  records.regions[0].rules = records.regions[1].rules
+  stops: List<(Name, Int)> = [
+    ("moor", 105),
+    ("marsh", 110),
+    ("home", 120),
+    ("moor", 180),
+    ("moor", 181),
+  ]
+  result = travel(records, ["A"], stops)
+  expect result.stops.map(stop => stop.verdict) == [:clear, :clear, :refused, :refused, :clear]
+  expect result.verdict == :refused and result.must_stay == ["A"]
+}
+
+test "passing through a zone within a day counts" {
+  records = north_needs(:no_exposure)
+  expect travel(records, ["A"], [("marsh", 110), ("moor", 110)]).verdict == :refused
+  expect travel(records, ["A"], [("moor", 110), ("marsh", 110)]).verdict == :clear
+}
+
+test "a zone that's declared before the load leaves counts" {
+  var records = north_needs(:no_exposure)
+  records.zones[0].sites = ["home"]
+  records.zones[0].from = day(110)
+  expect travel(records, ["A"], [("moor", 109)]).verdict == :clear
+  expect travel(records, ["A"], [("moor", 110)]).verdict == :refused
+}
+
+test "a certificate doesn't pass to a split or with frames" {
+  var records = north_needs(:certificate_if_exposed, marsh_visit("A", 70, 80))
+  records.certificates = [certified(["A"], 85)]
+  records.hives.push(split("A", "D", 90))
+  records.swaps = [swapped("A", "B", 90)]
+  result = travel(records, ["A", "B", "C", "D"], [("moor", 110)])
+  expect result.verdict == :needs_inspection
+  expect result.may_travel == ["A", "C"] and result.travel_after_inspection == ["B", "D"]
+}
+
+test "a certificate doesn't excuse a stop that's still to come" {
+  var records = north_needs(:certificate)
+  records.certificates = [certified(["A"], 100)]
+  expect travel(records, ["A"], [("home", 110), ("moor", 120)]).verdict == :clear
+  expect travel(records, ["A"], [("marsh", 110), ("moor", 120)]).verdict == :refused
+
+  rested = travel(records, ["A"], [("marsh", 110), ("home", 115), ("moor", 120)])
+  expect rested.stops[2].findings.map(finding => finding.inspect)
+    == [Window { first: day(116), last: day(120) }]
+}
+
+test "a hive whose records don't reach back far enough isn't taken to be clean" {
+  var records = north_needs(:no_exposure)
+  records.hives[0].since = day(50)
+  expect travel(records, ["A"], [("moor", 110)]).verdict == :refused
+  expect travel(records, ["A"], [("moor", 111)]).verdict == :clear
+}
+
+test "a route is checked before it's judged" {
+  expect travel(quiet_records(), [], [("moor", 110)]) fails Invalid { .. }
+  expect travel(quiet_records(), ["A"], []) fails Invalid { .. }
+}
