@@ -37,6 +37,23 @@ pub data Finding { hive: Name, rule: Rule, exposure: Exposure?, inspect: Window?
 data Evidence { histories: Histories, inspected: Map<(Name, Name), Day>, today: Day }
 
 pub fn decide(apiary: Apiary, route: Route) -> Clearance fails Invalid {
+  // Where a region asks for certificates, no hive gets in on one that doesn't list it.
+  claim if succeeds {
+    every hive in result.may_travel {
+      every stop in route.stops {
+        if apiary.region_of(stop.site) returns region {
+          every rule in region.rules {
+            rule.needs != :certificate or any issued in apiary.records.certificates {
+              issued.hives.has(hive) and issued.hazards.has(rule.hazard)
+            }
+          }
+        }
+      }
+    }
+  }
+
+  claim if succeeds and result.verdict == :clear { result.may_travel == route.load }
+
   apiary.check_route(route)
   evidence = Evidence {
     histories: Histories(apiary, route.stops[0].arrive),
@@ -44,12 +61,55 @@ pub fn decide(apiary: Apiary, route: Route) -> Clearance fails Invalid {
     today: apiary.records.as_of,
   }
 
-  stops =
-    checkpoints.along(apiary, route.stops).map(point => test_stop(evidence, route.load, point))
-  sum_up(route.load, stops)
+  points = checkpoints.along(apiary, route.stops)
+  clearance = judge(evidence, route.load, points)
+  prove every hive in clearance.may_travel {
+    every at, stop in route.stops {
+      may_enter(evidence, hive, points[at])
+        and points[at].rules == apiary.region_of(stop.site).rules
+    }
+  }
+
+  prove every hive in clearance.may_travel {
+    every stop in route.stops {
+      every rule in apiary.region_of(stop.site).rules {
+        rule.needs != :certificate or evidence.inspected.has((hive, rule.hazard))
+      }
+    }
+  }
+
+  clearance
+}
+
+spec fn may_enter(evidence: Evidence, hive: Name, point: Checkpoint) -> Bool {
+  evidence.histories.of(hive) is some(past) and every rule in point.rules {
+    inspected = evidence.inspected.get((hive, rule.hazard))
+    entry.admits(rule, point.stop.arrive, past + point.picked_up, inspected)
+  }
+}
+
+fn judge(evidence: Evidence, load: [Name], points: [Checkpoint]) -> Clearance {
+  // A hive may travel just when it meets every rule at every stop, and the load clears just when
+  // all of its hives may travel.
+  claim every hive in load {
+    result.may_travel.has(hive) == every point in points { may_enter(evidence, hive, point) }
+  }
+
+  claim (result.verdict == :clear) == every hive in load { result.may_travel.has(hive) }
+  claim every hive in result.may_travel { load.has(hive) }
+  claim if result.verdict == :clear { result.may_travel == load }
+
+  sum_up(load, points.map(point => test_stop(evidence, load, point)))
 }
 
 fn test_stop(evidence: Evidence, load: [Name], point: Checkpoint) -> StopResult {
+  claim every finding in result.findings { load.has(finding.hive) }
+  claim every hive in load {
+    may_enter(evidence, hive, point) == every finding in result.findings { finding.hive != hive }
+  }
+
+  claim (result.verdict == :clear) == every hive in load { may_enter(evidence, hive, point) }
+
   findings = load.flat_map(hive => test_hive(evidence, hive, point))
   StopResult {
     site: point.stop.site,
@@ -61,6 +121,9 @@ fn test_stop(evidence: Evidence, load: [Name], point: Checkpoint) -> StopResult 
 }
 
 fn test_hive(evidence: Evidence, hive: Name, point: Checkpoint) -> List<Finding> {
+  claim result.is_empty() == may_enter(evidence, hive, point)
+  claim every finding in result { finding.hive == hive }
+
   history = (evidence.histories.of(hive) else panic("the load was checked")) + point.picked_up
   point.rules.filter_map(rule => {
     inspected = evidence.inspected.get((hive, rule.hazard))
@@ -75,14 +138,53 @@ fn verdict_of(findings: [Finding]) -> Verdict {
 }
 
 fn sum_up(load: [Name], take stops: List<StopResult>) -> Clearance {
-  findings = stops.flat_map(stop => stop.findings)
-  held = Set.of(findings.map(finding => finding.hive))
-  refused = Set.of(findings.filter(finding => finding.inspect is none).map(finding => finding.hive))
+  claim every hive in load {
+    result.may_travel.has(hive) == every stop in old stops {
+      every finding in stop.findings { finding.hive != hive }
+    }
+  }
+
+  claim every hive in load {
+    result.must_stay.has(hive) == any stop in old stops {
+      any finding in stop.findings { finding.hive == hive and finding.inspect is none }
+    }
+  }
+
+  claim every hive in load {
+    result.travel_after_inspection.has(hive)
+      == not (result.may_travel.has(hive) or result.must_stay.has(hive))
+  }
+
+  claim (result.verdict == :clear) == every stop in old stops { stop.findings.is_empty() }
+
+  held = hives_where(stops, _ => true)
+  refused = hives_where(stops, finding => finding.inspect is none)
   Clearance {
-    verdict: verdict_of(findings),
+    verdict: verdict_of(stops.flat_map(stop => stop.findings)),
     may_travel: load.filter(hive => not held.has(hive)),
     travel_after_inspection: load.filter(hive => held.has(hive) and not refused.has(hive)),
     must_stay: load.filter(hive => refused.has(hive)),
     stops,
   }
+}
+
+fn hives_where(stops: [StopResult], is_wanted: pure fn(Finding) -> Bool) -> Set<Name> {
+  claim every stop in stops {
+    every finding in stop.findings { not is_wanted(finding) or result.has(finding.hive) }
+  }
+
+  claim every hive in result {
+    any stop in stops {
+      any finding in stop.findings { finding.hive == hive and is_wanted(finding) }
+    }
+  }
+
+  var hives = Set<Name>()
+  for stop in stops {
+    for finding in stop.findings {
+      if is_wanted(finding) { hives.add(finding.hive) }
+    }
+  }
+
+  hives
 }
