@@ -7,6 +7,7 @@ import ./checkpoints { Checkpoint }
 import ./entry { Window }
 import ./exposure { Exposure }
 import ./history { Histories }
+import ./inspections { Inspection, Need }
 import ./records { Name, Route, Rule }
 
 pub type Verdict = clear | needs_inspection | refused
@@ -18,6 +19,7 @@ pub data Clearance {
   may_travel: List<Name>,
   travel_after_inspection: List<Name>,
   must_stay: List<Name>,
+  inspections: List<Inspection>,  // For the hives in `travel_after_inspection`.
   stops: List<StopResult>,
 }
 
@@ -164,8 +166,23 @@ fn sum_up(load: [Name], take stops: List<StopResult>) -> Clearance {
     may_travel: load.filter(hive => not held.has(hive)),
     travel_after_inspection: load.filter(hive => held.has(hive) and not refused.has(hive)),
     must_stay: load.filter(hive => refused.has(hive)),
+    inspections: inspections.plan(needs_of(stops, refused)),
     stops,
   }
+}
+
+// A hive that's refused at any stop stays at home, so there's no use in inspecting it.
+fn needs_of(stops: [StopResult], refused: Set<Name>) -> List<Need> {
+  var needs = List<Need>()
+  for stop in stops {
+    for finding in stop.findings {
+      if finding.inspect is some(window) and not refused.has(finding.hive) {
+        needs.push(Need { hive: finding.hive, hazard: finding.rule.hazard, window })
+      }
+    }
+  }
+
+  needs
 }
 
 fn hives_where(stops: [StopResult], is_wanted: pure fn(Finding) -> Bool) -> Set<Name> {

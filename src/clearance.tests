@@ -85,3 +85,16 @@ test "a route is checked before it's judged" {
   expect travel(quiet_records(), [], [("moor", 110)]) fails Invalid { .. }
   expect travel(quiet_records(), ["A"], []) fails Invalid { .. }
 }
+
+test "an exposure on the way calls for a second inspection, but none for a hive that stays" {
+  var records = north_needs(:certificate, marsh_visit("B", 70, 80))
+  records.regions[0].rules = [Rule { hazard: "mites", needs: :no_exposure, look_back_days: 60 }]
+  records.hives[1].since = day(70)
+  result =
+    travel(records, ["A", "B"], [("moor", 105), ("marsh", 110), ("home", 115), ("moor", 120)])
+  expect result.must_stay == ["B"] and result.travel_after_inspection == ["A"]
+  expect result.inspections == [
+    Inspection { hazard: "rot", hives: ["A"], window: Window { first: day(100), last: day(105) } },
+    Inspection { hazard: "rot", hives: ["A"], window: Window { first: day(116), last: day(120) } },
+  ]
+}

@@ -1,0 +1,82 @@
+// Gathers the inspections that hives need into visits.
+pub module
+
+import ./entry { Window }
+import ./records { Name }
+
+// One hive has to be found free of a hazard on some day of the window.
+pub data Need { hive: Name, hazard: Name, window: Window }
+
+// One visit, on any day of the window, does for all of these hives.
+pub data Inspection { hazard: Name, hives: List<Name>, window: Window }
+
+spec fn is_within(inner: Window, outer: Window) -> Bool {
+  outer.first.number <= inner.first.number and inner.last.number <= outer.last.number
+}
+
+spec fn meets(visit: Inspection, need: Need) -> Bool {
+  visit.hazard == need.hazard
+    and visit.hives.has(need.hive)
+    and is_within(visit.window, need.window)
+}
+
+spec fn implies(strict: Need, need: Need) -> Bool {
+  strict.hazard == need.hazard
+    and strict.hive == need.hive
+    and is_within(strict.window, need.window)
+}
+
+// Opens each hive as few times as it can, and then shares visits. They're listed by deadline.
+pub fn plan(needs: [Need]) -> List<Inspection> {
+  // Whichever day of its window is chosen, some visit meets each need.
+  claim every need in needs {
+    any visit in result { meets(visit, need) }
+  }
+
+  share_visits(merge_for_each_hive(needs)).sorted_by(visit => visit.window.last)
+}
+
+fn merge_for_each_hive(needs: [Need]) -> List<Need> {
+  claim every need in needs {
+    any strict in result { implies(strict, need) }
+  }
+
+  var merged = List<Need>()
+  for need in needs.sorted_by(need => (need.hive[..], need.hazard[..], need.window.last)) {
+    if edit merged.last() is some(last)
+        and last.hive == need.hive
+        and last.hazard == need.hazard
+        and overlap(last.window, need.window) is some(both) {
+      last.window = both
+    } else {
+      merged.push(need)
+    }
+  }
+
+  merged
+}
+
+fn share_visits(needs: [Need]) -> List<Inspection> {
+  claim every need in needs {
+    any visit in result { meets(visit, need) }
+  }
+
+  var visits = List<Inspection>()
+  for need in needs.sorted_by(need => (need.hazard[..], need.window.last)) {
+    if edit visits.last() is some(last)
+        and last.hazard == need.hazard
+        and overlap(last.window, need.window) is some(both) {
+      last.window = both
+      last.hives.push(need.hive)
+    } else {
+      visits.push(Inspection { hazard: need.hazard, hives: [need.hive], window: need.window })
+    }
+  }
+
+  visits
+}
+
+fn overlap(one: Window, other: Window) -> Window? {
+  both = Window { first: max(one.first, other.first), last: min(one.last, other.last) }
+  if both.first <= both.last { both } else { none }
+}
