@@ -1,6 +1,7 @@
 // The library's main entry: decides whether a load may follow a route.
 pub module
 
+import json { Json }
 import ./apiary { Apiary, Invalid }
 import ./calendar { Day }
 import ./checkpoints { Checkpoint }
@@ -34,6 +35,8 @@ pub data StopResult {
 
 // A rule that a hive doesn't meet. The last two fields are those of an entry.Shortfall.
 pub data Finding { hive: Name, rule: Rule, exposure: Exposure?, inspect: Window? }
+
+pub Clearance is Json
 
 // What's known of the hives when they reach the first stop.
 data Evidence { histories: Histories, inspected: Map<(Name, Name), Day>, today: Day }

@@ -20,6 +20,7 @@ pub type Source =
 
 pub data ZoneHazard { id: Name, hazard: Name }
 
+pub Exposure is Json
 pub Source is Json { tag = :member("type") }
 
 // The days from `first` to `last` at one site.
