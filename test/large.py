@@ -1,0 +1,82 @@
+#!/usr/bin/env python3
+"""Runs the built program on two years of a large commercial operation: large.py [HIVES]"""
+import datetime
+import json
+import os
+import random
+import subprocess
+import sys
+
+hive_count = int(sys.argv[1]) if len(sys.argv) > 1 else 10_000
+today = 730
+rng = random.Random(1)
+
+
+def date(day):
+    return str(datetime.date(2025, 4, 1) + datetime.timedelta(days=day))
+
+
+def run(*arguments):
+    done = subprocess.run([os.environ["PROGRAM"], *arguments], stdout=subprocess.PIPE, text=True)
+    return done.returncode, done.stdout
+
+
+hazards = ["foulbrood", "beetle", "mites"]
+sites = [f"site{n}" for n in range(200)]
+rules = [
+    {"hazard": "foulbrood", "needs": "no_exposure", "look_back_days": 30},
+    {"hazard": "beetle", "needs": "certificate_if_exposed", "look_back_days": 365},
+    {"hazard": "mites", "needs": "certificate", "look_back_days": 60},
+]
+regions = [{"id": f"R{n}", "sites": sites[n::20], "rules": rules} for n in range(20)]
+regions.append({"id": "Island", "sites": ["island"], "rules": []})
+zones = []
+for n in range(100):
+    start = rng.randrange(today)
+    zones.append({"id": f"Z{n}", "hazard": hazards[n % 3], "sites": rng.sample(sites[20:], 3),
+                  "from": date(start), "to": date(start + 90)})
+
+names = [f"H{n}" for n in range(hive_count)]
+hives = [{"id": name, "site": rng.choice(sites), "since": date(0)} for name in names]
+
+# One long line of descent, and one long chain of swaps on a single day.
+line = [f"S{n}" for n in range(hive_count // 5)]
+hives += [{"id": child, "site": "island", "since": date(today), "split_from": parent}
+          for parent, child in zip(["sick"] + line, line)]
+swaps = [{"hives": pair, "date": date(400)} for pair in zip(names, names[1:])]
+swaps += [{"hives": rng.sample(names, 2), "date": date(rng.randrange(today))}
+          for _ in range(3 * hive_count)]
+rng.shuffle(swaps)
+moves = [{"hives": rng.sample(names, 20), "site": rng.choice(sites), "date": date(rng.randrange(today))}
+         for _ in range(hive_count // 2)]
+certificates = [{"id": f"V{name}", "hives": [name], "hazards": hazards,
+                 "date": date(today - rng.randrange(90))} for name in names]
+
+# Two hives whose verdicts are known, whatever the rest do.
+hives.append({"id": "sick", "site": "island", "since": date(0)})
+zones.append({"id": "isle", "hazard": "foulbrood", "sites": ["island"], "from": date(today - 5),
+              "to": date(today - 5)})
+hives.append({"id": "well", "site": sites[0], "since": date(0)})
+rng.shuffle(hives)
+
+with open("records.json", "w") as file:
+    json.dump({"as_of": date(today), "hazards": hazards, "regions": regions, "zones": zones,
+               "hives": hives, "moves": moves, "swaps": swaps, "certificates": certificates}, file)
+load = [hive["id"] for hive in hives]
+with open("route.json", "w") as file:
+    stops = [{"site": sites[n], "arrive": date(today + 10 + 15 * n)} for n in range(12)]
+    json.dump({"load": load, "stops": stops}, file)
+
+code, output = run("check", "records.json", "route.json", "--json")
+result = json.loads(output)
+assert code == 1 and result["verdict"] == "refused"
+assert sorted(result["may_travel"] + result["travel_after_inspection"] + result["must_stay"]) == sorted(load)
+assert set(line) <= set(result["must_stay"])
+assert "well" in result["travel_after_inspection"]
+assert {visit["hazard"] for visit in result["inspections"] if "well" in visit["hives"]} == {"mites"}
+
+code, output = run("check", "records.json", "route.json")
+assert code == 1 and output.startswith("The load doesn't clear.\n")
+
+code, output = run("history", "records.json", line[-1])
+assert code == 0 and f"foulbrood: in zone isle on {date(today - 5)}, inherited from sick" in output
