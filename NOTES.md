@@ -24,3 +24,22 @@ SPEC.md is silent on these. Each says what the program does today.
 6. If I arrange the inspections that I'm told to, and they pass, those hives may travel. A hive is
    told to stay only if no inspection could get it in.
 7. A misspelled name or an impossible date is refused, and never read as "no exposure".
+
+## Other rules
+- On the day of a move, a hive stands at both sites. There are no days in transit, so to have a load
+  inspected after it leaves a zone, give it a stop outside the zone first.
+- A hive's moves on one day, and stops on one day, happen in the order that they're listed.
+- Until the first stop, each hive stays where its records leave it.
+- A zone at a stop counts against the later stops, and not against entry to that one.
+- Swaps and splits on one day are taken in the order that passes on the most. What only one hive
+  carries doesn't come back to it that day, but does with a later swap.
+- If a new colony and its parent both swap frames on the day of the split, they count as having
+  swapped with each other too.
+- An inspection on the day of arrival is in time. One on the day of an exposure doesn't excuse it.
+- A certificate has no expiry of its own. Each rule's look-back says how old it may be.
+- A hive that's refused at any stop must stay for the whole route, and gets no inspection. Each stop's
+  own verdict supposes that the whole load got that far.
+- Moves, splits, swaps and certificates can't be dated after `as_of`, or before the records of their
+  hives begin. Zones may have any dates. No stop can be before `as_of`.
+- Names are compared exactly. An unknown field, a repeated name, an empty load or route, and a zone
+  that covers nowhere are refused.
