@@ -82,9 +82,9 @@ Proved for all inputs:
 - What a split takes from its parent's history is everything up to the split, and nothing later.
 
 Only tested:
-- Putting histories together from moves, splits and swaps, handing them and the certificates to the
-  route's test, and choosing which hives get which inspections. These are compared with a slow
-  day-by-day model on generated apiaries.
+- Putting histories together from moves, splits and swaps, handing them, the certificates and the
+  stops to the route's test, and sorting the hives that are held into those to inspect and those that
+  must stay. These are compared with a slow day-by-day model on generated apiaries.
 - Refusing bad input, and the reports.
 
 Two years' records for 12,000 hives, with 40,000 swaps and a route of 12 stops, take about 5 seconds

@@ -10,8 +10,10 @@ pub data Need { hive: Name, hazard: Name, window: Window }
 // One visit, on any day of the window, does for all of these hives.
 pub data Inspection { hazard: Name, hives: List<Name>, window: Window }
 
+// A window with no days would be inside any other, and of no use.
 spec fn is_within(inner: Window, outer: Window) -> Bool {
-  outer.first.number <= inner.first.number and inner.last.number <= outer.last.number
+  inner == outer
+    or outer.first.number <= inner.first.number <= inner.last.number <= outer.last.number
 }
 
 spec fn meets(visit: Inspection, need: Need) -> Bool {
