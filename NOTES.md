@@ -34,7 +34,8 @@ SPEC.md is silent on these. Each says what the program does today.
 - Swaps and splits on one day are taken in the order that passes on the most. What only one hive
   carries doesn't come back to it that day, but does with a later swap.
 - If a new colony and its parent both swap frames on the day of the split, they count as having
-  swapped with each other too.
+  swapped with each other too. If a line of splits on one day lies between two hives that swap, that
+  goes for the whole line.
 - An inspection on the day of arrival is in time. One on the day of an exposure doesn't excuse it.
 - A certificate has no expiry of its own. Each rule's look-back says how old it may be.
 - A hive that's refused at any stop must stay for the whole route, and gets no inspection. Each stop's

@@ -118,3 +118,10 @@ test "a hive that's split and swaps on one day isn't exposed by its own new colo
   expect summary(records, "A") == ["Z 20-30"]
   expect summary(records, "D") == ["Z 20-30 as A"]
 }
+
+test "if both halves swap on the day of a split, each exposes the other" {
+  var records = after_swaps([swapped("A", "B", 40), swapped("D", "C", 40)])
+  records.hives.push(split("A", "D", 40))
+  expect summary(records, "A") == ["Z 20-30", "Z 40-40 from D (30)"]
+  expect summary(records, "D") == ["Z 20-30 as A", "Z 40-40 from A (30)"]
+}

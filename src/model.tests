@@ -13,6 +13,14 @@ const hazards: List<Name> = ["rot", "mites"]
 
 fn pick(edit rng: random.Rng, names: [Name]) -> Name { names[rng.below(names.size)] }
 
+// Picks one or more of the names, in any order.
+fn pick_some(edit rng: random.Rng, names: [Name]) -> List<Name> {
+  var picked = copy names
+  rng.shuffle(edit picked)
+  picked.truncate(1 + rng.below(names.size))
+  picked
+}
+
 // Picks a day from `first` to today. Busy days are common, since they're the hard ones.
 fn pick_day(edit rng: random.Rng, first: Int) -> Int {
   if first <= 7 and rng.below(3) == 0 { 7 } else { first + rng.below(today + 1 - first) }
@@ -35,7 +43,9 @@ fn some_world(edit rng: random.Rng) -> (Records, Route) {
     from = rng.below(16)
     to = if rng.below(5) == 0 { none } else { day(from + rng.below(4)) }
     var zone = Zone { id: "Z{at}", hazard: pick(edit rng, hazards), from: day(from), to }
-    if rng.below(4) == 0 { zone.regions = ["R0"] } else { zone.sites = [pick(edit rng, sites)] }
+    if rng.below(4) == 0 { zone.regions = [pick(edit rng, ["R0", "R1"])] }
+    if zone.regions.is_empty() { zone.sites = [pick(edit rng, sites)] }
+    if rng.below(4) == 0 { zone.sites.push(pick(edit rng, sites)) }
     world.zones.push(zone)
   }
 
@@ -61,7 +71,7 @@ fn some_world(edit rng: random.Rng) -> (Records, Route) {
       else => world.certificates.push(Certificate {
         id: "V{at}",
         hives,
-        hazards: [pick(edit rng, hazards)],
+        hazards: pick_some(edit rng, hazards),
         date,
       })
     }
@@ -69,6 +79,7 @@ fn some_world(edit rng: random.Rng) -> (Records, Route) {
 
   rng.shuffle(edit world.hives)
   var route = Route { load: world.hives.map(hive => hive.id), stops: [] }, arrive = today
+  if rng.below(2) == 0 { route.load = pick_some(edit rng, route.load) }
   for _ in 0..=rng.below(4) {
     arrive += rng.below(4)
     route.stops.push(Stop { site: pick(edit rng, sites), arrive: day(arrive) })
@@ -102,9 +113,12 @@ fn mingle(edit taints: Set<Taint>, world: Records, date: Int) {
   while waiting.pop() is some(taint) {
     var next = List<Taint>()
     for hive in world.hives {
-      if hive.since.number == date and hive.split_from == taint.hive() {
-        next.push(Taint { ..taint, path: taint.path + [hive.id] })
-      }
+      if hive.since.number != date or hive.split_from != taint.hive() { continue }
+      if taint.path.has(hive.id) { continue }
+
+      // What the parent had before the day's swaps is the new colony's own too.
+      path: List<Name> = if taint.path.size == 1 { [hive.id] } else { taint.path + [hive.id] }
+      next.push(Taint { ..taint, path })
     }
 
     for swap in world.swaps {
@@ -121,6 +135,25 @@ fn mingle(edit taints: Set<Taint>, world: Records, date: Int) {
   }
 
   taints = Set.of(taints.map(taint => Taint { ..taint, path: [taint.hive()] }))
+}
+
+// NOTES.md: if a new colony and its ancestor both swap frames on the day that they part, they count
+// as having swapped with each other, and with the colonies between them.
+fn with_implied_swaps(world: Records) -> Records {
+  var implied = List<Swap>()
+  for hive in world.hives {
+    swapping = world.swaps.filter(swap => swap.date == hive.since).flat_map(swap => swap.hives)
+    var colony = hive, line: List<Name> = [hive.id]
+    while swapping.has(hive.id)
+        and colony.since == hive.since
+        and colony.split_from is some(parent) {
+      line.push(parent)
+      if swapping.has(parent) { implied.push(Swap { hives: line, date: hive.since }) }
+      colony = world.hives.first_where(other => other.id == parent) else panic("it was picked")
+    }
+  }
+
+  Records { ..world, swaps: world.swaps + implied }
 }
 
 // Returns the taints that there are at the gate of each stop.
@@ -158,6 +191,10 @@ fn live_through(world: Records, route: Route) -> List<List<Taint>> {
 
 data Trip { world: Records, route: Route, at_gates: List<List<Taint>> }
 
+fn Trip.new(world: Records, route: Route) -> Trip {
+  Trip { world, route, at_gates: live_through(with_implied_swaps(world), route) }
+}
+
 fn Trip.enters(self, hive: Name, at: Int, booked: [Certificate]) -> Bool {
   arrive = @route.stops[at].arrive.number
   region_with(@world, @route.stops[at].site).rules.all(rule => {
@@ -189,27 +226,10 @@ fn Trip.completes(self, hive: Name, booked: [Certificate]) -> Bool {
   true
 }
 
-// The library is stricter than the model if a new colony and its ancestor both swap frames on the
-// day that they part. NOTES.md has that rule.
-fn both_halves_swap(world: Records) -> Bool {
-  for hive in world.hives {
-    swapping = world.swaps.filter(swap => swap.date == hive.since).flat_map(swap => swap.hives)
-    var colony = hive
-    while swapping.has(hive.id)
-        and colony.since == hive.since
-        and colony.split_from is some(parent) {
-      if swapping.has(parent) { return true }
-      colony = world.hives.first_where(other => other.id == parent) else panic("it was picked")
-    }
-  }
-
-  false
-}
-
 test "verdicts agree with a day-by-day model" (seed: u64) {
   var rng = random.new(seed)
   (world, route) = some_world(edit rng)
-  trip = Trip { world, route, at_gates: live_through(world, route) }
+  trip = Trip(world, route)
   result = clearance.decide(Apiary(world), route)
   daily = List.filled_by(20, after => Certificate {
     id: "daily",
@@ -220,10 +240,6 @@ test "verdicts agree with a day-by-day model" (seed: u64) {
 
   free = route.load.filter(hive => trip.completes(hive, []))
   barred = route.load.filter(hive => not trip.completes(hive, daily))
-  expect result.may_travel.all(hive => free.has(hive))
-  expect barred.all(hive => result.must_stay.has(hive))
-  if both_halves_swap(world) { return }
-
   expect result.may_travel == free and result.must_stay == barred
   expect result.travel_after_inspection
     == route.load.filter(hive => not free.has(hive) and not barred.has(hive))
@@ -238,7 +254,7 @@ test "verdicts agree with a day-by-day model" (seed: u64) {
 test "the inspections get their hives in on any of their days, and none is spare" (seed: u64) {
   var rng = random.new(seed)
   (world, route) = some_world(edit rng)
-  trip = Trip { world, route, at_gates: live_through(world, route) }
+  trip = Trip(world, route)
   result = clearance.decide(Apiary(world), route)
   booked = result.inspections.map(visit => {
     first = visit.window.first.number
@@ -249,7 +265,6 @@ test "the inspections get their hives in on any of their days, and none is spare
   expect result.inspections.all(visit => visit.window.first.number >= today)
   expect result.travel_after_inspection.all(hive => trip.completes(hive, booked))
   expect Set.of(booked.flat_map(paper => paper.hives)) == Set.of(result.travel_after_inspection)
-  if both_halves_swap(world) { return }
 
   for at, paper in booked {
     expect paper.hives.all(hive => not trip.completes(hive, booked[..at] + booked[at + 1..]))
