@@ -1,8 +1,10 @@
 // Compares the library with a slow model that lives through a small world one day at a time. The
-// model shares only the types of its input with the library.
+// model shares only the types of its input and output with the library.
 import random
 import ./apiary { Apiary }
 import ./clearance
+import ./exposure { Exposure }
+import ./history { Histories }
 import ./records { Certificate, Hive, Move, Name, Records, Region, Requirement, Route, Rule }
 import ./records { Stop, Swap, Zone }
 import ./samples { day }
@@ -88,11 +90,32 @@ fn some_world(edit rng: random.Rng) -> (Records, Route) {
   (world, route)
 }
 
-// A hive's exposure on one day. It's to every hazard if `hazard` is none. `path` lists the hives
-// that it has been in today, and ends with the one that has it.
-data Taint { hazard: Name?, contact: Int, reached: Int, path: List<Name> }
+// A hive's exposure on one day.
+data Taint {
+  zone: Name? = none,    // With no zone, it's from before the records,
+  hazard: Name? = none,  // and to every hazard.
+  contact: Int,
+  reached: Int,
+  carrier: Name? = none,
+  ancestor: Name? = none,
+  path: List<Name>,  // The hives that it has been in today, ending with the one that has it.
+}
 
 fn Taint.hive(self) -> Name { @path[@path.size - 1] }
+
+// Spells out one of the library's exposures day by day.
+fn as_taints(hive: Name, had: Exposure) -> List<Taint> {
+  zone = if had.source is :zone(named) { some(named) } else { none }
+  List.filled_by(had.last.number + 1 - had.first.number, earlier => Taint {
+    zone: zone?.id,
+    hazard: zone?.hazard,
+    contact: had.contact.number - earlier,
+    reached: had.last.number - earlier,
+    carrier: had.frames_from,
+    ancestor: had.inherited_from,
+    path: [hive],
+  })
+}
 
 fn region_with(world: Records, site: Name) -> Region {
   world.regions.first_where(region => region.sites.has(site)) else panic("each site has a region")
@@ -102,7 +125,13 @@ fn stand(edit taints: Set<Taint>, world: Records, hive: Name, site: Name, date: 
   for zone in world.zones {
     is_here = zone.sites.has(site) or zone.regions.has(region_with(world, site).id)
     if is_here and zone.from.number <= date <= (zone.to?.number else date) {
-      taints.add(Taint { hazard: zone.hazard, contact: date, reached: date, path: [hive] })
+      taints.add(Taint {
+        zone: zone.id,
+        hazard: zone.hazard,
+        contact: date,
+        reached: date,
+        path: [hive],
+      })
     }
   }
 }
@@ -118,14 +147,15 @@ fn mingle(edit taints: Set<Taint>, world: Records, date: Int) {
 
       // What the parent had before the day's swaps is the new colony's own too.
       path: List<Name> = if taint.path.size == 1 { [hive.id] } else { taint.path + [hive.id] }
-      next.push(Taint { ..taint, path })
+      next.push(Taint { ..taint, ancestor: taint.ancestor else taint.hive(), path })
     }
 
     for swap in world.swaps {
       if swap.date.number != date or not swap.hives.has(taint.hive()) { continue }
       for other in swap.hives {
         if taint.path.has(other) { continue }
-        next.push(Taint { ..taint, reached: date, path: taint.path + [other] })
+        path = taint.path + [other]
+        next.push(Taint { ..taint, reached: date, carrier: path[0], ancestor: none, path })
       }
     }
 
@@ -164,7 +194,7 @@ fn live_through(world: Records, route: Route) -> List<List<Taint>> {
       if hive.since.number != date { continue }
       site_of[hive.id] = hive.site
       if hive.split_from is none {
-        taints.add(Taint { hazard: none, contact: date, reached: date, path: [hive.id] })
+        taints.add(Taint { contact: date, reached: date, path: [hive.id] })
       }
     }
 
@@ -195,26 +225,43 @@ fn Trip.new(world: Records, route: Route) -> Trip {
   Trip { world, route, at_gates: live_through(with_implied_swaps(world), route) }
 }
 
-fn Trip.enters(self, hive: Name, at: Int, booked: [Certificate]) -> Bool {
+fn Trip.rules(self, at: Int) -> List<Rule> { region_with(@world, @route.stops[at].site).rules }
+
+fn Trip.counted(self, hive: Name, at: Int, rule: Rule) -> List<Taint> {
+  @at_gates[at].filter(
+    taint => taint.hive() == hive
+      and taint.contact >= @route.stops[at].arrive.number - Int(rule.look_back_days)
+      and (taint.hazard else rule.hazard) == rule.hazard
+  )
+}
+
+fn Trip.meets(self, hive: Name, at: Int, rule: Rule, booked: [Certificate]) -> Bool {
   arrive = @route.stops[at].arrive.number
-  region_with(@world, @route.stops[at].site).rules.all(rule => {
-    start = arrive - Int(rule.look_back_days)
-    taints = @at_gates[at].filter(
-      taint => taint.hive() == hive
-        and taint.contact >= start
-        and (taint.hazard else rule.hazard) == rule.hazard
-    )
-    is_certified = (@world.certificates + booked).any(
-      paper => paper.hives.has(hive)
-        and paper.hazards.has(rule.hazard)
-        and start <= paper.date.number <= arrive
-        and taints.all(taint => paper.date.number - taint.reached > rule.wait_days)
-    )
-    match rule.needs {
-      :no_exposure => taints.is_empty()
-      :certificate_if_exposed => taints.is_empty() or is_certified
-      :certificate => is_certified
-    }
+  taints = @counted(hive, at, rule)
+  is_certified = (@world.certificates + booked).any(
+    paper => paper.hives.has(hive)
+      and paper.hazards.has(rule.hazard)
+      and arrive - Int(rule.look_back_days) <= paper.date.number <= arrive
+      and taints.all(taint => paper.date.number - taint.reached > rule.wait_days)
+  )
+  match rule.needs {
+    :no_exposure => taints.is_empty()
+    :certificate_if_exposed => taints.is_empty() or is_certified
+    :certificate => is_certified
+  }
+}
+
+fn Trip.enters(self, hive: Name, at: Int, booked: [Certificate]) -> Bool {
+  @rules(at).all(rule => @meets(hive, at, rule, booked))
+}
+
+// Every inspection that could still be arranged.
+fn daily_inspections(load: [Name]) -> List<Certificate> {
+  List.filled_by(20, after => Certificate {
+    id: "daily",
+    hives: load,
+    hazards,
+    date: day(today + after),
   })
 }
 
@@ -231,13 +278,7 @@ test "verdicts agree with a day-by-day model" (seed: u64) {
   (world, route) = some_world(edit rng)
   trip = Trip(world, route)
   result = clearance.decide(Apiary(world), route)
-  daily = List.filled_by(20, after => Certificate {
-    id: "daily",
-    hives: route.load,
-    hazards,
-    date: day(today + after),
-  })
-
+  daily = daily_inspections(route.load)
   free = route.load.filter(hive => trip.completes(hive, []))
   barred = route.load.filter(hive => not trip.completes(hive, daily))
   expect result.may_travel == free and result.must_stay == barred
@@ -268,5 +309,53 @@ test "the inspections get their hives in on any of their days, and none is spare
 
   for at, paper in booked {
     expect paper.hives.all(hive => not trip.completes(hive, booked[..at] + booked[at + 1..]))
+  }
+}
+
+test "a history has nothing that the model lacks, and leaves out only what's outdone" (seed: u64) {
+  var rng = random.new(seed)
+  (world, route) = some_world(edit rng)
+  trip = Trip(world, route)
+  histories = Histories(Apiary(world), route.stops[0].arrive)
+  for hive in world.hives {
+    history = histories.of(hive.id) else panic("every hive has a history")
+    listed = history.flat_map(had => as_taints(hive.id, had))
+    lived = trip.at_gates[0].filter(taint => taint.hive() == hive.id)
+    expect history.all(had => had.first <= had.last)
+    expect listed.all(taint => lived.has(taint))
+    expect lived.all(
+      taint => listed.any(
+        kept => kept.zone == taint.zone
+          and kept.reached == taint.reached
+          and kept.contact >= taint.contact
+      )
+    )
+  }
+}
+
+test "each missed rule has a finding, with the last exposure and the days to inspect" (seed: u64) {
+  var rng = random.new(seed)
+  (world, route) = some_world(edit rng)
+  trip = Trip(world, route)
+  daily = daily_inspections(route.load)
+  result = clearance.decide(Apiary(world), route)
+  expect result.stops.map(stop => Stop { site: stop.site, arrive: stop.arrive }) == route.stops
+  for at, stop in result.stops {
+    missed = route.load.flat_map(hive => {
+      trip.rules(at).filter(rule => not trip.meets(hive, at, rule, [])).map(rule => (hive, rule))
+    })
+
+    expect stop.region == region_with(world, stop.site).id
+    expect stop.findings.map(finding => (finding.hive, finding.rule)) == missed
+
+    for finding in stop.findings {
+      counted = trip.counted(finding.hive, at, finding.rule)
+      expect finding.exposure?.last.number == counted.map(taint => taint.reached).max()
+      if finding.exposure is some(had) { expect counted.has(as_taints(finding.hive, had)[0]) }
+
+      useful = daily.filter(paper => trip.meets(finding.hive, at, finding.rule, [paper]))
+      expect finding.inspect?.first == useful.first()?.date
+      expect finding.inspect?.last == useful.last()?.date
+    }
   }
 }
