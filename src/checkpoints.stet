@@ -30,6 +30,16 @@ pub fn along(apiary: Apiary, stops: [Stop]) -> List<Checkpoint> {
     }
   }
 
+  // Nothing else does.
+  claim every later in 0..result.size {
+    every had in result[later].picked_up {
+      any at in 0..later {
+        stay = result[at].stay_until(result[at + 1].stop.arrive)
+        exposure.is_from_stay(had, stay, apiary.records.zones)
+      }
+    }
+  }
+
   var points = List<Checkpoint>()
   for stop in stops {
     region = apiary.region_of(stop.site)

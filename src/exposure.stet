@@ -32,6 +32,7 @@ pub fn before_records(since: Day) -> Exposure {
 
 pub fn Stay.exposures(self, zones: [Zone]) -> List<Exposure> {
   claim accounts_for(result, self, zones)
+  claim every had in result { is_from_stay(had, self, zones) }
 
   zones.filter_map(zone => @exposure_to(zone))
 }
@@ -48,7 +49,20 @@ pub spec fn accounts_for(history: [Exposure], stay: Stay, zones: [Zone]) -> Bool
   }
 }
 
-spec fn is_inside(stay: Stay, zone: Zone, day: Day) -> Bool {
+// Whether the stay was in the exposure's zone on its first day and its last, and so all through it.
+pub spec fn is_from_stay(had: Exposure, stay: Stay, zones: [Zone]) -> Bool {
+  had.first.number <= had.last.number
+    and had.contact == had.last
+    and had.frames_from is none
+    and had.inherited_from is none
+    and any zone in zones {
+      had.source == :zone(ZoneHazard { id: zone.id, hazard: zone.hazard })
+        and is_inside(stay, zone, had.first)
+        and is_inside(stay, zone, had.last)
+    }
+}
+
+pub spec fn is_inside(stay: Stay, zone: Zone, day: Day) -> Bool {
   (zone.sites.has(stay.site) or zone.regions.has(stay.region))
     and stay.first.number <= day.number <= stay.last.number
     and zone.from.number <= day.number
@@ -66,6 +80,8 @@ fn Stay.exposure_to(self, zone: Zone) -> Exposure? {
     found.source == :zone(ZoneHazard { id: zone.id, hazard: zone.hazard })
       and found.first <= found.last
       and found.contact == found.last
+      and found.frames_from is none
+      and found.inherited_from is none
   }
 
   first = max(@first, zone.from)
@@ -80,11 +96,11 @@ fn Stay.exposure_to(self, zone: Zone) -> Exposure? {
 pub fn inherited(history: [Exposure], parent: Name, day: Day) -> List<Exposure> {
   // Everything up to the split is inherited, and nothing else.
   claim every had in history {
-    had.first > day or any got in result { is_cut_short(had, day, got) }
+    had.first > day or any got in result { is_inherited(had, parent, day, got) }
   }
 
   claim every got in result {
-    any had in history { had.first <= day and is_cut_short(had, day, got) }
+    any had in history { is_inherited(had, parent, day, got) }
   }
 
   history.filter(had => had.first <= day).map(had => Exposure {
@@ -95,11 +111,15 @@ pub fn inherited(history: [Exposure], parent: Name, day: Day) -> List<Exposure> 
   })
 }
 
-spec fn is_cut_short(whole: Exposure, day: Day, part: Exposure) -> Bool {
-  part.source == whole.source
+// Whether `part` is what a split on `day` takes of its parent's exposure.
+pub spec fn is_inherited(whole: Exposure, parent: Name, day: Day, part: Exposure) -> Bool {
+  whole.first.number <= day.number
+    and part.source == whole.source
     and part.first == whole.first
     and part.last.number == min(whole.last.number, day.number)
     and part.contact.number == min(whole.contact.number, day.number)
+    and part.frames_from == whole.frames_from
+    and part.inherited_from == (whole.inherited_from else parent)
 }
 
 // What frames from a hive with this history may carry on `day`: each source, with its last contact.
@@ -108,6 +128,9 @@ pub fn carried(history: [Exposure], day: Day) -> Map<Source, Day> {
     had.first > day
       or (result.get(had.source) is some(contact) and contact >= min(had.contact, day))
   }
+
+  // The frames carry nothing that the hive hadn't met by then.
+  claim every source, contact in result { carries(history, day, source, contact) }
 
   var contacts = Map<Source, Day>()
   for had in history {
@@ -118,4 +141,13 @@ pub fn carried(history: [Exposure], day: Day) -> Map<Source, Day> {
   }
 
   contacts
+}
+
+// Whether a hive with this history had met the source by `day`, with its last contact on `contact`.
+pub spec fn carries(history: [Exposure], day: Day, source: Source, contact: Day) -> Bool {
+  any had in history {
+    had.source == source
+      and had.first.number <= day.number
+      and contact.number == min(had.contact.number, day.number)
+  }
 }
