@@ -10,6 +10,66 @@ pub type Apiary {
   pub readonly hives: Map<Name, Hive>,  // Each parent comes before the colonies split from it.
   region_by_site: Map<Name, Size>,      // Positions in `records.regions`.
 }
+  // Every name in the records is declared, and every date is possible.
+  claim makes_sense(@records, @hives)
+
+  // The two indexes agree with the records.
+  claim every hive in @records.hives { @hives.get(hive.id) == hive }
+  claim every name, hive in @hives { hive.id == name and @records.hives.has(hive) }
+  claim has_parents_first(@hives.values())
+  claim every site, at in @region_by_site {
+    at < @records.regions.size and @records.regions[at].sites.has(site)
+  }
+
+spec fn makes_sense(records: Records, hives: Map<Name, Hive>) -> Bool {
+  (every region in records.regions {
+    every rule in region.rules { records.hazards.has(rule.hazard) }
+  })
+    and (every zone in records.zones { is_zone(records, zone) })
+    and (every hive in records.hives {
+      is_site(records, hive.site)
+        and hive.since.number <= records.as_of.number
+        and has_begun(hives, hive.split_from else hive.id, hive.since)
+    })
+    and (every move in records.moves {
+      is_site(records, move.site) and is_event(records, hives, move.hives, move.date)
+    })
+    and (every swap in records.swaps {
+      swap.hives.size >= 2 and is_event(records, hives, swap.hives, swap.date)
+    })
+    and every issued in records.certificates {
+      is_event(records, hives, issued.hives, issued.date)
+        and every hazard in issued.hazards { records.hazards.has(hazard) }
+    }
+}
+
+spec fn is_zone(records: Records, zone: Zone) -> Bool {
+  records.hazards.has(zone.hazard)
+    and zone.sites.size + zone.regions.size > 0
+    and (every site in zone.sites { is_site(records, site) })
+    and (every name in zone.regions {
+      any region in records.regions { region.id == name }
+    })
+    and zone.from.number <= (zone.to else zone.from).number
+}
+
+spec fn is_site(records: Records, site: Name) -> Bool {
+  any region in records.regions { region.sites.has(site) }
+}
+
+spec fn is_event(records: Records, hives: Map<Name, Hive>, names: [Name], date: Day) -> Bool {
+  date.number <= records.as_of.number and every name in names { has_begun(hives, name, date) }
+}
+
+spec fn has_begun(hives: Map<Name, Hive>, name: Name, date: Day) -> Bool {
+  hives.get(name) is some(hive) and hive.since.number <= date.number
+}
+
+spec fn has_parents_first(hives: [Hive]) -> Bool {
+  every at, hive in hives {
+    hive.split_from is none or any earlier in 0..at { hive.split_from == hives[earlier].id }
+  }
+}
 
 // `place` names the record at fault, as in "moves[3]".
 pub data Invalid { place: Text, problem: Problem }
@@ -52,6 +112,8 @@ pub Invalid is Shown {
 }
 
 pub fn Apiary.new(take records: Records) -> Apiary fails Invalid {
+  claim if succeeds { result.records == old records }
+
   check_unique("hazards", records.hazards)
   check_unique("regions", records.regions.map(region => region.id))
   check_unique("regions", records.regions.flat_map(region => region.sites))
@@ -59,43 +121,77 @@ pub fn Apiary.new(take records: Records) -> Apiary fails Invalid {
   check_unique("hives", records.hives.map(hive => hive.id))
   check_unique("certificates", records.certificates.map(certificate => certificate.id))
 
-  var region_by_site = Map<Name, Size>()
-  for at, region in records.regions {
-    for site in region.sites { region_by_site[site] = at }
-  }
-
+  region_by_site = by_site(records.regions)
   hives = by_descent(records.hives)
-  apiary = Apiary { records, hives, region_by_site }
-  apiary.check_records()
-  apiary
+  Checker { records, hives, region_by_site }.check_records()
+  Apiary { records, hives, region_by_site }
 }
 
 pub fn Apiary.region_of(self, site: Name) -> read Region {
+  claim @records.regions.has(result) and result.sites.has(site)
+
   @records.regions[@region_by_site.get(site) else panic("the site was checked")]
 }
 
 pub fn Apiary.check_route(self, route: Route) fails Invalid {
   claim if succeeds { not route.load.is_empty() and not route.stops.is_empty() }
 
+  // Every hive and site is declared, and the stops go forward in time from `as_of`.
+  claim if succeeds {
+    every hive in route.load { @hives.has(hive) }
+  }
+
+  claim if succeeds {
+    every at, stop in route.stops {
+      is_site(@records, stop.site)
+        and @records.as_of <= stop.arrive
+        and every earlier in 0..at { route.stops[earlier].arrive <= stop.arrive }
+    }
+  }
+
   // With nothing to test, a load would clear by default.
   if route.load.is_empty() { fail Invalid { place: "load", problem: :too_few_hives } }
   if route.stops.is_empty() { fail Invalid { place: "stops", problem: :no_stops } }
-  @check_event("load", route.load, @records.as_of)
+  checker = Checker { records: @records, hives: @hives, region_by_site: @region_by_site }
+  checker.check_event("load", route.load, @records.as_of)
 
   var earliest = @records.as_of
   for at, stop in route.stops {
     place = "stops[{at}]"
-    @check_site(place, stop.site)
+    checker.check_site(place, stop.site)
     if stop.arrive < earliest { fail Invalid { place, problem: :arrives_before(earliest) } }
     earliest = stop.arrive
   }
 }
 
+fn by_site(regions: [Region]) -> Map<Name, Size> {
+  claim every site, at in result { at < regions.size and regions[at].sites.has(site) }
+
+  var positions = Map<Name, Size>()
+  for at, region in regions {
+    for site in region.sites { positions[site] = at }
+  }
+
+  positions
+}
+
 // Indexes the hives, with each parent before the colonies that were split from it.
 fn by_descent(hives: [Hive]) -> Map<Name, Hive> {
+  proved require hives.all_distinct(hive => hive.id)
+  claim if succeeds {
+    (every hive in hives { result.has(hive.id) })
+      and (every name, hive in result { hive.id == name and hives.has(hive) })
+      and has_parents_first(result.values())
+  }
+
   ids = Set.of(hives.map(hive => hive.id))
   var ready = List<Hive>(), splits = Map<Name, List<Hive>>()
   for at, hive in hives {
+    invariant every waiting in ready { hives.has(waiting) and waiting.split_from is none }
+    invariant every parent, children in splits {
+      every child in children { hives.has(child) and child.split_from == parent }
+    }
+
     match hive.split_from {
       none => ready.push(hive)
       some(parent) if ids.has(parent) => splits.get_or_insert(parent, []).push(hive)
@@ -105,6 +201,17 @@ fn by_descent(hives: [Hive]) -> Map<Name, Hive> {
 
   var ordered = Map<Name, Hive>()
   while ready.pop() is some(hive) {
+    invariant every waiting in ready {
+      hives.has(waiting) and if waiting.split_from is some(parent) { ordered.has(parent) }
+    }
+
+    invariant every parent, children in splits {
+      every child in children { hives.has(child) and child.split_from == parent }
+    }
+
+    invariant every name, placed in ordered { placed.id == name and hives.has(placed) }
+    invariant has_parents_first(ordered.values())
+
     if splits.swap_remove(hive.id) is some(children) { ready.append(children) }
     ordered[hive.id] = hive
   }
@@ -116,7 +223,17 @@ fn by_descent(hives: [Hive]) -> Map<Name, Hive> {
   ordered
 }
 
-fn Apiary.check_records(self) {
+// The parts of an Apiary, which may not make sense yet.
+type Checker {
+  records: read Records,
+  hives: read Map<Name, Hive>,
+  region_by_site: read Map<Name, Size>,
+}
+  claim every site, _ in @region_by_site { is_site(@records, site) }
+
+fn Checker.check_records(self) {
+  claim if succeeds { makes_sense(@records, @hives) }
+
   for at, region in @records.regions {
     for rule in region.rules { @check_hazard("regions[{at}]", rule.hazard) }
   }
@@ -147,7 +264,9 @@ fn Apiary.check_records(self) {
   }
 }
 
-fn Apiary.check_zone(self, place: Str, zone: Zone) {
+fn Checker.check_zone(self, place: Str, zone: Zone) {
+  claim if succeeds { is_zone(@records, zone) }
+
   @check_hazard(place, zone.hazard)
   for site in zone.sites { @check_site(place, site) }
   for name in zone.regions {
@@ -167,7 +286,9 @@ fn Apiary.check_zone(self, place: Str, zone: Zone) {
 
 // Checks something that happened to these hives. A certificate with a date in the future would
 // excuse every exposure until then.
-fn Apiary.check_event(self, place: Str, hives: [Name], date: Day) {
+fn Checker.check_event(self, place: Str, hives: [Name], date: Day) {
+  claim if succeeds { is_event(@records, @hives, hives, date) }
+
   if date > @records.as_of { fail Invalid { place, problem: :in_the_future(date) } }
   check_unique(place, hives)
   for name in hives {
@@ -176,15 +297,17 @@ fn Apiary.check_event(self, place: Str, hives: [Name], date: Day) {
   }
 }
 
-fn Apiary.check_site(self, place: Str, site: Name) {
+fn Checker.check_site(self, place: Str, site: Name) {
   if not @region_by_site.has(site) { fail Invalid { place, problem: :unknown_site(site) } }
 }
 
-fn Apiary.check_hazard(self, place: Str, hazard: Name) {
+fn Checker.check_hazard(self, place: Str, hazard: Name) {
   if not @records.hazards.has(hazard) { fail Invalid { place, problem: :unknown_hazard(hazard) } }
 }
 
 fn check_unique(place: Str, names: [Name]) {
+  claim succeeds == names.all_distinct(name => name)
+
   var seen = Set<Name>()
   for name in names {
     if not seen.add(name) { fail Invalid { place, problem: :repeated(name) } }
