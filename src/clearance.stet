@@ -142,7 +142,33 @@ fn verdict_of(findings: [Finding]) -> Verdict {
   if findings.any(finding => finding.inspect is none) { :refused } else { :needs_inspection }
 }
 
+spec fn answers(visit: Inspection, finding: Finding) -> Bool {
+  finding.inspect is some(window)
+    and inspections.meets(visit, Need { hive: finding.hive, hazard: finding.rule.hazard, window })
+}
+
+// Whether the visits answer every finding against these hives, and are for nothing else.
+spec fn plans_for(visits: [Inspection], hives: [Name], stops: [StopResult]) -> Bool {
+  is_enough = every stop in stops {
+    every finding in stop.findings {
+      not hives.has(finding.hive) or any visit in visits { answers(visit, finding) }
+    }
+  }
+
+  is_enough and every visit in visits {
+    not visit.hives.is_empty() and every hive in visit.hives {
+      hives.has(hive) and any stop in stops {
+        any finding in stop.findings { finding.hive == hive and answers(visit, finding) }
+      }
+    }
+  }
+}
+
 fn sum_up(load: [Name], take stops: List<StopResult>) -> Clearance {
+  proved require every stop in stops {
+    every finding in stop.findings { load.has(finding.hive) }
+  }
+
   claim every hive in load {
     result.may_travel.has(hive) == every stop in old stops {
       every finding in stop.findings { finding.hive != hive }
@@ -162,6 +188,8 @@ fn sum_up(load: [Name], take stops: List<StopResult>) -> Clearance {
 
   claim (result.verdict == :clear) == every stop in old stops { stop.findings.is_empty() }
 
+  claim plans_for(result.inspections, result.travel_after_inspection, old stops)
+
   held = hives_where(stops, _ => true)
   refused = hives_where(stops, finding => finding.inspect is none)
   Clearance {
@@ -176,6 +204,24 @@ fn sum_up(load: [Name], take stops: List<StopResult>) -> Clearance {
 
 // A hive that's refused at any stop stays at home, so there's no use in inspecting it.
 fn needs_of(stops: [StopResult], refused: Set<Name>) -> List<Need> {
+  claim every stop in stops {
+    every finding in stop.findings {
+      if finding.inspect is some(window) and not refused.has(finding.hive) {
+        result.has(Need { hive: finding.hive, hazard: finding.rule.hazard, window })
+      }
+    }
+  }
+
+  claim every need in result {
+    not refused.has(need.hive) and any stop in stops {
+      any finding in stop.findings {
+        finding.hive == need.hive
+          and finding.rule.hazard == need.hazard
+          and finding.inspect == need.window
+      }
+    }
+  }
+
   var needs = List<Need>()
   for stop in stops {
     for finding in stop.findings {

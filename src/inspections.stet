@@ -16,10 +16,16 @@ spec fn is_within(inner: Window, outer: Window) -> Bool {
     or outer.first.number <= inner.first.number <= inner.last.number <= outer.last.number
 }
 
-spec fn meets(visit: Inspection, need: Need) -> Bool {
+pub spec fn meets(visit: Inspection, need: Need) -> Bool {
   visit.hazard == need.hazard
     and visit.hives.has(need.hive)
     and is_within(visit.window, need.window)
+}
+
+pub spec fn is_called_for(visit: Inspection, needs: [Need]) -> Bool {
+  not visit.hives.is_empty() and every hive in visit.hives {
+    any need in needs { need.hive == hive and meets(visit, need) }
+  }
 }
 
 spec fn implies(strict: Need, need: Need) -> Bool {
@@ -35,12 +41,19 @@ pub fn plan(needs: [Need]) -> List<Inspection> {
     any visit in result { meets(visit, need) }
   }
 
+  // No hive is opened for nothing.
+  claim every visit in result { is_called_for(visit, needs) }
+
   share_visits(merge_for_each_hive(needs)).sorted_by(visit => visit.window.last)
 }
 
 fn merge_for_each_hive(needs: [Need]) -> List<Need> {
   claim every need in needs {
     any strict in result { implies(strict, need) }
+  }
+
+  claim every strict in result {
+    any need in needs { implies(strict, need) }
   }
 
   var merged = List<Need>()
@@ -62,6 +75,8 @@ fn share_visits(needs: [Need]) -> List<Inspection> {
   claim every need in needs {
     any visit in result { meets(visit, need) }
   }
+
+  claim every visit in result { is_called_for(visit, needs) }
 
   var visits = List<Inspection>()
   for need in needs.sorted_by(need => (need.hazard[..], need.window.last)) {
