@@ -1,6 +1,8 @@
 // The library's main entry: decides whether a load may follow a route.
 pub module
 
+part terms/clearance, proofs/clearance
+
 import json { Json }
 import ./apiary { Apiary, Invalid }
 import ./calendar { Day }
@@ -59,6 +61,19 @@ pub fn decide(apiary: Apiary, route: Route) -> Clearance fails Invalid {
 
   claim if succeeds and result.verdict == :clear { result.may_travel == route.load }
 
+  // The answer is right for the hives' histories up to the first stop, the certificates on record,
+  // and what the load picks up on the way.
+  claim if succeeds {
+    known = Evidence {
+      histories: Histories(apiary, route.stops[0].arrive),
+      inspected: entry.last_inspections(apiary.records.certificates),
+      today: apiary.records.as_of,
+    }
+
+    gates = checkpoints.along(apiary, route.stops)
+    sorts_load(result, known, route.load, gates) and plans_visits(result, known, gates)
+  }
+
   apiary.check_route(route)
   evidence = Evidence {
     histories: Histories(apiary, route.stops[0].arrive),
@@ -86,25 +101,27 @@ pub fn decide(apiary: Apiary, route: Route) -> Clearance fails Invalid {
   clearance
 }
 
-spec fn may_enter(evidence: Evidence, hive: Name, point: Checkpoint) -> Bool {
-  evidence.histories.of(hive) is some(past) and every rule in point.rules {
-    inspected = evidence.inspected.get((hive, rule.hazard))
-    entry.admits(rule, point.stop.arrive, past + point.picked_up, inspected)
-  }
-}
-
 fn judge(evidence: Evidence, load: [Name], points: [Checkpoint]) -> Clearance {
-  // A hive may travel just when it meets every rule at every stop, and the load clears just when
-  // all of its hives may travel.
-  claim every hive in load {
-    result.may_travel.has(hive) == every point in points { may_enter(evidence, hive, point) }
-  }
-
-  claim (result.verdict == :clear) == every hive in load { result.may_travel.has(hive) }
-  claim every hive in result.may_travel { load.has(hive) }
+  claim sorts_load(result, evidence, load, points)
+  claim plans_visits(result, evidence, points)
   claim if result.verdict == :clear { result.may_travel == load }
 
-  sum_up(load, points.map(point => test_stop(evidence, load, point)))
+  stops = points.map(point => test_stop(evidence, load, point))
+  clearance = sum_up(load, stops)
+  prove every hive in load {
+    every at, point in points {
+      is_barred(evidence, hive, point) == any finding in clearance.stops[at].findings {
+        finding.hive == hive and finding.inspect is none
+      }
+    }
+  }
+
+  prove every hive in load {
+    clearance.must_stay.has(hive) == any point in points { is_barred(evidence, hive, point) }
+  }
+
+  proof answering_findings_is_enough(clearance, evidence, points)
+  clearance
 }
 
 fn test_stop(evidence: Evidence, load: [Name], point: Checkpoint) -> StopResult {
@@ -114,6 +131,13 @@ fn test_stop(evidence: Evidence, load: [Name], point: Checkpoint) -> StopResult 
   }
 
   claim (result.verdict == :clear) == every hive in load { may_enter(evidence, hive, point) }
+
+  claim every finding in result.findings { is_finding(finding, evidence, point) }
+  claim every hive in load { reports_misses(result.findings, evidence, hive, point) }
+  claim every hive in load {
+    is_barred(evidence, hive, point)
+      == any finding in result.findings { finding.hive == hive and finding.inspect is none }
+  }
 
   findings = load.flat_map(hive => test_hive(evidence, hive, point))
   StopResult {
@@ -127,7 +151,11 @@ fn test_stop(evidence: Evidence, load: [Name], point: Checkpoint) -> StopResult 
 
 fn test_hive(evidence: Evidence, hive: Name, point: Checkpoint) -> List<Finding> {
   claim result.is_empty() == may_enter(evidence, hive, point)
-  claim every finding in result { finding.hive == hive }
+  claim every finding in result {
+    finding.hive == hive and is_finding(finding, evidence, point)
+  }
+
+  claim reports_misses(result, evidence, hive, point)
 
   history = (evidence.histories.of(hive) else panic("the load was checked")) + point.picked_up
   point.rules.filter_map(rule => {
@@ -140,28 +168,6 @@ fn test_hive(evidence: Evidence, hive: Name, point: Checkpoint) -> List<Finding>
 fn verdict_of(findings: [Finding]) -> Verdict {
   if findings.is_empty() { return :clear }
   if findings.any(finding => finding.inspect is none) { :refused } else { :needs_inspection }
-}
-
-spec fn answers(visit: Inspection, finding: Finding) -> Bool {
-  finding.inspect is some(window)
-    and inspections.meets(visit, Need { hive: finding.hive, hazard: finding.rule.hazard, window })
-}
-
-// Whether the visits answer every finding against these hives, and are for nothing else.
-spec fn plans_for(visits: [Inspection], hives: [Name], stops: [StopResult]) -> Bool {
-  is_enough = every stop in stops {
-    every finding in stop.findings {
-      not hives.has(finding.hive) or any visit in visits { answers(visit, finding) }
-    }
-  }
-
-  is_enough and every visit in visits {
-    not visit.hives.is_empty() and every hive in visit.hives {
-      hives.has(hive) and any stop in stops {
-        any finding in stop.findings { finding.hive == hive and answers(visit, finding) }
-      }
-    }
-  }
 }
 
 fn sum_up(load: [Name], take stops: List<StopResult>) -> Clearance {
@@ -188,6 +194,12 @@ fn sum_up(load: [Name], take stops: List<StopResult>) -> Clearance {
 
   claim (result.verdict == :clear) == every stop in old stops { stop.findings.is_empty() }
 
+  claim (result.verdict == :refused) == not result.must_stay.is_empty()
+  claim every hive in result.may_travel + result.travel_after_inspection + result.must_stay {
+    load.has(hive)
+  }
+
+  claim result.stops == old stops
   claim plans_for(result.inspections, result.travel_after_inspection, old stops)
 
   held = hives_where(stops, _ => true)
