@@ -54,7 +54,7 @@ pub fn along(apiary: Apiary, stops: [Stop]) -> List<Checkpoint> {
   points
 }
 
-fn Checkpoint.stay_until(self, last: Day) -> Stay {
+pub fn Checkpoint.stay_until(self, last: Day) -> Stay {
   claim result.site == @stop.site and result.region == @region
   claim result.first == @stop.arrive and result.last == last
 

@@ -11,7 +11,7 @@ import ./entry { Window }
 import ./exposure { Exposure }
 import ./history { Histories }
 import ./inspections { Inspection, Need }
-import ./records { Name, Route, Rule }
+import ./records { Certificate, Name, Route, Rule, Zone }
 
 pub type Verdict = clear | needs_inspection | refused
 
@@ -74,6 +74,32 @@ pub fn decide(apiary: Apiary, route: Route) -> Clearance fails Invalid {
     sorts_load(result, known, route.load, gates) and plans_visits(result, known, gates)
   }
 
+  // A hive with an exposure that counts travels only on its own certificate, dated after it.
+  claim if succeeds {
+    histories = Histories(apiary, route.stops[0].arrive)
+    gates = checkpoints.along(apiary, route.stops)
+    every hive in result.may_travel {
+      histories.of(hive) is some(past) and every gate in gates {
+        is_excused(apiary.records.certificates, hive, past + gate.picked_up, gate)
+      }
+    }
+  }
+
+  // If the load stands in a zone within a later stop's look-back, no hive may go as it is, and
+  // those that go at all are inspected between that day and the later stop.
+  claim if succeeds {
+    gates = checkpoints.along(apiary, route.stops)
+    every later, gate in gates {
+      every rule in gate.rules {
+        every day: Day {
+          if spoils_entry(gates, later, apiary.records.zones, rule, day) {
+            holds_load(result, rule.hazard, day, gate.stop.arrive)
+          }
+        }
+      }
+    }
+  }
+
   apiary.check_route(route)
   evidence = Evidence {
     histories: Histories(apiary, route.stops[0].arrive),
@@ -98,12 +124,40 @@ pub fn decide(apiary: Apiary, route: Route) -> Clearance fails Invalid {
     }
   }
 
+  prove every hive in clearance.may_travel {
+    every point in points {
+      evidence.histories.of(hive) is some(past)
+        and is_excused(apiary.records.certificates, hive, past + point.picked_up, point)
+    }
+  } by {
+    entry_needs_an_excuse(apiary.records.certificates, evidence, hive, point)
+  }
+
+  prove every _, date in evidence.inspected { date <= evidence.today }
+  prove every later, point in points {
+    every rule in point.rules {
+      every day: Day {
+        if spoils_entry(points, later, apiary.records.zones, rule, day) {
+          holds_load(clearance, rule.hazard, day, point.stop.arrive)
+        }
+      }
+    }
+  } by {
+    prove day >= evidence.today
+    prove any had in point.picked_up {
+      entry.counts(rule, point.stop.arrive, had) and had.last >= day
+    }
+
+    exposure_ahead_holds_load(clearance, evidence, route.load, points, point, rule, day)
+  }
+
   clearance
 }
 
 fn judge(evidence: Evidence, load: [Name], points: [Checkpoint]) -> Clearance {
   claim sorts_load(result, evidence, load, points)
   claim plans_visits(result, evidence, points)
+  claim points.is_empty() or every hive in load { evidence.histories.of(hive) is not none }
   claim if result.verdict == :clear { result.may_travel == load }
 
   stops = points.map(point => test_stop(evidence, load, point))

@@ -93,6 +93,53 @@ spec fn plans_visits(answer: Clearance, evidence: Evidence, points: [Checkpoint]
   }
 }
 
+// Whether each exposure that the stop counts was followed, after the wait, by a certificate.
+spec fn is_excused(
+  certificates: [Certificate],
+  hive: Name,
+  history: [Exposure],
+  point: Checkpoint,
+) -> Bool {
+  every rule in point.rules {
+    every had in history {
+      not entry.counts(rule, point.stop.arrive, had) or any issued in certificates {
+        rule.needs != :no_exposure
+          and issued.hives.has(hive)
+          and issued.hazards.has(rule.hazard)
+          and issued.date.number > had.last.number + rule.wait_days
+      }
+    }
+  }
+}
+
+// Whether an earlier stop is in a zone for the rule's hazard on `day`, within the rule's look-back.
+spec fn spoils_entry(
+  points: [Checkpoint],
+  later: Int,
+  zones: [Zone],
+  rule: Rule,
+  day: Day,
+) -> Bool {
+  0 <= later < points.size
+    and day.number >= points[later].stop.arrive.number - rule.look_back_days
+    and any at in 0..later {
+      stay = points[at].stay_until(points[at + 1].stop.arrive)
+      any zone in zones {
+        zone.hazard == rule.hazard and exposure.is_inside(stay, zone, day)
+      }
+    }
+}
+
+spec fn holds_load(answer: Clearance, hazard: Name, exposed: Day, arrive: Day) -> Bool {
+  answer.may_travel.is_empty() and every hive in answer.travel_after_inspection {
+    any visit in answer.inspections {
+      visit.hives.has(hive)
+        and visit.hazard == hazard
+        and exposed < visit.window.first <= visit.window.last <= arrive
+    }
+  }
+}
+
 // Whether the hive misses the rule, and is offered just the days when an inspection would help.
 spec fn is_finding(finding: Finding, evidence: Evidence, point: Checkpoint) -> Bool {
   point.rules.has(finding.rule)
