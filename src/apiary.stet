@@ -65,7 +65,7 @@ spec fn has_begun(hives: Map<Name, Hive>, name: Name, date: Day) -> Bool {
   hives.get(name) is some(hive) and hive.since.number <= date.number
 }
 
-spec fn has_parents_first(hives: [Hive]) -> Bool {
+pub spec fn has_parents_first(hives: [Hive]) -> Bool {
   every at, hive in hives {
     hive.split_from is none or any earlier in 0..at { hive.split_from == hives[earlier].id }
   }

@@ -1,11 +1,13 @@
 // Works out what each hive has been exposed to. Certificates play no part in this.
 pub module
 
-import ./apiary { Apiary }
+part terms/history
+
+import ./apiary { Apiary, has_parents_first }
 import ./calendar { Day }
 import ./exposure { Exposure, Source, Stay }
 import ./pools { Split, Work }
-import ./records { Hive, Name }
+import ./records { Hive, Name, Swap }
 
 pub type Histories { by_hive: Map<Name, List<Exposure>> }
 
@@ -29,14 +31,39 @@ pub fn Histories.new(apiary: Apiary, through: Day) -> Histories {
 pub fn Histories.of(self, hive: Name) -> [Exposure]? { try @by_hive.get(hive) }
 
 fn work_by_day(apiary: Apiary) -> Map<Day, Work> {
-  var days = Map<Day, Work>()
-  for _, hive in apiary.hives {
-    parent = hive.split_from else continue
-    days.get_or_insert(hive.since, Work {}).splits.push(Split { parent, child: hive.id })
+  claim every day, work in result { is_on_record(work, day, apiary) }
+  claim every hive in apiary.records.hives { has_split(result, hive) }
+  claim every swap in apiary.records.swaps { has_swap(result, swap) }
+
+  var days = splits_by_day(apiary.hives.values())
+  for at, swap in apiary.records.swaps {
+    invariant every day, work in days { is_on_record(work, day, apiary) }
+    invariant every hive in apiary.records.hives { has_split(days, hive) }
+    invariant every done in apiary.records.swaps[..at] { has_swap(days, done) }
+
+    days.get_or_insert(swap.date, Work {}).swaps.push(swap.hives)
   }
 
-  for swap in apiary.records.swaps {
-    days.get_or_insert(swap.date, Work {}).swaps.push(swap.hives)
+  days
+}
+
+fn splits_by_day(hives: [Hive]) -> Map<Day, Work> {
+  proved require has_parents_first(hives), hives.all_distinct(hive => hive.id)
+  claim every day, work in result { has_only_splits_of(work, day, hives) }
+  claim every hive in hives { has_split(result, hive) }
+
+  var days = Map<Day, Work>()
+  for at, hive in hives {
+    invariant every day, work in days { has_only_splits_of(work, day, hives[..at]) }
+    invariant every done in hives[..at] { has_split(days, done) }
+
+    parent = hive.split_from else continue
+    prove every earlier in 0..at + 1 { hives[earlier].split_from != hive.id }
+    prove every _, work in days {
+      every split in work.splits { split.parent != hive.id }
+    }
+
+    days.get_or_insert(hive.since, Work {}).splits.push(Split { parent, child: hive.id })
   }
 
   days
