@@ -58,7 +58,9 @@ spec fn is_site(records: Records, site: Name) -> Bool {
 }
 
 spec fn is_event(records: Records, hives: Map<Name, Hive>, names: [Name], date: Day) -> Bool {
-  date.number <= records.as_of.number and every name in names { has_begun(hives, name, date) }
+  date.number <= records.as_of.number
+    and names.all_distinct(name => name)
+    and every name in names { has_begun(hives, name, date) }
 }
 
 spec fn has_begun(hives: Map<Name, Hive>, name: Name, date: Day) -> Bool {

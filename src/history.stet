@@ -7,7 +7,7 @@ import ./apiary { Apiary, has_parents_first }
 import ./calendar { Day }
 import ./exposure { Exposure, Source, Stay }
 import ./pools { Split, Work }
-import ./records { Hive, Name, Swap }
+import ./records { Hive, Move, Name, Records, Swap }
 
 pub type Histories { by_hive: Map<Name, List<Exposure>> }
 
@@ -105,30 +105,70 @@ fn Histories.share(edit self, pool: [Name], day: Day) {
 data Arrival { site: Name, date: Day }
 
 fn from_locations(apiary: Apiary, through: Day) -> Map<Name, List<Exposure>> {
-  var arrivals = Map.of(apiary.records.hives, hive => (hive.id, List<Arrival>()))
-
-  // The sort is stable, so a hive's moves on one day stay in the order that they're listed.
-  for move in apiary.records.moves.sorted_by(move => move.date) {
-    for hive in move.hives {
-      arrivals[hive].push(Arrival { site: move.site, date: move.date })
-    }
+  claim every hive in apiary.records.hives {
+    result.get(hive.id) is some(history)
+      and has_own_exposures(history, apiary.records, hive, through)
+      and every had in history { is_own_exposure(had, apiary.records, hive, through) }
   }
 
+  arrivals = arrivals_by_hive(apiary)
   Map.of(
     apiary.records.hives,
     hive => (hive.id, from_standing(apiary, hive, arrivals[hive.id], through)),
   )
 }
 
+fn by_date(moves: [Move]) -> List<Move> {
+  claim is_permutation(result, moves)
+  claim every at in 1..result.size { result[at - 1].date <= result[at].date }
+
+  // The sort is stable, so a hive's moves on one day stay in the order that they're listed.
+  moves.sorted_by(move => move.date)
+}
+
+fn arrivals_by_hive(apiary: Apiary) -> Map<Name, List<Arrival>> {
+  claim every hive, found in result { found == moves_of(apiary.records, hive) }
+
+  var arrivals = Map.of(apiary.records.hives, hive => (hive.id, List<Arrival>()))
+  moves = by_date(apiary.records.moves)
+  for done, move in moves {
+    invariant every hive, found in arrivals { found == arrivals_in(moves[..done], hive) }
+
+    prove move.hives.all_distinct(name => name)
+    for at, hive in move.hives {
+      invariant every other, found in arrivals {
+        found == arrivals_in(moves[..done + if move.hives[..at].has(other) { 1 } else { 0 }], other)
+      }
+
+      arrivals[hive].push(Arrival { site: move.site, date: move.date })
+    }
+  }
+
+  arrivals
+}
+
 fn from_standing(apiary: Apiary, hive: Hive, moves: [Arrival], through: Day) -> List<Exposure> {
+  claim if moves == moves_of(apiary.records, hive.id) {
+    has_own_exposures(result, apiary.records, hive, through)
+      and every had in result { is_own_exposure(had, apiary.records, hive, through) }
+  }
+
   var exposures = List<Exposure>()
   if hive.split_from is none { exposures.push(exposure.before_records(hive.since)) }
 
   arrivals = [Arrival { site: hive.site, date: hive.since }] + moves
   for at, arrival in arrivals {
+    invariant hive.split_from is not none or exposures.has(unrecorded_past(hive))
+    invariant every done in 0..at { has_stay(exposures, apiary.records, arrivals, done, through) }
+    invariant every had in exposures {
+      (hive.split_from is none and had == unrecorded_past(hive))
+        or any done in 0..arrivals.size { is_of_stay(had, apiary.records, arrivals, done, through) }
+    }
+
     last = arrivals.get(at + 1)?.date else through
     region = apiary.region_of(arrival.site).id
     stay = Stay { site: arrival.site, region, first: arrival.date, last }
+    prove stay == stay_at(arrivals, at, region, through)
     exposures.append(stay.exposures(apiary.records.zones))
   }
 

@@ -125,3 +125,7 @@ test "if both halves swap on the day of a split, each exposes the other" {
   expect summary(records, "A") == ["Z 20-30", "Z 40-40 from D (30)"]
   expect summary(records, "D") == ["Z 20-30 as A", "Z 40-40 from A (30)"]
 }
+
+test "a hive ends a day at the last site that's listed for it" {
+  expect summary(after_moves(marsh_visit("A", 20, 20).reversed()), "A") == ["Z 20-100"]
+}
