@@ -1,12 +1,12 @@
 // Works out what each hive has been exposed to. Certificates play no part in this.
 pub module
 
-part terms/history
+part terms/history, proofs/history
 
 import ./apiary { Apiary, has_parents_first }
 import ./calendar { Day }
 import ./exposure { Exposure, Source, Stay }
-import ./pools { Split, Work }
+import ./pools { Schedule, Split, Work }
 import ./records { Hive, Move, Name, Records, Swap }
 
 pub type Histories { by_hive: Map<Name, List<Exposure>> }
@@ -18,10 +18,7 @@ pub fn Histories.new(apiary: Apiary, through: Day) -> Histories {
 
   var histories = Histories { by_hive: from_locations(apiary, through) }
   for entry in work_by_day(apiary).entry_list().sorted_by(entry => entry.key) {
-    schedule = entry.value.schedule()
-    for split in schedule.early_splits { histories.inherit(split, entry.key) }
-    for pool in schedule.pools { histories.share(pool, entry.key) }
-    for split in schedule.late_splits { histories.inherit(split, entry.key) }
+    histories.work_through(entry.value, entry.key)
   }
 
   histories
@@ -69,9 +66,70 @@ fn splits_by_day(hives: [Hive]) -> Map<Day, Work> {
   days
 }
 
+fn Histories.work_through(edit self, work: Work, day: Day) {
+  proved require pools.is_by_descent(work.splits)
+  claim @extends(old self) and @keeps_work(work, day)
+  claim if (old self).has_frames_only_before(day.number) {
+    @adds_only(old self, work, day) and @has_frames_only_before(day.number + 1)
+  }
+
+  schedule = work.schedule()
+  @inherit_all(schedule.early_splits, day)
+  spec morning = self
+  @share_all(schedule.pools, day)
+  spec evening = self
+  @inherit_all(schedule.late_splits, day)
+
+  spec stages = Stages { start: old self, morning, evening, end: self }
+  proof day_keeps_swaps(stages, schedule, work, day)
+  proof day_keeps_splits(stages, schedule, work, day)
+  prove if (old self).has_frames_only_before(day.number) {
+    @adds_only(old self, work, day) and @has_frames_only_before(day.number + 1)
+  } by {
+    day_invents_nothing(stages, schedule, work, day)
+  }
+}
+
+fn Histories.inherit_all(edit self, splits: [Split], day: Day) {
+  proved require pools.is_by_descent(splits)
+  claim @follows_splits(old self, splits, day)
+  claim every limit: Int {
+    if (old self).has_frames_only_before(limit) { @has_frames_only_before(limit) }
+  }
+
+  for at, split in splits {
+    invariant @follows_splits(old self, splits[..at], day)
+    invariant every limit: Int {
+      if (old self).has_frames_only_before(limit) { @has_frames_only_before(limit) }
+    }
+
+    spec earlier = self
+    @inherit(split, day)
+    proof one_more_split(old self, earlier, self, splits, at, day)
+  }
+}
+
 fn Histories.inherit(edit self, split: Split, day: Day) {
+  claim @follows_split(old self, split, day)
+  claim every limit: Int {
+    if (old self).has_frames_only_before(limit) { @has_frames_only_before(limit) }
+  }
+
   inherited = exposure.inherited(@by_hive[split.parent], split.parent, day)
   @by_hive[split.child].append(inherited)
+}
+
+fn Histories.share_all(edit self, groups: [List<Name>], day: Day) {
+  proved require pools.are_apart(groups)
+  claim @follows_pools(old self, groups, day)
+
+  for at, pool in groups {
+    invariant @follows_pools(old self, groups[..at], day)
+
+    spec earlier = self
+    @share(pool, day)
+    proof one_more_pool(old self, earlier, self, groups, at, day)
+  }
 }
 
 data Carrier { hive: Name, contact: Day }
@@ -79,27 +137,131 @@ data Carrier { hive: Name, contact: Day }
 // Exposes each hive of the pool to what the others carry. What it alone carries doesn't come back
 // to it, or a swap with a clean hive would undo its certificate.
 fn Histories.share(edit self, pool: [Name], day: Day) {
-  var by_source = Map<Source, List<Carrier>>()
-  for hive in pool {
-    for source, contact in exposure.carried(@by_hive[hive], day) {
-      by_source.get_or_insert(source, []).push(Carrier { hive, contact })
+  claim @follows_pool(old self, pool, day)
+
+  by_source = @carriers_by_source(pool, day)
+  for source, carriers in by_source {
+    invariant @extends(old self) and @differs_only_in(old self, pool)
+    invariant every hive in pool { takes_only_frames(@past(hive), old self, hive, pool, day) }
+    invariant every done, givers in by_source {
+      _rest.has(done) or every hive in pool { has_from_each(@past(hive), hive, done, givers, day) }
+    }
+
+    spec earlier = self
+    @spread(source, carriers, pool, day)
+    prove every carrier in carriers { (old self).is_carrier(carrier, source, pool, day) }
+    prove every done, givers in by_source {
+      every hive in pool {
+        if has_from_each(earlier.past(hive), hive, done, givers, day) {
+          has_from_each(@past(hive), hive, done, givers, day)
+        }
+      }
     }
   }
 
-  for source, carriers in by_source {
-    // Every rule that counts an earlier contact counts the latest too, so that one is enough.
-    latest_first = carriers.sorted_by(carrier => -carrier.contact.number)
-    for hive in pool {
-      from = latest_first.first_where(carrier => carrier.hive != hive) else continue
-      @by_hive[hive].push(Exposure {
-        source,
-        first: day,
-        last: day,
-        contact: from.contact,
-        frames_from: from.hive,
-      })
+  prove every hive in pool { takes_all_frames(@past(hive), old self, hive, pool, day) } by {
+    prove every done, givers in by_source { has_from_each(@past(hive), hive, done, givers, day) }
+  }
+}
+
+fn Histories.carriers_by_source(self, pool: [Name], day: Day) -> Map<Source, List<Carrier>> {
+  claim every hive in pool {
+    every had in @past(hive) {
+      had.first > day
+        or lists_carrier(result, had.source, hive, min(had.contact.number, day.number))
     }
   }
+
+  claim every source, carriers in result {
+    every carrier in carriers { @is_carrier(carrier, source, pool, day) }
+  }
+
+  var by_source = Map<Source, List<Carrier>>()
+  for at, hive in pool {
+    invariant every done in pool[..at] {
+      every had in @past(done) {
+        had.first > day
+          or lists_carrier(by_source, had.source, done, min(had.contact.number, day.number))
+      }
+    }
+
+    invariant every source, carriers in by_source {
+      every carrier in carriers { @is_carrier(carrier, source, pool, day) }
+    }
+
+    carried = exposure.carried(@by_hive[hive], day)
+    add_carrier(edit by_source, hive, carried)
+    prove @past(hive) == @by_hive[hive]
+    prove every had in @past(hive) {
+      had.first > day
+        or lists_carrier(by_source, had.source, hive, min(had.contact.number, day.number))
+    }
+  }
+
+  by_source
+}
+
+fn add_carrier(edit by_source: Map<Source, List<Carrier>>, hive: Name, carried: Map<Source, Day>) {
+  claim every source: Source {
+    every carrier: Carrier {
+      (by_source.get(source) else []).has(carrier)
+        == (((old by_source).get(source) else []).has(carrier)
+          or (carrier.hive == hive and carried.get(source) == carrier.contact))
+    }
+  }
+
+  claim every source, contact in carried {
+    (by_source.get(source) else []).has(Carrier { hive, contact })
+  }
+
+  for source, contact in carried {
+    invariant every done: Source {
+      every carrier: Carrier {
+        (by_source.get(done) else []).has(carrier)
+          == (((old by_source).get(done) else []).has(carrier)
+            or (carrier.hive == hive
+              and carried.get(done) == carrier.contact
+              and not _rest.has(done)))
+      }
+    }
+
+    by_source.get_or_insert(source, []).push(Carrier { hive, contact })
+  }
+}
+
+fn Histories.spread(edit self, source: Source, carriers: [Carrier], pool: [Name], day: Day) {
+  claim @extends(old self) and @differs_only_in(old self, pool)
+  claim @adds_only_from(old self, source, carriers, day)
+  claim every hive in pool { has_from_each(@past(hive), hive, source, carriers, day) }
+
+  // Every rule that counts an earlier contact counts the latest too, so that one is enough.
+  latest_first = carriers.sorted_by(carrier => -carrier.contact.number)
+  for at, hive in pool {
+    invariant @extends(old self) and @differs_only_in(old self, pool)
+    invariant @adds_only_from(old self, source, carriers, day)
+    invariant every done in pool[..at] { has_from_each(@past(done), done, source, carriers, day) }
+
+    from = latest_first.first_where(carrier => carrier.hive != hive) else continue
+    prove carriers.has(from)
+    prove every other in carriers {
+      other.hive == hive or other.contact.number <= from.contact.number
+    }
+
+    @add(hive, Exposure {
+      source,
+      first: day,
+      last: day,
+      contact: from.contact,
+      frames_from: from.hive,
+    })
+  }
+}
+
+fn Histories.add(edit self, hive: Name, take got: Exposure) {
+  claim @past(hive) == (old self).past(hive) + [old got]
+  claim @extends(old self) and @differs_only_in(old self, [hive])
+
+  @by_hive[hive].push(got)
 }
 
 data Arrival { site: Name, date: Day }

@@ -95,3 +95,103 @@ spec fn has_split(days: Map<Day, Work>, hive: Hive) -> Bool {
 spec fn has_swap(days: Map<Day, Work>, swap: Swap) -> Bool {
   days.get(swap.date) is some(work) and work.swaps.has(swap.hives)
 }
+
+pub spec fn Histories.past(self, hive: Name) -> [Exposure] {
+  opaque
+  @by_hive.get(hive) else []
+}
+
+spec fn Histories.extends(self, earlier: Histories) -> Bool {
+  every hive: Name {
+    every had in earlier.past(hive) { @past(hive).has(had) }
+  }
+}
+
+// Whether a swap or a split on `day` has to pass the exposure to `taker`. It doesn't if it came
+// from there that same day.
+spec fn is_owed(had: Exposure, taker: Name, day: Day) -> Bool {
+  had.first.number < day.number or (had.first == day and had.frames_from != taker)
+}
+
+// Whether the source reached the hive on `day`, with a last contact no earlier than `contact`.
+spec fn has_fresh(history: [Exposure], source: Source, contact: Int, day: Day) -> Bool {
+  any got in history {
+    got.source == source and got.first == day and got.last == day and got.contact.number >= contact
+  }
+}
+
+spec fn Histories.passes_frames(self, giver: Name, taker: Name, day: Day) -> Bool {
+  every had in @past(giver) {
+    not is_owed(had, taker, day)
+      or has_fresh(@past(taker), had.source, min(had.contact.number, day.number), day)
+  }
+}
+
+spec fn Histories.keeps_swap(self, hives: [Name], day: Day) -> Bool {
+  every giver in hives {
+    every taker in hives { giver == taker or @passes_frames(giver, taker, day) }
+  }
+}
+
+// Whether the history has the exposure, as far as it had got by `day`.
+spec fn has_up_to(history: [Exposure], had: Exposure, day: Day) -> Bool {
+  any got in history {
+    got.source == had.source
+      and got.first == had.first
+      and got.last.number == min(had.last.number, day.number)
+      and got.contact.number >= min(had.contact.number, day.number)
+  }
+}
+
+spec fn Histories.keeps_split(self, split: Split, day: Day) -> Bool {
+  every had in @past(split.parent) {
+    not is_owed(had, split.child, day) or has_up_to(@past(split.child), had, day)
+  }
+}
+
+spec fn Histories.keeps_work(self, work: Work, day: Day) -> Bool {
+  opaque
+  (every hives in work.swaps { @keeps_swap(hives, day) })
+    and every split in work.splits { @keeps_split(split, day) }
+}
+
+spec fn Histories.is_from_parent(self, got: Exposure, parent: Name, day: Day) -> Bool {
+  any had in @past(parent) { exposure.is_inherited(had, parent, day, got) }
+}
+
+// The carrier has to have had it before that day's swaps, so two hives can't just blame each other.
+spec fn Histories.is_from_carrier(self, got: Exposure, carrier: Name) -> Bool {
+  got.first == got.last and got.inherited_from is none and any had in @past(carrier) {
+    had.source == got.source
+      and (had.first.number < got.first.number
+        or (had.first == got.first and had.frames_from is none))
+      and got.contact.number == min(had.contact.number, got.first.number)
+  }
+}
+
+spec fn Histories.is_from_work(self, got: Exposure, hive: Name, work: Work, day: Day) -> Bool {
+  (any split in work.splits {
+    split.child == hive and @is_from_parent(got, split.parent, day)
+  })
+    or (got.frames_from is some(carrier)
+      and carrier != hive
+      and got.first == day
+      and work.connects(carrier, hive)
+      and @is_from_carrier(got, carrier))
+}
+
+spec fn Histories.adds_only(self, earlier: Histories, work: Work, day: Day) -> Bool {
+  opaque
+  every hive: Name {
+    every got in @past(hive) {
+      earlier.past(hive).has(got) or @is_from_work(got, hive, work, day)
+    }
+  }
+}
+
+spec fn Histories.has_frames_only_before(self, limit: Int) -> Bool {
+  opaque
+  every hive: Name {
+    every had in @past(hive) { had.frames_from is none or had.first.number < limit }
+  }
+}
