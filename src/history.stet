@@ -16,16 +16,76 @@ pub type Histories { by_hive: Map<Name, List<Exposure>> }
 pub fn Histories.new(apiary: Apiary, through: Day) -> Histories {
   require through >= apiary.records.as_of
 
+  // No exposure is lost. A hive has what it met where it stood,
+  claim every hive in apiary.records.hives {
+    has_own_exposures(result.past(hive.id), apiary.records, hive, through)
+  }
+
+  // what its parent carried up to the split,
+  claim every hive in apiary.records.hives {
+    if hive.split_from is some(parent) {
+      result.keeps_split(Split { parent, child: hive.id }, hive.since)
+    }
+  }
+
+  // and what each hive that it swapped frames with carried by then.
+  claim every swap in apiary.records.swaps { result.keeps_swap(swap.hives, swap.date) }
+
+  // No exposure is invented.
+  claim result.is_explained(apiary.records, through)
+
   var histories = Histories { by_hive: from_locations(apiary, through) }
-  for entry in work_by_day(apiary).entry_list().sorted_by(entry => entry.key) {
-    histories.work_through(entry.value, entry.key)
+  spec start = histories
+  by_day = work_by_day(apiary)
+  days = in_order(by_day)
+  prove every limit: Int { histories.has_frames_only_before(limit) }
+  for at, day in days {
+    invariant histories.extends(start) and histories.is_explained(apiary.records, through)
+    invariant every done in 0..at { histories.keeps_work(by_day[days[done]], days[done]) }
+    invariant at == days.size or histories.has_frames_only_before(days[at].number)
+
+    spec earlier = histories
+    work = by_day[day]
+    histories.work_through(work, day)
+    proof work_is_explained(earlier, histories, apiary, work, day, through)
+    prove every done in 0..at { histories.keeps_work(by_day[days[done]], days[done]) } by {
+      later_work_undoes_nothing(
+        earlier,
+        histories,
+        apiary,
+        by_day[days[done]],
+        days[done],
+        work,
+        day,
+      )
+    }
+  }
+
+  prove every day, work in by_day { histories.keeps_work(work, day) }
+  prove every hive in apiary.records.hives {
+    has_own_exposures(histories.past(hive.id), apiary.records, hive, through)
+  } by {
+    own_exposures_stay(start.past(hive.id), histories.past(hive.id), apiary.records, hive, through)
   }
 
   histories
 }
 
 // Returns none if there's no such hive.
-pub fn Histories.of(self, hive: Name) -> [Exposure]? { try @by_hive.get(hive) }
+pub fn Histories.of(self, hive: Name) -> [Exposure]? {
+  claim (result else []) == @past(hive)
+
+  try @by_hive.get(hive)
+}
+
+fn in_order(by_day: Map<Day, Work>) -> List<Day> {
+  claim every day: Day { result.has(day) == by_day.has(day) }
+  claim every later, day in result {
+    every at in 0..later { result[at].number < day.number }
+  }
+
+  by_day.keys().sorted_by(day => day.number)
+}
 
 fn work_by_day(apiary: Apiary) -> Map<Day, Work> {
   claim every day, work in result { is_on_record(work, day, apiary) }
@@ -271,6 +331,10 @@ fn from_locations(apiary: Apiary, through: Day) -> Map<Name, List<Exposure>> {
     result.get(hive.id) is some(history)
       and has_own_exposures(history, apiary.records, hive, through)
       and every had in history { is_own_exposure(had, apiary.records, hive, through) }
+  }
+
+  claim every _, history in result {
+    every had in history { had.frames_from is none }
   }
 
   arrivals = arrivals_by_hive(apiary)

@@ -339,3 +339,103 @@ proof fn additions_add_up(
     now.extends(earlier)
   claim now.adds_only(start, work, day)
 }
+
+proof fn own_exposures_stay(
+  earlier: [Exposure],
+  now: [Exposure],
+  records: Records,
+  hive: Hive,
+  through: Day,
+) {
+  require has_own_exposures(earlier, records, hive, through), every had in earlier { now.has(had) }
+  claim has_own_exposures(now, records, hive, through)
+
+  prove every stay: Stay {
+    if exposure.accounts_for(earlier, stay, records.zones) {
+      exposure.accounts_for(now, stay, records.zones)
+    }
+  }
+}
+
+// A later day only adds older exposures to new colonies, which can't have been in earlier work.
+proof fn later_work_undoes_nothing(
+  earlier: Histories,
+  now: Histories,
+  apiary: Apiary,
+  done: Work,
+  done_on: Day,
+  work: Work,
+  day: Day,
+) {
+  require is_on_record(done, done_on, apiary),
+    is_on_record(work, day, apiary),
+    done_on.number < day.number
+  require earlier.keeps_work(done, done_on), now.extends(earlier), now.adds_only(earlier, work, day)
+  claim now.keeps_work(done, done_on)
+
+  prove every name, hive in apiary.hives {
+    if hive.since.number <= done_on.number { now.is_settled(earlier, name, done_on) }
+  }
+
+  prove every split in done.splits { now.keeps_split(split, done_on) } by {
+    split_stays_kept(earlier, now, split, done_on)
+  }
+
+  prove every hives in done.swaps {
+    every giver in hives {
+      every taker in hives {
+        if giver != taker { now.passes_frames(giver, taker, done_on) }
+      }
+    }
+  } by {
+    frames_stay_passed(earlier, now, giver, taker, done_on)
+  }
+}
+
+proof fn connection_is_on_record(apiary: Apiary, work: Work, day: Day, one: Name, other: Name) {
+  require is_on_record(work, day, apiary), work.connects(one, other)
+  claim are_connected(apiary.records, day, one, other)
+
+  prove every group: List<Name> {
+    if is_fenced(group, apiary.records, day) { work.stays_inside(group) }
+  }
+}
+
+proof fn work_is_explained(
+  earlier: Histories,
+  now: Histories,
+  apiary: Apiary,
+  work: Work,
+  day: Day,
+  through: Day,
+) {
+  require earlier.is_explained(apiary.records, through), is_on_record(work, day, apiary)
+  require now.extends(earlier), now.adds_only(earlier, work, day)
+  claim now.is_explained(apiary.records, through)
+
+  prove every hive in apiary.records.hives {
+    every got in now.past(hive.id) { now.explains(got, apiary.records, hive, through) }
+  } by {
+    exposure_is_explained(earlier, now, apiary, work, day, through, hive, got)
+  }
+}
+
+proof fn exposure_is_explained(
+  earlier: Histories,
+  now: Histories,
+  apiary: Apiary,
+  work: Work,
+  day: Day,
+  through: Day,
+  hive: Hive,
+  got: Exposure,
+) {
+  require now.extends(earlier), is_on_record(work, day, apiary), apiary.records.hives.has(hive)
+  require earlier.explains(got, apiary.records, hive, through)
+    or now.is_from_work(got, hive.id, work, day)
+  claim now.explains(got, apiary.records, hive, through)
+
+  if got.frames_from is some(carrier) and work.connects(carrier, hive.id) {
+    connection_is_on_record(apiary, work, day, carrier, hive.id)
+  }
+}

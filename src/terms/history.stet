@@ -195,3 +195,41 @@ spec fn Histories.has_frames_only_before(self, limit: Int) -> Bool {
     every had in @past(hive) { had.frames_from is none or had.first.number < limit }
   }
 }
+
+// Whether the records have a chain of swaps and splits on `day` from one hive to the other.
+spec fn are_connected(records: Records, day: Day, one: Name, other: Name) -> Bool {
+  opaque
+  every group: List<Name> {
+    not is_fenced(group, records, day) or group.has(one) == group.has(other)
+  }
+}
+
+// Whether no swap or split on `day` has hives both inside the group and outside it.
+spec fn is_fenced(group: [Name], records: Records, day: Day) -> Bool {
+  (every swap in records.swaps { swap.date != day or pools.has_all_or_none(group, swap.hives) })
+    and every hive in records.hives {
+      hive.since != day or group.has(hive.split_from else hive.id) == group.has(hive.id)
+    }
+}
+
+spec fn Histories.explains(
+  self,
+  got: Exposure,
+  records: Records,
+  hive: Hive,
+  through: Day,
+) -> Bool {
+  is_own_exposure(got, records, hive, through)
+    or (hive.split_from is some(parent) and @is_from_parent(got, parent, hive.since))
+    or (got.frames_from is some(carrier)
+      and carrier != hive.id
+      and are_connected(records, got.first, carrier, hive.id)
+      and @is_from_carrier(got, carrier))
+}
+
+spec fn Histories.is_explained(self, records: Records, through: Day) -> Bool {
+  opaque
+  every hive in records.hives {
+    every got in @past(hive.id) { @explains(got, records, hive, through) }
+  }
+}
