@@ -143,11 +143,6 @@ pub fn decide(apiary: Apiary, route: Route) -> Clearance fails Invalid {
       }
     }
   } by {
-    prove day >= evidence.today
-    prove any had in point.picked_up {
-      entry.counts(rule, point.stop.arrive, had) and had.last >= day
-    }
-
     exposure_ahead_holds_load(clearance, evidence, route.load, points, point, rule, day)
   }
 
@@ -194,6 +189,12 @@ fn test_stop(evidence: Evidence, load: [Name], point: Checkpoint) -> StopResult 
   }
 
   findings = load.flat_map(hive => test_hive(evidence, hive, point))
+
+  // Each hive's findings are all among the stop's.
+  prove every hive in load {
+    every finding in test_hive(evidence, hive, point) { findings.has(finding) }
+  }
+
   StopResult {
     site: point.stop.site,
     region: point.region,

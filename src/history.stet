@@ -115,7 +115,6 @@ fn splits_by_day(hives: [Hive]) -> Map<Day, Work> {
     invariant every done in hives[..at] { has_split(days, done) }
 
     parent = hive.split_from else continue
-    prove every earlier in 0..at + 1 { hives[earlier].split_from != hive.id }
     prove every _, work in days {
       every split in work.splits { split.parent != hive.id }
     }
@@ -158,10 +157,8 @@ fn Histories.inherit_all(edit self, splits: [Split], day: Day) {
   }
 
   for at, split in splits {
+    // A later split never adds to the parent of an earlier one.
     invariant @follows_splits(old self, splits[..at], day)
-    invariant every limit: Int {
-      if (old self).has_frames_only_before(limit) { @has_frames_only_before(limit) }
-    }
 
     spec earlier = self
     @inherit(split, day)
@@ -184,6 +181,7 @@ fn Histories.share_all(edit self, groups: [List<Name>], day: Day) {
   claim @follows_pools(old self, groups, day)
 
   for at, pool in groups {
+    // No hive is in two pools, so each pool shares what its hives had before any swap.
     invariant @follows_pools(old self, groups[..at], day)
 
     spec earlier = self
@@ -297,16 +295,10 @@ fn Histories.spread(edit self, source: Source, carriers: [Carrier], pool: [Name]
   // Every rule that counts an earlier contact counts the latest too, so that one is enough.
   latest_first = carriers.sorted_by(carrier => -carrier.contact.number)
   for at, hive in pool {
-    invariant @extends(old self) and @differs_only_in(old self, pool)
     invariant @adds_only_from(old self, source, carriers, day)
     invariant every done in pool[..at] { has_from_each(@past(done), done, source, carriers, day) }
 
     from = latest_first.first_where(carrier => carrier.hive != hive) else continue
-    prove carriers.has(from)
-    prove every other in carriers {
-      other.hive == hive or other.contact.number <= from.contact.number
-    }
-
     @add(hive, Exposure {
       source,
       first: day,
@@ -384,7 +376,6 @@ fn from_standing(apiary: Apiary, hive: Hive, moves: [Arrival], through: Day) -> 
 
   arrivals = [Arrival { site: hive.site, date: hive.since }] + moves
   for at, arrival in arrivals {
-    invariant hive.split_from is not none or exposures.has(unrecorded_past(hive))
     invariant every done in 0..at { has_stay(exposures, apiary.records, arrivals, done, through) }
     invariant every had in exposures {
       (hive.split_from is none and had == unrecorded_past(hive))

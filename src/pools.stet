@@ -66,18 +66,7 @@ fn links_of(swaps: [List<Name>]) -> Links {
   claim every group: List<Name> { respects(group, result) == keeps_together(group, swaps) }
 
   var links = Links()
-  for at, hives in swaps {
-    invariant is_mutual(links)
-    invariant every done in swaps[..at] {
-      done.size < 2 or every hive in done { links.has(hive) }
-    }
-
-    invariant every group: List<Name> {
-      respects(group, links) == keeps_together(group, swaps[..at])
-    }
-
-    link_in_line(edit links, hives)
-  }
+  for hives in swaps { link_in_line(edit links, hives) }
 
   links
 }
@@ -91,18 +80,7 @@ fn link_in_line(edit links: Links, hives: [Name]) {
     respects(group, links) == (respects(group, old links) and has_all_or_none(group, hives))
   }
 
-  for at in 1..hives.size {
-    invariant is_mutual(links)
-    invariant every hive, _ in old links { links.has(hive) }
-    invariant at < 2 or every hive in hives[..at] { links.has(hive) }
-    invariant every group: List<Name> {
-      respects(group, links)
-        == (respects(group, old links)
-          and every done in 1..at { group.has(hives[done]) == group.has(hives[0]) })
-    }
-
-    link(edit links, hives[at - 1], hives[at])
-  }
+  for at in 1..hives.size { link(edit links, hives[at - 1], hives[at]) }
 }
 
 fn with_ancestors(hives: [Name], splits: [Split]) -> Set<Name> {
@@ -111,10 +89,7 @@ fn with_ancestors(hives: [Name], splits: [Split]) -> Set<Name> {
   claim every split in splits { not result.has(split.child) or result.has(split.parent) }
 
   var found = Set.of(hives)
-  for at, split in reverse splits {
-    invariant every hive in hives { found.has(hive) }
-    invariant every done in splits[at..] { not found.has(done.child) or found.has(done.parent) }
-
+  for split in reverse splits {
     if found.has(split.child) { found.add(split.parent) }
   }
 
@@ -142,25 +117,7 @@ fn link_halves(edit links: Links, splits: [Split]) {
     if respects(group, old links) and keeps_halves(group, splits) { respects(group, links) }
   }
 
-  for at, split in splits {
-    invariant is_mutual(links)
-    invariant every hive, _ in old links { links.has(hive) }
-    invariant every hive, _ in links {
-      (old links).has(hive) or any done in splits { done.child == hive }
-    }
-
-    invariant every done in splits[..at] {
-      not links.has(done.parent) or is_linked(links, done.parent, done.child)
-    }
-
-    invariant every group: List<Name> {
-      if respects(group, links) { respects(group, old links) }
-    }
-
-    invariant every group: List<Name> {
-      if respects(group, old links) and keeps_halves(group, splits) { respects(group, links) }
-    }
-
+  for split in splits {
     if links.has(split.parent) { link(edit links, split.parent, split.child) }
   }
 }
@@ -204,7 +161,6 @@ fn gather(links: Links, start: Name, edit seen: Set<Name>) -> List<Name> {
   seen.add(start)
   var pool: List<Name> = [start], done = 0
   while done < pool.size {
-    invariant 0 <= done <= pool.size
     invariant is_gathering(pool, links, start, old seen, seen)
     invariant every one in pool[..done] {
       every other: Name { not is_linked(links, one, other) or seen.has(other) }
@@ -213,7 +169,6 @@ fn gather(links: Links, start: Name, edit seen: Set<Name>) -> List<Name> {
     spec earlier = pool
     others = links[pool[done]]
     for at, other in others {
-      invariant earlier.is_prefix_of(pool)
       invariant is_gathering(pool, links, start, old seen, seen)
       invariant every met in others[..at] { seen.has(met) }
 

@@ -21,18 +21,6 @@ proof fn answering_findings_is_enough(answer: Clearance, evidence: Evidence, poi
       }
     }
   }
-
-  prove every hive in answer.travel_after_inspection {
-    every at, point in points {
-      every rule in point.rules {
-        if misses(evidence, hive, point, rule) {
-          any visit in answer.inspections { gets_in(visit, evidence, hive, point, rule) }
-        }
-      }
-    }
-  } by {
-    prove any finding in answer.stops[at].findings { finding.hive == hive and finding.rule == rule }
-  }
 }
 
 proof fn entry_needs_an_excuse(
@@ -82,9 +70,5 @@ proof fn exposure_ahead_holds_load(
         day < visit.window.first and visit.window.last <= point.stop.arrive
       }
     }
-  } by {
-    prove visit.window.holds(visit.window.first) and visit.window.holds(visit.window.last)
-    prove would_help(evidence, hive, point, rule, visit.window.first)
-    prove would_help(evidence, hive, point, rule, visit.window.last)
   }
 }

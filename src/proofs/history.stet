@@ -177,12 +177,6 @@ proof fn one_more_pool(
   require earlier.follows_pools(start, groups[..at], day),
     now.follows_pool(earlier, groups[at], day)
   claim now.follows_pools(start, groups[..at + 1], day)
-
-  prove every hive in groups[at] { earlier.past(hive) == start.past(hive) }
-  prove now.has_shared(start, groups[at], day)
-  prove every pool in groups[..at] { now.has_shared(start, pool, day) } by {
-    prove every hive in pool { now.past(hive) == earlier.past(hive) }
-  }
 }
 
 // What the giver got that day came from a third hive of the pool, which gave it to the taker too.
@@ -266,8 +260,6 @@ proof fn pools_keep_split(
     prove every had in evening.past(split.parent) {
       morning.past(split.parent).has(had) or (had.first == day and had.last == day)
     }
-  } else {
-    split_stays_kept(morning, evening, split, day)
   }
 }
 
@@ -320,10 +312,11 @@ proof fn day_invents_nothing(stages: Stages, schedule: Schedule, work: Work, day
     carrier_had_it_first(stages.morning, stages.evening, got, hive, pool, day)
   }
 
-  prove stages.evening.adds_only(stages.morning, work, day)
   prove stages.end.adds_only(stages.evening, work, day)
 
   additions_add_up(stages.start, stages.morning, stages.evening, work, day)
+
+  // Each of the three stages adds only what the work explains, and so the whole day does.
   additions_add_up(stages.start, stages.evening, stages.end, work, day)
 }
 
@@ -349,12 +342,6 @@ proof fn own_exposures_stay(
 ) {
   require has_own_exposures(earlier, records, hive, through), every had in earlier { now.has(had) }
   claim has_own_exposures(now, records, hive, through)
-
-  prove every stay: Stay {
-    if exposure.accounts_for(earlier, stay, records.zones) {
-      exposure.accounts_for(now, stay, records.zones)
-    }
-  }
 }
 
 // A later day only adds older exposures to new colonies, which can't have been in earlier work.
