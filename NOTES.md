@@ -17,7 +17,7 @@ SPEC.md is silent on these. Each says what the program does today.
 ## Rules that must always hold
 1. A load clears only when every hive on it clears at every stop.
 2. No exposure is lost: a hive carries what it met where it stood, what came with swapped frames, and
-   what its parent colony carried up to the split.
+   what its parent colony carried up to the split. And none is invented: it carries nothing else.
 3. A certificate helps only the hives that it lists, and only for the hazards that it names.
 4. A certificate never excuses an exposure on or after its date.
 5. What the load meets at one stop counts against it at every later stop.
@@ -34,8 +34,8 @@ SPEC.md is silent on these. Each says what the program does today.
 - Swaps and splits on one day are taken in the order that passes on the most. What only one hive
   carries doesn't come back to it that day, but does with a later swap.
 - If a new colony and its parent both swap frames on the day of the split, they count as having
-  swapped with each other too. If a line of splits on one day lies between two hives that swap, that
-  goes for the whole line.
+  swapped with each other too, so the parent gets back what the colony inherited. The same goes for a
+  whole line of splits on one day, if the hives at both of its ends swap.
 - An inspection on the day of arrival is in time. One on the day of an exposure doesn't excuse it.
 - A certificate has no expiry of its own. Each rule's look-back says how old it may be.
 - A hive that's refused at any stop must stay for the whole route, and gets no inspection. Each stop's

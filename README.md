@@ -71,21 +71,52 @@ fn main() {
 `history.Histories` gives each hive's exposures, and `report` words the answers.
 
 ## What's proved, and what's tested
-Proved for all inputs:
-- Given the hives' histories, a hive may travel just when it meets every rule at every stop, and the
-  load clears just when all of its hives may travel.
-- The certificate date that's kept for a hive and a hazard is the latest of those that list both.
-- A hive with an exposure that a rule counts meets that rule only by a certificate dated after it.
-- For each rule that a hive misses, the days offered for an inspection are exactly those that would
-  get it in. Merging such days into visits leaves none of the needs unmet.
-- Every day that the load spends in a zone at one stop is held against it at every later stop.
-- What a split takes from its parent's history is everything up to the split, and nothing later.
+These are proved for every input that gets an answer. The numbers are those of the rules in NOTES.md.
 
-Only tested:
-- Putting histories together from moves, splits and swaps, handing them, the certificates and the
-  stops to the route's test, and sorting the hives that are held into those to inspect and those that
-  must stay. These are compared with a slow day-by-day model on generated apiaries.
-- Refusing bad input, and the reports.
+Of the histories (`Histories.new`):
+- **No exposure is lost (2).** A hive's history has every day that it stood in a zone, and the time
+  before its records or else all that its parent carried up to the split. On the day of each swap it
+  gets all that the other hives carried by then. The one exception is what came from the hive itself
+  on that same day.
+- **None is invented (2).** Each exposure is the hive's own, or its parent's cut off at the split, or
+  came from the carrier that it names. That carrier had it before the day's swaps, and a chain of that
+  day's swaps and splits connects the two hives.
+
+Of the decision (`decide`), on those histories:
+- A hive may travel just when it meets every rule at every stop, and the load clears just when all of
+  its hives may travel (1). Each hive of the load is in just one of the three lists.
+- Where a rule asks for a certificate, only one that lists the hive and the hazard will do (3). A hive
+  with an exposure that a rule counts travels only on such a certificate, dated after the exposure
+  and the wait (4). None gets it past `no_exposure`.
+- If the load stands in a zone on a day that a later stop's rule counts, no hive may travel as it is.
+  Those that may go at all are inspected after that day, and by that stop (5). The load picks up
+  nothing on the way but the zones of its earlier stops.
+- A hive that may travel after inspection has a visit for each rule that it misses. Passing on any day
+  of that visit's window meets the rule, and none of those days is before `as_of`. A visit lists no
+  other hive. A hive must stay just when it misses a rule that no inspection could meet (6).
+
+Of the input (`Apiary`, `check_route`):
+- What's accepted names only declared hives, sites, regions and hazards. Nothing happens to a hive
+  after `as_of` or before its records begin, no colony descends from itself, no zone ends before it
+  starts, and the stops go forward in time from `as_of` (7).
+
+Only tested, against a slow day-by-day model on generated apiaries (src/model.tests):
+- That a split links two hives' swaps no more often than NOTES.md says. The proof would allow it for
+  any split on that day.
+- That a hive's moves on one day keep the order that they're listed in.
+- What the answer says under each stop: its verdict, and each finding's rule, days, exposure, carrier
+  and ancestor.
+- That no visit could be left out.
+- That valid input gets an answer. A program that refused everything would meet the claims.
+
+Only tested, by examples:
+- Reading JSON and dates, refusing repeated names (so that a site has one region), and the messages.
+- The reports, the JSON output and the exit codes.
+
+Checked at run time: each lookup of a hive or a site, and that `Histories.new` isn't given a day
+before `as_of`. If one failed, the program would stop with no verdict.
+
+The terms that the longer claims use are in src/terms/, and their lemmas are in src/proofs/.
 
 Two years' records for 12,000 hives, with 40,000 swaps and a route of 12 stops, take about 5 seconds
 and 600 MB (test/large.py).
