@@ -98,3 +98,11 @@ test "an exposure on the way calls for a second inspection, but none for a hive 
     Inspection { hazard: "rot", hives: ["A"], window: Window { first: day(116), last: day(120) } },
   ]
 }
+
+test "frames given to a new colony don't hold back its parent, or the parent's partner" {
+  var records = north_needs(:no_exposure, marsh_visit("C", 70, 80))
+  records.hives.push(split("A", "D", 90))
+  records.swaps = [swapped("A", "B", 90), swapped("D", "C", 90)]
+  result = travel(records, ["A", "B", "C", "D"], [("moor", 110)])
+  expect result.may_travel == ["A", "B"] and result.must_stay == ["C", "D"]
+}
