@@ -145,8 +145,9 @@ fn mingle(edit taints: Set<Taint>, world: Records, date: Int) {
       if hive.since.number != date or hive.split_from != taint.hive() { continue }
       if taint.path.has(hive.id) { continue }
 
-      // What the parent had before the day's swaps is the new colony's own too.
-      path: List<Name> = if taint.path.size == 1 { [hive.id] } else { taint.path + [hive.id] }
+      // What a colony inherits is its own, but a circle mustn't bring a hive's frames back to it.
+      is_own = taint.path.size == 1 or not is_on_circle(world, hive)
+      path: List<Name> = if is_own { [hive.id] } else { taint.path + [hive.id] }
       next.push(Taint { ..taint, ancestor: taint.ancestor else taint.hive(), path })
     }
 
@@ -167,21 +168,32 @@ fn mingle(edit taints: Set<Taint>, world: Records, date: Int) {
   taints = Set.of(taints.map(taint => Taint { ..taint, path: [taint.hive()] }))
 }
 
-// NOTES.md: if a new colony and its ancestor both swap frames on the day that they part, they count
-// as having swapped with each other, and with the colonies between them.
-fn with_implied_swaps(world: Records) -> Records {
-  var implied = List<Swap>()
-  for hive in world.hives {
-    swapping = world.swaps.filter(swap => swap.date == hive.since).flat_map(swap => swap.hives)
-    var colony = hive, line: List<Name> = [hive.id]
-    while swapping.has(hive.id)
-        and colony.since == hive.since
-        and colony.split_from is some(parent) {
-      line.push(parent)
-      if swapping.has(parent) { implied.push(Swap { hives: line, date: hive.since }) }
-      colony = world.hives.first_where(other => other.id == parent) else panic("it was picked")
+// Whether a new colony's frames can get back to its parent on the day of the split.
+fn is_on_circle(world: Records, colony: Hive) -> Bool {
+  var reached = Set.of([colony.id])
+  for _ in world.hives {
+    for swap in world.swaps {
+      if swap.date == colony.since and swap.hives.any(hive => reached.has(hive)) {
+        reached.extend(swap.hives)
+      }
+    }
+
+    for hive in world.hives {
+      if hive.since == colony.since and hive.split_from is some(parent) and reached.has(parent) {
+        reached.add(hive.id)
+      }
     }
   }
+
+  colony.split_from is some(parent) and reached.has(parent)
+}
+
+// NOTES.md: the hives on such a circle count as having swapped with each other.
+fn with_implied_swaps(world: Records) -> Records {
+  implied = world.hives.filter_map(hive => {
+    if not is_on_circle(world, hive) { return none }
+    Swap { hives: [try hive.split_from, hive.id], date: hive.since }
+  })
 
   Records { ..world, swaps: world.swaps + implied }
 }
