@@ -33,9 +33,9 @@ SPEC.md is silent on these. Each says what the program does today.
 - A zone at a stop counts against the later stops, and not against entry to that one.
 - Swaps and splits on one day are taken in the order that passes on the most. What only one hive
   carries doesn't come back to it that day, but does with a later swap.
-- If a new colony and its parent both swap frames on the day of the split, they count as having
-  swapped with each other too, so the parent gets back what the colony inherited. The same goes for a
-  whole line of splits on one day, if the hives at both of its ends swap.
+- A split passes nothing from the new colony to its parent. But if that day's swaps and splits lead
+  from the colony back to the parent, all the hives on that circle count as having swapped with each
+  other. So the parent gets back what the colony inherited.
 - An inspection on the day of arrival is in time. One on the day of an exposure doesn't excuse it.
 - A certificate has no expiry of its own. Each rule's look-back says how old it may be.
 - A hive that's refused at any stop must stay for the whole route, and gets no inspection. Each stop's

@@ -79,8 +79,8 @@ Of the histories (`Histories.new`):
   gets all that the other hives carried by then. The one exception is what came from the hive itself
   on that same day.
 - **None is invented (2).** Each exposure is the hive's own, or its parent's cut off at the split, or
-  came from the carrier that it names. That carrier had it before the day's swaps, and a chain of that
-  day's swaps and splits connects the two hives.
+  came from the carrier that it names. That carrier had it before its own swaps that day, and some hive
+  had it before any of them. A chain of that day's swaps and splits connects all three.
 
 Of the decision (`decide`), on those histories:
 - A hive may travel just when it meets every rule at every stop, and the load clears just when all of
@@ -101,8 +101,8 @@ Of the input (`Apiary`, `check_route`):
   starts, and the stops go forward in time from `as_of` (7).
 
 Only tested, against a slow day-by-day model on generated apiaries (src/model.tests):
-- That a split links two hives' swaps no more often than NOTES.md says. The proof would allow it for
-  any split on that day.
+- That exposure never passes up a split, from a new colony to its parent. The proof allows a chain
+  to run either way. src/orders.tests also compares one day's work with every order of doing it.
 - That a hive's moves on one day keep the order that they're listed in.
 - What the answer says under each stop: its verdict, and each finding's rule, days, exposure, carrier
   and ancestor.

@@ -6,7 +6,7 @@ part terms/history, proofs/history
 import ./apiary { Apiary, has_parents_first }
 import ./calendar { Day }
 import ./exposure { Exposure, Source, Stay }
-import ./pools { Schedule, Split, Work }
+import ./pools { Split, Step, Work }
 import ./records { Hive, Move, Name, Records, Swap }
 
 pub type Histories { by_hive: Map<Name, List<Exposure>> }
@@ -132,20 +132,36 @@ fn Histories.work_through(edit self, work: Work, day: Day) {
     @adds_only(old self, work, day) and @has_frames_only_before(day.number + 1)
   }
 
-  schedule = work.schedule()
-  @inherit_all(schedule.early_splits, day)
-  spec morning = self
-  @share_all(schedule.pools, day)
-  spec evening = self
-  @inherit_all(schedule.late_splits, day)
-
-  spec stages = Stages { start: old self, morning, evening, end: self }
-  proof day_keeps_swaps(stages, schedule, work, day)
-  proof day_keeps_splits(stages, schedule, work, day)
+  steps = work.schedule()
   prove if (old self).has_frames_only_before(day.number) {
-    @adds_only(old self, work, day) and @has_frames_only_before(day.number + 1)
-  } by {
-    day_invents_nothing(stages, schedule, work, day)
+    @is_under_way(old self, work, steps[..0], day)
+  }
+
+  for at, step in steps {
+    invariant @extends(old self) and every done in steps[..at] { @keeps_step(done, day) }
+    invariant not (old self).has_frames_only_before(day.number)
+      or @is_under_way(old self, work, steps[..at], day)
+
+    spec earlier = self
+    @inherit_all(step.splits, day)
+    spec middle = self
+    @share(step.pool, day)
+    proof step_is_kept(earlier, middle, self, step, work, day)
+    prove every done in steps[..at] { @keeps_step(done, day) } by {
+      step_stays_kept(earlier, self, done, step.pool, day)
+    }
+
+    prove if (old self).has_frames_only_before(day.number) {
+      @is_under_way(old self, work, steps[..at + 1], day)
+    } by {
+      step_invents_nothing(
+        Stages { start: old self, earlier, middle, end: self },
+        work,
+        steps,
+        at,
+        day,
+      )
+    }
   }
 }
 
@@ -174,20 +190,6 @@ fn Histories.inherit(edit self, split: Split, day: Day) {
 
   inherited = exposure.inherited(@by_hive[split.parent], split.parent, day)
   @by_hive[split.child].append(inherited)
-}
-
-fn Histories.share_all(edit self, groups: [List<Name>], day: Day) {
-  proved require pools.are_apart(groups)
-  claim @follows_pools(old self, groups, day)
-
-  for at, pool in groups {
-    // No hive is in two pools, so each pool shares what its hives had before any swap.
-    invariant @follows_pools(old self, groups[..at], day)
-
-    spec earlier = self
-    @share(pool, day)
-    proof one_more_pool(old self, earlier, self, groups, at, day)
-  }
 }
 
 data Carrier { hive: Name, contact: Day }

@@ -119,8 +119,20 @@ test "a hive that's split and swaps on one day isn't exposed by its own new colo
   expect summary(records, "D") == ["Z 20-30 as A"]
 }
 
-test "if both halves swap on the day of a split, each exposes the other" {
-  var records = after_swaps([swapped("A", "B", 40), swapped("D", "C", 40)])
+test "if both halves swap on the day of a split, exposure passes only from the parent" {
+  var records = after_swaps([swapped("D", "C", 40), swapped("A", "B", 40)])
+  records.hives.push(split("B", "D", 40))
+  expect summary(records, "A") == ["Z 20-30"]
+  expect summary(records, "D") == ["Z 40-40 from A (30) as B"]
+  expect summary(records, "C") == ["Z 40-40 from D (30)"]
+
+  records.hives[3].split_from = "A"
+  expect summary(records, "A") == ["Z 20-30"]
+  expect summary(records, "D") == ["Z 20-30 as A"]
+}
+
+test "a new colony that swaps with its parent gives back what it inherited" {
+  var records = after_swaps([swapped("A", "D", 40)])
   records.hives.push(split("A", "D", 40))
   expect summary(records, "A") == ["Z 20-30", "Z 40-40 from D (30)"]
   expect summary(records, "D") == ["Z 20-30 as A", "Z 40-40 from A (30)"]

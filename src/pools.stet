@@ -2,6 +2,7 @@
 // between hives in some order of the day's work is taken to have passed.
 part terms/pools
 
+import graph
 import ./records { Name }
 
 pub data Split { parent: Name, child: Name }
@@ -9,52 +10,39 @@ pub data Split { parent: Name, child: Name }
 // One day's work. Each split comes after the one that made its parent.
 pub data Work { splits: List<Split> = [], swaps: List<List<Name>> = [] }
 
-// The order of the work that passes on the most. A pool is a group of hives that swaps link,
-// directly or through others.
-pub data Schedule { early_splits: List<Split>, pools: List<List<Name>>, late_splits: List<Split> }
+// The splits that make a pool's new colonies, and then its swaps. A pool is a group of hives that
+// can all pass things to each other that day, and may be a single hive.
+pub data Step { splits: List<Split> = [], pool: List<Name> }
 
+// For each hive, the hives that it takes from directly: those that it swaps with, and its parent.
 type Links = Map<Name, List<Name>>
 
-pub fn Work.schedule(self) -> Schedule {
+// The order of the work that passes on the most, in which a pool follows those that it takes from.
+pub fn Work.schedule(self) -> List<Step> {
   proved require is_by_descent(@splits)
-  claim result.covers(self)
+  claim covers(result, self)
 
   // Hives share a pool only if the day's work connects them.
-  claim every pool in result.pools {
-    every one in pool {
-      every other in pool { @connects(one, other) }
-    }
-  }
+  claim every step in result { @connects_all(step.pool) }
 
   var links = links_of(@swaps)
-
-  // A split comes last, and so inherits the day's swaps, unless a swap needs the new colony.
-  needed = with_ancestors(links.keys(), @splits)
-  early_splits = @splits.filter(split => needed.has(split.child))
-  late_splits = @splits.filter(split => not needed.has(split.child))
-  prove is_by_descent(early_splits) and is_by_descent(late_splits)
-
   spec swapped = links
-  link_halves(edit links, early_splits)
-  prove every hive, _ in swapped { needed.has(hive) }
-  prove every hive, _ in links { needed.has(hive) }
+  link_to_parents(edit links, @splits)
 
   pools = linked_groups(links)
-  prove every pool in pools {
-    every hive in pool { needed.has(hive) }
-  }
-
-  prove every split in early_splits { needed.has(split.parent) }
-  prove every split in late_splits { not needed.has(split.child) }
   prove every pool in pools { respects(pool, swapped) }
   prove every pool in pools { keeps_together(pool, @swaps) }
+  prove every hives in @swaps {
+    hives.size < 2 or any pool in pools { pool.has(hives[0]) and has_all_or_none(pool, hives) }
+  }
+
   prove every group: List<Name> {
     if @stays_inside(group) { respects(group, links) }
   } by {
     prove respects(group, swapped)
   }
 
-  Schedule { early_splits, pools, late_splits }
+  with_splits(pools, @splits)
 }
 
 fn links_of(swaps: [List<Name>]) -> Links {
@@ -83,48 +71,48 @@ fn link_in_line(edit links: Links, hives: [Name]) {
   for at in 1..hives.size { link(edit links, hives[at - 1], hives[at]) }
 }
 
-fn with_ancestors(hives: [Name], splits: [Split]) -> Set<Name> {
-  proved require is_by_descent(splits)
-  claim every hive in hives { result.has(hive) }
-  claim every split in splits { not result.has(split.child) or result.has(split.parent) }
-
-  var found = Set.of(hives)
-  for split in reverse splits {
-    if found.has(split.child) { found.add(split.parent) }
-  }
-
-  found
-}
-
-// If both halves swap, what reached the parent may have gone on through the new colony.
-fn link_halves(edit links: Links, splits: [Split]) {
-  proved require is_mutual(links), is_by_descent(splits)
-  claim is_mutual(links)
+// These links go one way, since nothing passes from a new colony to its parent.
+fn link_to_parents(edit links: Links, splits: [Split]) {
   claim every hive, _ in old links { links.has(hive) }
-  claim every hive, _ in links {
-    (old links).has(hive) or any split in splits { split.child == hive }
-  }
-
-  claim every split in splits {
-    not links.has(split.parent) or is_linked(links, split.parent, split.child)
-  }
-
-  claim every group: List<Name> {
-    if respects(group, links) { respects(group, old links) }
-  }
-
-  claim every group: List<Name> {
-    if respects(group, old links) and keeps_halves(group, splits) { respects(group, links) }
+  claim every split in splits { links.has(split.child) }
+  claim every from: Name {
+    every to: Name {
+      is_linked(links, from, to)
+        == (is_linked(old links, from, to) or splits.has(Split { parent: to, child: from }))
+    }
   }
 
   for split in splits {
-    if links.has(split.parent) { link(edit links, split.parent, split.child) }
+    _ = links.get_or_insert(split.parent, [])
+    links.get_or_insert(split.child, []).push(split.parent)
   }
 }
 
+// Each hive comes after those that it takes from, unless they take from it too.
+fn givers_first(links: Links) -> List<Name> {
+  claim every hive: Name { result.has(hive) == links.has(hive) }
+
+  hives = links.keys()
+  edges = hives.flat_map(hive => links[hive].map(giver => (hive, giver)))
+  ranks = positions_in(graph.strongly_connected_components(hives, edges))
+  hives.sorted_by(hive => ranks[hive])
+}
+
+fn positions_in(groups: [List<Name>]) -> Map<Name, Size> {
+  claim every hive, at in result { at < groups.size and groups[at].has(hive) }
+
+  var positions = Map<Name, Size>()
+  for at, group in groups {
+    for hive in group { positions[hive] = at }
+  }
+
+  positions
+}
+
+// The graph's components aren't proved, so they only choose where each search starts. A poor choice
+// would make a pool too large, but couldn't lose an exposure.
 fn linked_groups(links: Links) -> List<List<Name>> {
-  proved require is_mutual(links)
-  claim are_apart(result)
+  claim are_apart(result) and follow_givers(result, links)
   claim every hive, _ in links {
     any pool in result { pool.has(hive) }
   }
@@ -132,14 +120,15 @@ fn linked_groups(links: Links) -> List<List<Name>> {
   claim every pool in result { is_pool(pool, links) }
 
   var pools = List<List<Name>>(), seen = Set<Name>()
-  for start, _ in links {
-    invariant are_apart(pools)
+  starts = givers_first(links)
+  for at, start in starts {
+    invariant are_apart(pools) and follow_givers(pools, links) and has_givers(seen, links)
     invariant every hive: Name {
       seen.has(hive) == any pool in pools { pool.has(hive) }
     }
 
     invariant every pool in pools { is_pool(pool, links) }
-    invariant every hive, _ in links { _rest.has(hive) or seen.has(hive) }
+    invariant every hive in starts[..at] { seen.has(hive) }
 
     if not seen.has(start) { pools.push(gather(links, start, edit seen)) }
   }
@@ -147,14 +136,10 @@ fn linked_groups(links: Links) -> List<List<Name>> {
   pools
 }
 
-// Finds the hives that are linked to `start`, and marks them as seen.
+// Finds the hives not yet seen that `start` takes from, directly or through others, and marks them.
 fn gather(links: Links, start: Name, edit seen: Set<Name>) -> List<Name> {
-  proved require is_mutual(links), links.has(start), not seen.has(start)
-  proved require every one in seen {
-    every other: Name { not is_linked(links, one, other) or seen.has(other) }
-  }
-
-  claim result.has(start) and is_pool(result, links)
+  proved require has_givers(seen, links), not seen.has(start)
+  claim result.has(start) and is_pool(result, links) and has_givers(seen, links)
   claim every hive in result { not (old seen).has(hive) }
   claim every hive: Name { seen.has(hive) == ((old seen).has(hive) or result.has(hive)) }
 
@@ -182,6 +167,33 @@ fn gather(links: Links, start: Name, edit seen: Set<Name>) -> List<Name> {
   pool
 }
 
+// Puts each split with the pool that its new colony is in.
+fn with_splits(pools: [List<Name>], splits: [Split]) -> List<Step> {
+  proved require is_by_descent(splits)
+  claim result.size == pools.size
+  claim every at, step in result { step.pool == pools[at] and has_own_splits(step, splits) }
+  claim every split in splits {
+    any step in result { step.splits.has(split) }
+  }
+
+  positions = positions_in(pools)
+  var steps = pools.map(pool => Step { pool })
+  for done, split in splits {
+    invariant steps.size == pools.size
+    invariant every at, step in steps {
+      step.pool == pools[at] and has_own_splits(step, splits[..done])
+    }
+
+    invariant every placed in splits[..done] {
+      any step in steps { step.splits.has(placed) }
+    }
+
+    steps[positions[split.child]].splits.push(split)
+  }
+
+  steps
+}
+
 fn link(edit links: Links, one: Name, other: Name) {
   claim every from: Name {
     every to: Name {
@@ -206,15 +218,22 @@ fn link(edit links: Links, one: Name, other: Name) {
 
 test "swaps that share a hive make one pool" {
   work = Work { swaps: [["A", "B"], ["C", "D"], ["E", "F", "G"], ["D", "B"]] }
-  expect work.schedule().pools == [["A", "B", "D", "C"], ["E", "F", "G"]]
+  expect work.schedule() == [Step { pool: ["A", "B", "D", "C"] }, Step { pool: ["E", "F", "G"] }]
 }
 
-test "a split comes before the swaps only if one of them needs it" {
+test "a split comes after its parent's swaps, and before its own" {
   splits = [Split { parent: "A", child: "B" }, Split { parent: "B", child: "C" }]
-  expect Work { splits, swaps: [["A", "X"]] }.schedule()
-    == Schedule { early_splits: [], pools: [["A", "X"]], late_splits: splits }
-  expect Work { splits, swaps: [["C", "X"]] }.schedule()
-    == Schedule { early_splits: splits, pools: [["C", "X"]], late_splits: [] }
-  expect Work { splits, swaps: [["A", "X"], ["C", "Y"]] }.schedule().pools
-    == [["A", "X", "B", "C", "Y"]]
+  expect Work { splits, swaps: [["C", "Y"], ["A", "X"]] }.schedule() == [
+    Step { pool: ["A", "X"] },
+    Step { splits: [splits[0]], pool: ["B"] },
+    Step { splits: [splits[1]], pool: ["C", "Y"] },
+  ]
+}
+
+test "a new colony shares its parent's pool only if its frames can get back there" {
+  splits = [Split { parent: "A", child: "B" }, Split { parent: "C", child: "D" }]
+  expect Work { splits, swaps: [["B", "C"]] }.schedule().map(step => step.pool)
+    == [["A"], ["B", "C"], ["D"]]
+  expect Work { splits, swaps: [["B", "C"], ["D", "A"]] }.schedule()
+    == [Step { splits, pool: ["B", "C", "A", "D"] }]
 }

@@ -156,29 +156,6 @@ spec fn Histories.follows_pool(self, earlier: Histories, pool: [Name], day: Day)
   @extends(earlier) and @differs_only_in(earlier, pool) and @has_shared(earlier, pool, day)
 }
 
-spec fn Histories.follows_pools(self, earlier: Histories, groups: [List<Name>], day: Day) -> Bool {
-  opaque
-  @extends(earlier)
-    and (every pool in groups { @has_shared(earlier, pool, day) })
-    and every hive: Name {
-      @past(hive) == earlier.past(hive) or any pool in groups { pool.has(hive) }
-    }
-}
-
-proof fn one_more_pool(
-  start: Histories,
-  earlier: Histories,
-  now: Histories,
-  groups: [List<Name>],
-  at: Int,
-  day: Day,
-) {
-  require 0 <= at < groups.size, pools.are_apart(groups)
-  require earlier.follows_pools(start, groups[..at], day),
-    now.follows_pool(earlier, groups[at], day)
-  claim now.follows_pools(start, groups[..at + 1], day)
-}
-
 // What the giver got that day came from a third hive of the pool, which gave it to the taker too.
 proof fn pool_passes_frames(
   earlier: Histories,
@@ -190,15 +167,6 @@ proof fn pool_passes_frames(
 ) {
   require now.has_shared(earlier, pool, day), pool.has(giver), pool.has(taker), giver != taker
   claim now.passes_frames(giver, taker, day)
-}
-
-// The histories before a day's work, before its swaps, after them, and at its end.
-spec data Stages { start: Histories, morning: Histories, evening: Histories, end: Histories }
-
-spec fn Stages.follow(self, schedule: Schedule, day: Day) -> Bool {
-  @morning.follows_splits(@start, schedule.early_splits, day)
-    and @evening.follows_pools(@morning, schedule.pools, day)
-    and @end.follows_splits(@evening, schedule.late_splits, day)
 }
 
 // Whether the hive has gained nothing that's dated up to `day`.
@@ -226,98 +194,259 @@ proof fn split_stays_kept(earlier: Histories, now: Histories, split: Split, day:
   claim now.keeps_split(split, day)
 }
 
-proof fn day_keeps_swaps(stages: Stages, schedule: Schedule, work: Work, day: Day) {
-  require stages.follow(schedule, day), schedule.covers(work)
-  claim every hives in work.swaps { stages.end.keeps_swap(hives, day) }
-  claim stages.end.extends(stages.start)
-
-  prove every pool in schedule.pools {
-    every giver in pool {
-      every taker in pool {
-        if giver != taker { stages.end.passes_frames(giver, taker, day) }
-      }
-    }
-  } by {
-    pool_passes_frames(stages.morning, stages.evening, pool, giver, taker, day)
-    frames_stay_passed(stages.evening, stages.end, giver, taker, day)
-  }
+spec fn Histories.keeps_step(self, step: Step, day: Day) -> Bool {
+  @keeps_swap(step.pool, day) and every split in step.splits { @keeps_split(split, day) }
 }
 
-proof fn pools_keep_split(
-  morning: Histories,
-  evening: Histories,
-  groups: [List<Name>],
+proof fn pool_keeps_split(
+  earlier: Histories,
+  now: Histories,
+  pool: [Name],
   split: Split,
   day: Day,
 ) {
-  require evening.follows_pools(morning, groups, day), morning.keeps_split(split, day)
-  require split.parent != split.child
-  require every pool in groups { not pool.has(split.parent) or pool.has(split.child) }
-  claim evening.keeps_split(split, day)
+  require now.follows_pool(earlier, pool, day), earlier.keeps_split(split, day)
+  require split.parent != split.child, pool.has(split.child)
+  claim now.keeps_split(split, day)
 
-  if groups.first_where(group => group.has(split.parent)) is some(pool) {
-    pool_passes_frames(morning, evening, pool, split.parent, split.child, day)
-    prove every had in evening.past(split.parent) {
-      morning.past(split.parent).has(had) or (had.first == day and had.last == day)
+  if pool.has(split.parent) {
+    pool_passes_frames(earlier, now, pool, split.parent, split.child, day)
+    prove every had in now.past(split.parent) {
+      earlier.past(split.parent).has(had) or (had.first == day and had.last == day)
     }
   }
 }
 
-proof fn day_keeps_splits(stages: Stages, schedule: Schedule, work: Work, day: Day) {
-  require stages.follow(schedule, day), schedule.covers(work)
-  claim every split in work.splits { stages.end.keeps_split(split, day) }
-
-  prove every split in schedule.late_splits { stages.end.keeps_split(split, day) }
-  prove every split in schedule.early_splits { stages.end.keeps_split(split, day) } by {
-    pools_keep_split(stages.morning, stages.evening, schedule.pools, split, day)
-    split_stays_kept(stages.evening, stages.end, split, day)
-  }
-}
-
-proof fn carrier_had_it_first(
-  morning: Histories,
-  evening: Histories,
-  got: Exposure,
-  hive: Name,
-  pool: [Name],
+proof fn step_is_kept(
+  earlier: Histories,
+  middle: Histories,
+  now: Histories,
+  step: Step,
+  work: Work,
   day: Day,
 ) {
-  require morning.is_from_pool(got, hive, pool, day), morning.has_frames_only_before(day.number)
-  require evening.extends(morning)
-  claim got.frames_from is some(carrier) and evening.is_from_carrier(got, carrier)
-}
+  require middle.follows_splits(earlier, step.splits, day), now.follows_pool(middle, step.pool, day)
+  require pools.has_own_splits(step, work.splits)
+  claim now.keeps_step(step, day) and now.extends(earlier)
+  claim every hive: Name { step.pool.has(hive) or now.is_settled(earlier, hive, day) }
 
-proof fn day_invents_nothing(stages: Stages, schedule: Schedule, work: Work, day: Day) {
-  require stages.follow(schedule, day), schedule.covers(work)
-  require stages.morning.has_frames_only_before(day.number)
-  require every pool in schedule.pools {
-    every one in pool {
-      every other in pool { work.connects(one, other) }
+  prove every giver in step.pool {
+    every taker in step.pool {
+      if giver != taker { now.passes_frames(giver, taker, day) }
     }
+  } by {
+    pool_passes_frames(middle, now, step.pool, giver, taker, day)
   }
 
-  claim stages.end.adds_only(stages.start, work, day)
-  claim stages.evening.has_frames_only_before(day.number + 1)
+  prove every split in step.splits { now.keeps_split(split, day) } by {
+    pool_keeps_split(middle, now, step.pool, split, day)
+  }
+}
 
-  prove stages.morning.adds_only(stages.start, work, day)
-  prove every pool in schedule.pools {
-    every hive in pool {
-      every got in stages.evening.past(hive) {
-        if stages.morning.is_from_pool(got, hive, pool, day) {
-          stages.evening.is_from_work(got, hive, work, day)
+proof fn step_stays_kept(earlier: Histories, now: Histories, done: Step, pool: [Name], day: Day) {
+  require earlier.keeps_step(done, day), now.extends(earlier), pools.leaves_alone(pool, done)
+  require every hive: Name { pool.has(hive) or now.is_settled(earlier, hive, day) }
+  claim now.keeps_step(done, day)
+
+  prove every split in done.splits { now.keeps_split(split, day) } by {
+    split_stays_kept(earlier, now, split, day)
+  }
+
+  prove every giver in done.pool {
+    every taker in done.pool {
+      if giver != taker { now.passes_frames(giver, taker, day) }
+    }
+  } by {
+    frames_stay_passed(earlier, now, giver, taker, day)
+  }
+}
+
+// Whether a hive that the work connects to this one had the exposure's source at the day's start.
+spec fn Histories.is_root_of(self, had: Exposure, hive: Name, work: Work, day: Day) -> Bool {
+  opaque
+  any origin: Name {
+    work.connects(origin, hive) and any root in @past(origin) {
+      root.source == had.source
+        and root.first.number <= day.number
+        and min(root.contact.number, day.number) == min(had.contact.number, day.number)
+    }
+  }
+}
+
+spec fn Histories.has_roots(self, start: Histories, hive: Name, work: Work, day: Day) -> Bool {
+  every had in @past(hive) {
+    had.first.number > day.number or start.is_root_of(had, hive, work, day)
+  }
+}
+
+spec fn Histories.is_rooted(self, start: Histories, work: Work, day: Day) -> Bool {
+  every hive: Name { @has_roots(start, hive, work, day) }
+}
+
+// Whether only the hives of these steps have swapped on `day`.
+spec fn Histories.has_swapped_only(self, done: [Step], day: Day) -> Bool {
+  opaque
+  every hive: Name {
+    (any step in done { step.pool.has(hive) })
+      or every had in @past(hive) { not is_swapped_on(had, day) }
+  }
+}
+
+// What holds after some of the day's steps.
+spec fn Histories.is_under_way(self, start: Histories, work: Work, done: [Step], day: Day) -> Bool {
+  @adds_only(start, work, day)
+    and @is_rooted(start, work, day)
+    and @has_swapped_only(done, day)
+    and @has_frames_only_before(day.number + 1)
+}
+
+// The histories at the start of the day, before one of its steps, after that step's splits, and
+// after its swaps.
+spec data Stages { start: Histories, earlier: Histories, middle: Histories, end: Histories }
+
+proof fn root_is_shared(
+  start: Histories,
+  had: Exposure,
+  giver: Name,
+  got: Exposure,
+  taker: Name,
+  work: Work,
+  day: Day,
+) {
+  require start.is_root_of(had, giver, work, day), work.connects(giver, taker)
+  require got.source == had.source, got.contact.number == min(had.contact.number, day.number)
+  claim start.is_root_of(got, taker, work, day)
+
+  prove every origin: Name {
+    not work.connects(origin, giver) or work.connects(origin, taker)
+  }
+}
+
+proof fn colony_has_roots(stages: Stages, splits: [Split], hive: Name, work: Work, day: Day) {
+  require stages.middle.follows_splits(stages.earlier, splits, day)
+  require stages.earlier.has_roots(stages.start, hive, work, day)
+  require every split in splits {
+    split.child != hive
+      or (work.splits.has(split) and stages.middle.has_roots(stages.start, split.parent, work, day))
+  }
+
+  claim stages.middle.has_roots(stages.start, hive, work, day)
+
+  prove every split in splits {
+    every had in stages.middle.past(split.parent) {
+      every got in stages.middle.past(hive) {
+        if split.child == hive and exposure.is_inherited(had, split.parent, day, got) {
+          stages.start.is_root_of(got, hive, work, day)
         }
       }
     }
   } by {
-    carrier_had_it_first(stages.morning, stages.evening, got, hive, pool, day)
+    root_is_shared(stages.start, had, split.parent, got, hive, work, day)
+  }
+}
+
+// By induction, since a parent that's new itself was made by an earlier split.
+proof fn parents_have_roots(stages: Stages, step: Step, count: Int, work: Work, day: Day) {
+  require 0 <= count <= step.splits.size, pools.has_own_splits(step, work.splits)
+  require stages.middle.follows_splits(stages.earlier, step.splits, day)
+  require stages.earlier.is_rooted(stages.start, work, day)
+  claim every split in step.splits[..count] {
+    stages.middle.has_roots(stages.start, split.parent, work, day)
   }
 
-  prove stages.end.adds_only(stages.evening, work, day)
+  if count > 0 {
+    parents_have_roots(stages, step, count - 1, work, day)
+    colony_has_roots(stages, step.splits, step.splits[count - 1].parent, work, day)
+  }
+}
 
-  additions_add_up(stages.start, stages.morning, stages.evening, work, day)
+proof fn splits_keep_roots(stages: Stages, step: Step, work: Work, day: Day) {
+  require pools.has_own_splits(step, work.splits)
+  require stages.middle.follows_splits(stages.earlier, step.splits, day)
+  require stages.earlier.is_rooted(stages.start, work, day)
+  claim stages.middle.is_rooted(stages.start, work, day)
 
-  // Each of the three stages adds only what the work explains, and so the whole day does.
-  additions_add_up(stages.start, stages.evening, stages.end, work, day)
+  parents_have_roots(stages, step, step.splits.size, work, day)
+  prove every hive: Name { stages.middle.has_roots(stages.start, hive, work, day) } by {
+    colony_has_roots(stages, step.splits, hive, work, day)
+  }
+}
+
+proof fn frames_are_explained(
+  stages: Stages,
+  got: Exposure,
+  hive: Name,
+  pool: [Name],
+  work: Work,
+  day: Day,
+) {
+  require stages.middle.is_from_pool(got, hive, pool, day), pool.has(hive), work.connects_all(pool)
+  require stages.end.extends(stages.middle), stages.end.extends(stages.start)
+  require stages.start.has_frames_only_before(day.number),
+    stages.middle.is_rooted(stages.start, work, day)
+  require every carrier in pool {
+    every had in stages.middle.past(carrier) {
+      not is_swapped_on(had, day) or had.inherited_from is not none
+    }
+  }
+
+  claim stages.start.is_root_of(got, hive, work, day)
+    and stages.end.is_from_work(got, hive, work, day)
+
+  if got.frames_from is some(carrier) {
+    prove every had in stages.middle.past(carrier) {
+      if is_passed(had, got) { stages.start.is_root_of(got, hive, work, day) }
+    } by {
+      root_is_shared(stages.start, had, carrier, got, hive, work, day)
+    }
+
+    prove stages.start.is_root_of(got, hive, work, day)
+    prove stages.end.is_from_carrier(got, carrier)
+    prove any origin: Name {
+      work.connects(origin, hive) and stages.end.is_origin(origin, got)
+    }
+  }
+}
+
+proof fn step_invents_nothing(stages: Stages, work: Work, steps: [Step], at: Int, day: Day) {
+  require 0 <= at < steps.size, pools.covers(steps, work), work.connects_all(steps[at].pool)
+  require stages.start.has_frames_only_before(day.number), stages.earlier.extends(stages.start)
+  require stages.earlier.is_under_way(stages.start, work, steps[..at], day)
+  require stages.middle.follows_splits(stages.earlier, steps[at].splits, day)
+  require stages.middle.has_frames_only_before(day.number + 1)
+  require stages.end.follows_pool(stages.middle, steps[at].pool, day)
+  claim stages.end.is_under_way(stages.start, work, steps[..at + 1], day)
+
+  pool = steps[at].pool
+  splits_keep_roots(stages, steps[at], work, day)
+  prove every hive in pool {
+    every had in stages.earlier.past(hive) { not is_swapped_on(had, day) }
+  }
+
+  prove every hive in pool {
+    every had in stages.middle.past(hive) {
+      not is_swapped_on(had, day) or had.inherited_from is not none
+    }
+  }
+
+  prove every hive in pool {
+    every got in stages.end.past(hive) {
+      if stages.middle.is_from_pool(got, hive, pool, day) {
+        stages.start.is_root_of(got, hive, work, day)
+          and stages.end.is_from_work(got, hive, work, day)
+      }
+    }
+  } by {
+    frames_are_explained(stages, got, hive, pool, work, day)
+  }
+
+  prove stages.end.is_rooted(stages.start, work, day)
+  prove stages.end.has_swapped_only(steps[..at + 1], day)
+  prove stages.end.has_frames_only_before(day.number + 1)
+  prove stages.middle.adds_only(stages.earlier, work, day)
+  prove stages.end.adds_only(stages.middle, work, day)
+  additions_add_up(stages.start, stages.earlier, stages.middle, work, day)
+  additions_add_up(stages.start, stages.middle, stages.end, work, day)
 }
 
 proof fn additions_add_up(
@@ -424,5 +553,11 @@ proof fn exposure_is_explained(
 
   if got.frames_from is some(carrier) and work.connects(carrier, hive.id) {
     connection_is_on_record(apiary, work, day, carrier, hive.id)
+  }
+
+  prove every origin: Name {
+    if work.connects(origin, hive.id) { are_connected(apiary.records, day, origin, hive.id) }
+  } by {
+    connection_is_on_record(apiary, work, day, origin, hive.id)
   }
 }

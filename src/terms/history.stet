@@ -159,14 +159,28 @@ spec fn Histories.is_from_parent(self, got: Exposure, parent: Name, day: Day) ->
   any had in @past(parent) { exposure.is_inherited(had, parent, day, got) }
 }
 
-// The carrier has to have had it before that day's swaps, so two hives can't just blame each other.
+// Whether `got` is what a swap on its day takes of the exposure.
+spec fn is_passed(had: Exposure, got: Exposure) -> Bool {
+  had.source == got.source
+    and had.first.number <= got.first.number
+    and got.contact.number == min(had.contact.number, got.first.number)
+}
+
+spec fn is_swapped_on(had: Exposure, day: Day) -> Bool {
+  had.first == day and had.frames_from is not none
+}
+
+// The carrier has to have had it before its own swaps that day, though it may have inherited it.
 spec fn Histories.is_from_carrier(self, got: Exposure, carrier: Name) -> Bool {
   got.first == got.last and got.inherited_from is none and any had in @past(carrier) {
-    had.source == got.source
-      and (had.first.number < got.first.number
-        or (had.first == got.first and had.frames_from is none))
-      and got.contact.number == min(had.contact.number, got.first.number)
+    is_passed(had, got) and (not is_swapped_on(had, got.first) or had.inherited_from is not none)
   }
+}
+
+// Some hive has to have had it before any of that day's swaps, so hives can't just blame each
+// other.
+spec fn Histories.is_origin(self, origin: Name, got: Exposure) -> Bool {
+  any had in @past(origin) { is_passed(had, got) and not is_swapped_on(had, got.first) }
 }
 
 spec fn Histories.is_from_work(self, got: Exposure, hive: Name, work: Work, day: Day) -> Bool {
@@ -177,7 +191,8 @@ spec fn Histories.is_from_work(self, got: Exposure, hive: Name, work: Work, day:
       and carrier != hive
       and got.first == day
       and work.connects(carrier, hive)
-      and @is_from_carrier(got, carrier))
+      and @is_from_carrier(got, carrier)
+      and any origin: Name { work.connects(origin, hive) and @is_origin(origin, got) })
 }
 
 spec fn Histories.adds_only(self, earlier: Histories, work: Work, day: Day) -> Bool {
@@ -224,7 +239,10 @@ spec fn Histories.explains(
     or (got.frames_from is some(carrier)
       and carrier != hive.id
       and are_connected(records, got.first, carrier, hive.id)
-      and @is_from_carrier(got, carrier))
+      and @is_from_carrier(got, carrier)
+      and any origin: Name {
+        are_connected(records, got.first, origin, hive.id) and @is_origin(origin, got)
+      })
 }
 
 spec fn Histories.is_explained(self, records: Records, through: Day) -> Bool {

@@ -8,38 +8,41 @@ pub spec fn is_by_descent(splits: [Split]) -> Bool {
   }
 }
 
-// Whether the schedule has all of the work, in an order that loses nothing.
-pub spec fn Schedule.covers(self, work: Work) -> Bool {
-  has_splits = every split: Split {
-    work.splits.has(split) == (@early_splits.has(split) or @late_splits.has(split))
+// Whether the steps have all of the work, in an order that loses nothing.
+pub spec fn covers(steps: [Step], work: Work) -> Bool {
+  has_splits = every split in work.splits {
+    any step in steps { step.splits.has(split) }
   }
 
   has_swaps = every hives in work.swaps {
-    every one in hives {
-      every other in hives { one == other or are_pooled(@pools, one, other) }
+    hives.size < 2 or any step in steps {
+      every hive in hives { step.pool.has(hive) }
     }
   }
 
-  // A colony that's split early gets whatever its parent does afterward.
-  early_halves_share = every split in @early_splits {
-    every pool in @pools { not pool.has(split.parent) or pool.has(split.child) }
+  // Once a step is done, no later one adds to its hives or to their parents.
+  is_ordered = every later, step in steps {
+    every at in 0..later { leaves_alone(step.pool, steps[at]) }
   }
 
-  // One that's split late isn't needed before then.
-  late_halves_wait = every split in @late_splits {
-    (every pool in @pools { not pool.has(split.child) })
-      and every early in @early_splits { early.parent != split.child }
-  }
-
-  is_ordered = is_by_descent(@early_splits) and is_by_descent(@late_splits) and are_apart(@pools)
-  has_splits and has_swaps and early_halves_share and late_halves_wait and is_ordered
+  has_splits
+    and has_swaps
+    and is_ordered
+    and every step in steps { has_own_splits(step, work.splits) }
 }
 
-pub spec fn are_pooled(pools: [List<Name>], one: Name, other: Name) -> Bool {
-  any pool in pools { pool.has(one) and pool.has(other) }
+pub spec fn leaves_alone(pool: [Name], done: Step) -> Bool {
+  (every hive in done.pool { not pool.has(hive) })
+    and every split in done.splits { not pool.has(split.parent) }
 }
 
-pub spec fn are_apart(pools: [List<Name>]) -> Bool {
+// Whether the step's splits are among these, in order, and make colonies of its own pool.
+pub spec fn has_own_splits(step: Step, splits: [Split]) -> Bool {
+  is_by_descent(step.splits)
+    and every split in step.splits { splits.has(split) and step.pool.has(split.child) }
+}
+
+spec fn are_apart(pools: [List<Name>]) -> Bool {
   every later, pool in pools {
     every at in 0..later {
       every hive in pool { not pools[at].has(hive) }
@@ -52,6 +55,12 @@ pub spec fn are_apart(pools: [List<Name>]) -> Bool {
 pub spec fn Work.connects(self, one: Name, other: Name) -> Bool {
   every group: List<Name> {
     not @stays_inside(group) or group.has(one) == group.has(other)
+  }
+}
+
+pub spec fn Work.connects_all(self, hives: [Name]) -> Bool {
+  every one in hives {
+    every other in hives { @connects(one, other) }
   }
 }
 
@@ -94,11 +103,33 @@ spec fn respects(group: [Name], links: Links) -> Bool {
   }
 }
 
-// A pool is as large as it has to be to respect the links, and no larger.
+spec fn has_givers(hives: Set<Name>, links: Links) -> Bool {
+  every one: Name {
+    every other: Name {
+      not (is_linked(links, one, other) and hives.has(one)) or hives.has(other)
+    }
+  }
+}
+
+// Whether each hive takes only from its own pool and from earlier ones.
+spec fn follow_givers(pools: [List<Name>], links: Links) -> Bool {
+  every later, pool in pools {
+    every at in 0..later {
+      every one in pools[at] {
+        every other in pool { not is_linked(links, one, other) }
+      }
+    }
+  }
+}
+
+// A pool never parts two hives that take from each other, and links join all of its hives.
 spec fn is_pool(pool: [Name], links: Links) -> Bool {
-  respects(pool, links)
-    and (every hive in pool { links.has(hive) })
-    and every group: List<Name> { not respects(group, links) or has_all_or_none(group, pool) }
+  (every one: Name {
+    every other: Name {
+      not (is_linked(links, one, other) and is_linked(links, other, one))
+        or pool.has(one) == pool.has(other)
+    }
+  }) and every group: List<Name> { not respects(group, links) or has_all_or_none(group, pool) }
 }
 
 // What holds of a pool while the search from `start` is still adding to it.
@@ -110,7 +141,7 @@ spec fn is_gathering(
   seen: Set<Name>,
 ) -> Bool {
   pool.first() == start
-    and (every hive in pool { links.has(hive) and not seen_before.has(hive) })
+    and (every hive in pool { not seen_before.has(hive) })
     and (every hive: Name { seen.has(hive) == (seen_before.has(hive) or pool.has(hive)) })
     and every group: List<Name> { not respects(group, links) or has_all_or_none(group, pool) }
 }
