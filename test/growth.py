@@ -1,0 +1,47 @@
+#!/usr/bin/env python3
+"""Checks that the built program's work keeps in step with the size of its input."""
+import datetime
+import json
+import os
+import resource
+import subprocess
+
+
+def date(day):
+    return str(datetime.date(2000, 1, 1) + datetime.timedelta(days=day))
+
+
+def write_input(days, hives, zones):
+    """Hives that all share a hive tool every day, while the zones come and go among their sites."""
+    names = [f"H{n}" for n in range(hives)]
+    sites = [f"site{n}" for n in range(10)]
+    rules = [{"hazard": "rot", "needs": "certificate_if_exposed", "look_back_days": 36500}]
+    records = {
+        "as_of": date(days),
+        "hazards": ["rot"],
+        "regions": [{"id": "R", "sites": sites + ["moor"], "rules": rules}],
+        "zones": [{"id": f"Z{n}", "hazard": "rot", "sites": [sites[n % 10]],
+                   "from": date(n * days // zones), "to": date(n * days // zones + 5)}
+                  for n in range(zones)],
+        "hives": [{"id": name, "site": sites[n % 10], "since": date(0)} for n, name in enumerate(names)],
+        "swaps": [{"hives": names, "date": date(day)} for day in range(days)],
+    }
+    route = {"load": names, "stops": [{"site": "moor", "arrive": date(days + 10)}]}
+    for path, value in [("records.json", records), ("route.json", route)]:
+        with open(path, "w") as file:
+            json.dump(value, file)
+    return names
+
+
+def seconds_to_check(**sizes):
+    """Counts processor time, which other work on the machine hardly changes."""
+    names = write_input(**sizes)
+    before = resource.getrusage(resource.RUSAGE_CHILDREN).ru_utime
+    done = subprocess.run([os.environ["PROGRAM"], "check", "records.json", "route.json", "--json"],
+                          stdout=subprocess.PIPE)
+    assert done.returncode == 1 and json.loads(done.stdout)["travel_after_inspection"] == names
+    return resource.getrusage(resource.RUSAGE_CHILDREN).ru_utime - before
+
+
+seconds = seconds_to_check(days=4 * 365, hives=40, zones=40)
+assert seconds < 10, f"four years of a small apiary took {seconds:.0f} s"
