@@ -45,3 +45,10 @@ def seconds_to_check(**sizes):
 
 seconds = seconds_to_check(days=4 * 365, hives=40, zones=40)
 assert seconds < 10, f"four years of a small apiary took {seconds:.0f} s"
+
+# Eight times as much of anything may take a few times eight as long. Its square would be 64.
+usual = {"days": 300, "hives": 20, "zones": 20}
+usual_seconds = max(0.1, seconds_to_check(**usual))
+for part, size in usual.items():
+    factor = seconds_to_check(**{**usual, part: 8 * size}) / usual_seconds
+    assert factor < 30, f"8 times the {part} took {factor:.0f} times as long"
