@@ -113,10 +113,12 @@ Only tested, by examples:
 - Reading JSON and dates, refusing repeated names (so that a site has one region), and the messages.
 - The reports, the JSON output and the exit codes.
 
-Checked at run time: each lookup of a hive or a site, and that `Histories.new` isn't given a day
-before `as_of`. If one failed, the program would stop with no verdict.
+Checked at run time: each lookup of a hive or a site, that swaps are taken in order of date, and that
+`Histories.new` isn't given a day before `as_of`. If one failed, the program would stop with no verdict.
 
 The terms that the longer claims use are in src/terms/, and their lemmas are in src/proofs/.
 
 Two years' records for 12,000 hives, with 40,000 swaps and a route of 12 stops, take about 5 seconds
-and 600 MB (test/large.py).
+and 700 MB (test/large.py). A history has an entry for each zone that each swap could pass on, so time
+and memory grow with swaps times zones (test/growth.py). Ten years of weekly swaps among 300 hives,
+with 100 zones between them, take about 10 seconds and 2 GB.

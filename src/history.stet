@@ -6,10 +6,11 @@ part terms/history, proofs/history
 import ./apiary { Apiary, has_parents_first }
 import ./calendar { Day }
 import ./exposure { Exposure, Source, Stay }
+import ./hive_history { HiveHistory }
 import ./pools { Split, Step, Work }
 import ./records { Hive, Move, Name, Records, Swap }
 
-pub type Histories { by_hive: Map<Name, List<Exposure>> }
+pub type Histories { by_hive: Map<Name, HiveHistory> }
 
 // Derives every hive's history up to `through`. After the records end, each hive is taken to stay
 // where it is.
@@ -75,7 +76,7 @@ pub fn Histories.new(apiary: Apiary, through: Day) -> Histories {
 pub fn Histories.of(self, hive: Name) -> [Exposure]? {
   claim (result else []) == @past(hive)
 
-  try @by_hive.get(hive)
+  (try @by_hive.get(hive)).exposures
 }
 
 fn in_order(by_day: Map<Day, Work>) -> List<Day> {
@@ -188,8 +189,8 @@ fn Histories.inherit(edit self, split: Split, day: Day) {
     if (old self).has_frames_only_before(limit) { @has_frames_only_before(limit) }
   }
 
-  inherited = exposure.inherited(@by_hive[split.parent], split.parent, day)
-  @by_hive[split.child].append(inherited)
+  inherited = exposure.inherited(@by_hive[split.parent].exposures, split.parent, day)
+  @by_hive[split.child].add_all(inherited)
 }
 
 data Carrier { hive: Name, contact: Day }
@@ -249,9 +250,9 @@ fn Histories.carriers_by_source(self, pool: [Name], day: Day) -> Map<Source, Lis
       every carrier in carriers { @is_carrier(carrier, source, pool, day) }
     }
 
-    carried = exposure.carried(@by_hive[hive], day)
+    carried = @by_hive[hive].carried(day)
     add_carrier(edit by_source, hive, carried)
-    prove @past(hive) == @by_hive[hive]
+    prove @past(hive) == @by_hive[hive].exposures
     prove every had in @past(hive) {
       had.first > day
         or lists_carrier(by_source, had.source, hive, min(had.contact.number, day.number))
@@ -315,26 +316,26 @@ fn Histories.add(edit self, hive: Name, take got: Exposure) {
   claim @past(hive) == (old self).past(hive) + [old got]
   claim @extends(old self) and @differs_only_in(old self, [hive])
 
-  @by_hive[hive].push(got)
+  @by_hive[hive].add(got)
 }
 
 data Arrival { site: Name, date: Day }
 
-fn from_locations(apiary: Apiary, through: Day) -> Map<Name, List<Exposure>> {
+fn from_locations(apiary: Apiary, through: Day) -> Map<Name, HiveHistory> {
   claim every hive in apiary.records.hives {
     result.get(hive.id) is some(history)
-      and has_own_exposures(history, apiary.records, hive, through)
-      and every had in history { is_own_exposure(had, apiary.records, hive, through) }
+      and has_own_exposures(history.exposures, apiary.records, hive, through)
+      and every had in history.exposures { is_own_exposure(had, apiary.records, hive, through) }
   }
 
   claim every _, history in result {
-    every had in history { had.frames_from is none }
+    every had in history.exposures { had.frames_from is none }
   }
 
   arrivals = arrivals_by_hive(apiary)
   Map.of(
     apiary.records.hives,
-    hive => (hive.id, from_standing(apiary, hive, arrivals[hive.id], through)),
+    hive => (hive.id, HiveHistory(from_standing(apiary, hive, arrivals[hive.id], through))),
   )
 }
 

@@ -98,7 +98,7 @@ spec fn has_swap(days: Map<Day, Work>, swap: Swap) -> Bool {
 
 pub spec fn Histories.past(self, hive: Name) -> [Exposure] {
   opaque
-  @by_hive.get(hive) else []
+  if @by_hive.get(hive) is some(history) { history.exposures } else { [] }
 }
 
 spec fn Histories.extends(self, earlier: Histories) -> Bool {
