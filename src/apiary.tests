@@ -89,3 +89,23 @@ test "a route goes forward in time from as_of" {
   expect route_complaint("2027-07-01", "2027-05-19")
     == "stops[2]: it can't be reached before 2027-05-20"
 }
+
+test "a zone or a certificate can't list a name twice" {
+  expect records_complaint(`["mill-lane"]`, `["mill-lane", "mill-lane"]`)
+    == "zones[0]: mill-lane appears twice"
+  expect records_complaint(`"sites": ["mill-lane"]`, `"regions": ["Downs", "Downs"]`)
+    == "zones[0]: Downs appears twice"
+  expect records_complaint(`["foulbrood"]`, `["foulbrood", "foulbrood"]`)
+    == "certificates[0]: foulbrood appears twice"
+}
+
+test "a zone whose regions have no sites covers nowhere" {
+  var records = Records.parse(sample_records)
+  records.regions.push(Region { id: "Empty", sites: [], rules: [] })
+  records.zones[0].sites = []
+  records.zones[0].regions = ["Empty", "Downs"]
+  expect Apiary(records) succeeds
+
+  records.zones[0].regions = ["Empty"]
+  expect Apiary(records) fails Invalid { problem: :covers_nowhere, .. }
+}
