@@ -13,6 +13,14 @@ pub type Apiary {
   // Every name in the records is declared, and every date is possible.
   claim makes_sense(@records, @hives)
 
+  // No name is declared twice.
+  claim @records.hazards.all_distinct(name => name)
+    and @records.regions.all_distinct(region => region.id)
+    and @records.regions.flat_map(region => region.sites).all_distinct(name => name)
+    and @records.zones.all_distinct(zone => zone.id)
+    and @records.hives.all_distinct(hive => hive.id)
+    and @records.certificates.all_distinct(issued => issued.id)
+
   // The two indexes agree with the records.
   claim every hive in @records.hives { @hives.get(hive.id) == hive }
   claim every name, hive in @hives { hive.id == name and @records.hives.has(hive) }
@@ -39,13 +47,17 @@ spec fn makes_sense(records: Records, hives: Map<Name, Hive>) -> Bool {
     })
     and every issued in records.certificates {
       is_event(records, hives, issued.hives, issued.date)
+        and issued.hazards.all_distinct(name => name)
         and every hazard in issued.hazards { records.hazards.has(hazard) }
     }
 }
 
 spec fn is_zone(records: Records, zone: Zone) -> Bool {
   records.hazards.has(zone.hazard)
-    and zone.sites.size + zone.regions.size > 0
+    and (zone.sites.size > 0
+      or any region in records.regions { zone.regions.has(region.id) and region.sites.size > 0 })
+    and zone.sites.all_distinct(name => name)
+    and zone.regions.all_distinct(name => name)
     and (every site in zone.sites { is_site(records, site) })
     and (every name in zone.regions {
       any region in records.regions { region.id == name }
