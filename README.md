@@ -96,9 +96,10 @@ Of the decision (`decide`), on those histories:
   other hive. A hive must stay just when it misses a rule that no inspection could meet (6).
 
 Of the input (`Apiary`, `check_route`):
-- What's accepted names only declared hives, sites, regions and hazards. Nothing happens to a hive
-  after `as_of` or before its records begin, no colony descends from itself, no zone ends before it
-  starts, and the stops go forward in time from `as_of` (7).
+- What's accepted names only declared hives, sites, regions and hazards, and the records have no
+  list of names with a repeat. Nothing happens to a hive after `as_of` or before its records begin,
+  and no colony descends from itself. Each zone covers a site, and doesn't end before it starts. The
+  stops go forward in time from `as_of` (7).
 
 Only tested, against a slow day-by-day model on generated apiaries (src/model.tests):
 - That exposure never passes up a split, from a new colony to its parent. The proof allows a chain
@@ -110,7 +111,7 @@ Only tested, against a slow day-by-day model on generated apiaries (src/model.te
 - That valid input gets an answer. A program that refused everything would meet the claims.
 
 Only tested, by examples:
-- Reading JSON and dates, refusing repeated names (so that a site has one region), and the messages.
+- Reading JSON and dates, refusing a load that lists a hive twice, and the messages.
 - The reports, the JSON output and the exit codes.
 
 Checked at run time: each lookup of a hive or a site, that swaps are taken in order of date, and that

@@ -114,7 +114,7 @@ pub Invalid is Shown {
       :in_the_future(day) => "{day} is after as_of"
       :before_hive_began(name) => "it is dated before the records of {name} begin"
       :own_ancestor(name) => "the splits that lead to {name} go round in a circle"
-      :covers_nowhere => "it lists no site or region"
+      :covers_nowhere => "it covers no site"
       :ends_before_it_starts => "it ends before it starts"
       :too_few_hives => "it lists too few hives"
       :no_stops => "there are none"
@@ -273,6 +273,7 @@ fn Checker.check_records(self) {
   }
 
   for at, certificate in @records.certificates {
+    check_unique("certificates[{at}]", certificate.hazards)
     for hazard in certificate.hazards { @check_hazard("certificates[{at}]", hazard) }
     @check_event("certificates[{at}]", certificate.hives, certificate.date)
   }
@@ -282,6 +283,8 @@ fn Checker.check_zone(self, place: Str, zone: Zone) {
   claim if succeeds { is_zone(@records, zone) }
 
   @check_hazard(place, zone.hazard)
+  check_unique(place, zone.sites)
+  check_unique(place, zone.regions)
   for site in zone.sites { @check_site(place, site) }
   for name in zone.regions {
     if not @records.regions.any(region => region.id == name) {
@@ -289,13 +292,17 @@ fn Checker.check_zone(self, place: Str, zone: Zone) {
     }
   }
 
-  if zone.sites.is_empty() and zone.regions.is_empty() {
+  if zone.sites.is_empty() and not @has_site_in(zone.regions) {
     fail Invalid { place, problem: :covers_nowhere }
   }
 
   if zone.to is some(to) and to < zone.from {
     fail Invalid { place, problem: :ends_before_it_starts }
   }
+}
+
+fn Checker.has_site_in(self, regions: [Name]) -> Bool {
+  @records.regions.any(region => regions.has(region.id) and not region.sites.is_empty())
 }
 
 // Checks something that happened to these hives. A certificate with a date in the future would

@@ -73,7 +73,7 @@ test "a parent may be listed anywhere, but no colony descends from itself" {
 }
 
 test "a record that could have no effect is refused" {
-  expect records_complaint(`["mill-lane"]`, "[]") == "zones[0]: it lists no site or region"
+  expect records_complaint(`["mill-lane"]`, "[]") == "zones[0]: it covers no site"
   expect records_complaint("2027-06-30", "2027-03-25") == "accepted"
   expect records_complaint("2027-06-30", "2027-03-24") == "zones[1]: it ends before it starts"
   expect records_complaint(`, "B1"], "date"`, `], "date"`) == "swaps[0]: it lists too few hives"

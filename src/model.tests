@@ -47,7 +47,7 @@ fn some_world(edit rng: random.Rng) -> (Records, Route) {
     var zone = Zone { id: "Z{at}", hazard: pick(edit rng, hazards), from: day(from), to }
     if rng.below(4) == 0 { zone.regions = [pick(edit rng, ["R0", "R1"])] }
     if zone.regions.is_empty() { zone.sites = [pick(edit rng, sites)] }
-    if rng.below(4) == 0 { zone.sites.push(pick(edit rng, sites)) }
+    if rng.below(4) == 0 { zone.sites.push_unique(pick(edit rng, sites)) }
     world.zones.push(zone)
   }
 
