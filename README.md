@@ -68,7 +68,8 @@ fn main() {
 }
 ```
 
-`history.Histories` gives each hive's exposures, and `report` words the answers.
+It isn't laid out as a package, so another project can't `stet add` it. `history.Histories` gives
+each hive's exposures, and `report` words the answers.
 
 ## What's proved, and what's tested
 These are proved for every input that gets an answer. The numbers are those of the rules in NOTES.md.
@@ -104,6 +105,8 @@ Of the input (`Apiary`, `check_route`):
 Only tested, against a slow day-by-day model on generated apiaries (src/model.tests):
 - That exposure never passes up a split, from a new colony to its parent. The proof allows a chain
   to run either way. src/orders.tests also compares one day's work with every order of doing it.
+- That when both ends of one day's chain of swaps have met the same zone, each end gets the other's
+  exposure. The proof's exception would let one of the two go missing.
 - That a hive's moves on one day keep the order that they're listed in.
 - What the answer says under each stop: its verdict, and each finding's rule, days, exposure, carrier
   and ancestor.

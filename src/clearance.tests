@@ -106,3 +106,12 @@ test "frames given to a new colony don't hold back its parent, or the parent's p
   result = travel(records, ["A", "B", "C", "D"], [("moor", 110)])
   expect result.may_travel == ["A", "B"] and result.must_stay == ["C", "D"]
 }
+
+test "an exposure from before the look-back doesn't spoil a certificate" {
+  var records = north_needs(:certificate, marsh_visit("A", 20, 49))
+  records.regions[1].rules[0].wait_days = 14
+  records.certificates = [certified(["A", "B"], 50)]
+  records.swaps = [swapped("A", "B", 90)]
+  expect travel(records, ["A", "B"], [("moor", 109)]).may_travel == []
+  expect travel(records, ["A", "B"], [("moor", 110)]).verdict == :clear
+}

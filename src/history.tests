@@ -141,3 +141,9 @@ test "a new colony that swaps with its parent gives back what it inherited" {
 test "a hive ends a day at the last site that's listed for it" {
   expect summary(after_moves(marsh_visit("A", 20, 20).reversed()), "A") == ["Z 20-100"]
 }
+
+test "a circle of one day's splits and swaps exposes every hive on it" {
+  var records = Records { ..quiet_records(), swaps: [swapped("A", "E", 40)] }
+  records.hives.extend([split("A", "D", 40), Hive { ..split("D", "E", 40), site: "marsh" }])
+  expect summary(records, each("A", "D")) == ["Z 40-40 from E (40)"]
+}
