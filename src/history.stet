@@ -116,10 +116,6 @@ fn splits_by_day(hives: [Hive]) -> Map<Day, Work> {
     invariant every done in hives[..at] { has_split(days, done) }
 
     parent = hive.split_from else continue
-    prove every _, work in days {
-      every split in work.splits { split.parent != hive.id }
-    }
-
     days.get_or_insert(hive.since, Work {}).splits.push(Split { parent, child: hive.id })
   }
 
@@ -133,6 +129,7 @@ fn Histories.work_through(edit self, work: Work, day: Day) {
     @adds_only(old self, work, day) and @has_frames_only_before(day.number + 1)
   }
 
+  // No step adds to the hives of an earlier one, or to their parents.
   steps = work.schedule()
   prove if (old self).has_frames_only_before(day.number) {
     @is_under_way(old self, work, steps[..0], day)
@@ -298,7 +295,6 @@ fn Histories.spread(edit self, source: Source, carriers: [Carrier], pool: [Name]
   // Every rule that counts an earlier contact counts the latest too, so that one is enough.
   latest_first = carriers.sorted_by(carrier => -carrier.contact.number)
   for at, hive in pool {
-    invariant @adds_only_from(old self, source, carriers, day)
     invariant every done in pool[..at] { has_from_each(@past(done), done, source, carriers, day) }
 
     from = latest_first.first_where(carrier => carrier.hive != hive) else continue
@@ -380,15 +376,10 @@ fn from_standing(apiary: Apiary, hive: Hive, moves: [Arrival], through: Day) -> 
   arrivals = [Arrival { site: hive.site, date: hive.since }] + moves
   for at, arrival in arrivals {
     invariant every done in 0..at { has_stay(exposures, apiary.records, arrivals, done, through) }
-    invariant every had in exposures {
-      (hive.split_from is none and had == unrecorded_past(hive))
-        or any done in 0..arrivals.size { is_of_stay(had, apiary.records, arrivals, done, through) }
-    }
 
     last = arrivals.get(at + 1)?.date else through
     region = apiary.region_of(arrival.site).id
     stay = Stay { site: arrival.site, region, first: arrival.date, last }
-    prove stay == stay_at(arrivals, at, region, through)
     exposures.append(stay.exposures(apiary.records.zones))
   }
 

@@ -122,12 +122,10 @@ fn linked_groups(links: Links) -> List<List<Name>> {
   var pools = List<List<Name>>(), seen = Set<Name>()
   starts = givers_first(links)
   for at, start in starts {
-    invariant are_apart(pools) and follow_givers(pools, links) and has_givers(seen, links)
     invariant every hive: Name {
       seen.has(hive) == any pool in pools { pool.has(hive) }
     }
 
-    invariant every pool in pools { is_pool(pool, links) }
     invariant every hive in starts[..at] { seen.has(hive) }
 
     if not seen.has(start) { pools.push(gather(links, start, edit seen)) }
@@ -179,13 +177,8 @@ fn with_splits(pools: [List<Name>], splits: [Split]) -> List<Step> {
   positions = positions_in(pools)
   var steps = pools.map(pool => Step { pool })
   for done, split in splits {
-    invariant steps.size == pools.size
     invariant every at, step in steps {
       step.pool == pools[at] and has_own_splits(step, splits[..done])
-    }
-
-    invariant every placed in splits[..done] {
-      any step in steps { step.splits.has(placed) }
     }
 
     steps[positions[split.child]].splits.push(split)

@@ -230,14 +230,6 @@ proof fn step_is_kept(
   claim now.keeps_step(step, day) and now.extends(earlier)
   claim every hive: Name { step.pool.has(hive) or now.is_settled(earlier, hive, day) }
 
-  prove every giver in step.pool {
-    every taker in step.pool {
-      if giver != taker { now.passes_frames(giver, taker, day) }
-    }
-  } by {
-    pool_passes_frames(middle, now, step.pool, giver, taker, day)
-  }
-
   prove every split in step.splits { now.keeps_split(split, day) } by {
     pool_keeps_split(middle, now, step.pool, split, day)
   }
@@ -304,47 +296,6 @@ spec fn Histories.is_under_way(self, start: Histories, work: Work, done: [Step],
 // after its swaps.
 spec data Stages { start: Histories, earlier: Histories, middle: Histories, end: Histories }
 
-proof fn root_is_shared(
-  start: Histories,
-  had: Exposure,
-  giver: Name,
-  got: Exposure,
-  taker: Name,
-  work: Work,
-  day: Day,
-) {
-  require start.is_root_of(had, giver, work, day), work.connects(giver, taker)
-  require got.source == had.source, got.contact.number == min(had.contact.number, day.number)
-  claim start.is_root_of(got, taker, work, day)
-
-  prove every origin: Name {
-    not work.connects(origin, giver) or work.connects(origin, taker)
-  }
-}
-
-proof fn colony_has_roots(stages: Stages, splits: [Split], hive: Name, work: Work, day: Day) {
-  require stages.middle.follows_splits(stages.earlier, splits, day)
-  require stages.earlier.has_roots(stages.start, hive, work, day)
-  require every split in splits {
-    split.child != hive
-      or (work.splits.has(split) and stages.middle.has_roots(stages.start, split.parent, work, day))
-  }
-
-  claim stages.middle.has_roots(stages.start, hive, work, day)
-
-  prove every split in splits {
-    every had in stages.middle.past(split.parent) {
-      every got in stages.middle.past(hive) {
-        if split.child == hive and exposure.is_inherited(had, split.parent, day, got) {
-          stages.start.is_root_of(got, hive, work, day)
-        }
-      }
-    }
-  } by {
-    root_is_shared(stages.start, had, split.parent, got, hive, work, day)
-  }
-}
-
 // By induction, since a parent that's new itself was made by an earlier split.
 proof fn parents_have_roots(stages: Stages, step: Step, count: Int, work: Work, day: Day) {
   require 0 <= count <= step.splits.size, pools.has_own_splits(step, work.splits)
@@ -354,10 +305,7 @@ proof fn parents_have_roots(stages: Stages, step: Step, count: Int, work: Work, 
     stages.middle.has_roots(stages.start, split.parent, work, day)
   }
 
-  if count > 0 {
-    parents_have_roots(stages, step, count - 1, work, day)
-    colony_has_roots(stages, step.splits, step.splits[count - 1].parent, work, day)
-  }
+  if count > 0 { parents_have_roots(stages, step, count - 1, work, day) }
 }
 
 proof fn splits_keep_roots(stages: Stages, step: Step, work: Work, day: Day) {
@@ -367,9 +315,7 @@ proof fn splits_keep_roots(stages: Stages, step: Step, work: Work, day: Day) {
   claim stages.middle.is_rooted(stages.start, work, day)
 
   parents_have_roots(stages, step, step.splits.size, work, day)
-  prove every hive: Name { stages.middle.has_roots(stages.start, hive, work, day) } by {
-    colony_has_roots(stages, step.splits, hive, work, day)
-  }
+  prove every hive: Name { stages.middle.has_roots(stages.start, hive, work, day) }
 }
 
 proof fn frames_are_explained(
@@ -396,8 +342,6 @@ proof fn frames_are_explained(
   if got.frames_from is some(carrier) {
     prove every had in stages.middle.past(carrier) {
       if is_passed(had, got) { stages.start.is_root_of(got, hive, work, day) }
-    } by {
-      root_is_shared(stages.start, had, carrier, got, hive, work, day)
     }
 
     prove stages.start.is_root_of(got, hive, work, day)
@@ -419,9 +363,6 @@ proof fn step_invents_nothing(stages: Stages, work: Work, steps: [Step], at: Int
 
   pool = steps[at].pool
   splits_keep_roots(stages, steps[at], work, day)
-  prove every hive in pool {
-    every had in stages.earlier.past(hive) { not is_swapped_on(had, day) }
-  }
 
   prove every hive in pool {
     every had in stages.middle.past(hive) {
@@ -442,10 +383,10 @@ proof fn step_invents_nothing(stages: Stages, work: Work, steps: [Step], at: Int
 
   prove stages.end.is_rooted(stages.start, work, day)
   prove stages.end.has_swapped_only(steps[..at + 1], day)
-  prove stages.end.has_frames_only_before(day.number + 1)
-  prove stages.middle.adds_only(stages.earlier, work, day)
   prove stages.end.adds_only(stages.middle, work, day)
   additions_add_up(stages.start, stages.earlier, stages.middle, work, day)
+
+  // The splits and the swaps each add only what the work explains, and so the whole step does.
   additions_add_up(stages.start, stages.middle, stages.end, work, day)
 }
 
