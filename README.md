@@ -103,8 +103,8 @@ Of the input (`Apiary`, `check_route`):
   stops go forward in time from `as_of` (7).
 
 Only tested, against a slow day-by-day model on generated apiaries (src/model.tests):
-- That exposure never passes up a split, from a new colony to its parent. The proof allows a chain
-  to run either way. src/orders.tests also compares one day's work with every order of doing it.
+- That a new colony exposes its parent only if its frames can get back there. The proof lets a chain
+  run up a split too. src/orders.tests also compares one day's work with every order of doing it.
 - That when both ends of one day's chain of swaps have met the same zone, each end gets the other's
   exposure. The proof's exception would let one of the two go missing.
 - That a hive's moves on one day keep the order that they're listed in.
