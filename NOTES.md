@@ -1,55 +1,70 @@
 # Notes
 
 ## Open questions
-SPEC.md is silent on these. Each says what the program does today.
-
-1. **Does a frame swap restart a region's look-back?** No. The look-back counts from the last day in
-   the zone, whichever hive stood there, so frames are as suspect as the hive they came from. If each
-   swap restarted it, an apiary that shares frames would never be free of one old exposure. While the
-   look-back lasts, a certificate has to be dated after the swap.
-2. **Does a certified hive still pass its exposure on?** Yes. Its certificate covers only itself, so
-   a colony split from it, or a hive that swaps frames with it, needs a certificate of its own.
-3. **Do hives expose each other by sharing a site or a truck?** No. Only zones, splits and swaps do.
-4. **What about the time before a hive's records begin?** It counts as exposure to every hazard, up
-   to and including the first recorded day, and is passed on like any other.
-5. **Is a move inside one region an entry?** Yes. Every stop is tested against its region's rules.
-6. **Where every hive needs a certificate, can an exposure from before the look-back spoil one?** No.
-   Say that the look-back is 60 days, and A left a zone 61 days ago. A enters on a certificate from
-   the day after it left, whatever the wait. So does a hive that was certified a month ago and got A's
-   frames yesterday. The stricter reading is that the certificate must follow every exposure.
-7. **What if a colony is made and split again on one day, and the second new colony then swaps with
-   the first parent?** All three count as having swapped. So the middle one can be held for what only
-   the youngest met, which it can't have got. Telling those apart would need the order of the work.
+There are none.
 
 ## Rules that must always hold
-1. A load clears only when every hive on it clears at every stop.
+1. A load clears only when every hive on it clears at every stop that it makes.
 2. No exposure is lost: a hive carries what it met where it stood, what came with swapped frames, and
    what its parent colony carried up to the split. And none is invented: it carries nothing else.
 3. A certificate helps only the hives that it lists, and only for the hazards that it names.
 4. A certificate never excuses an exposure on or after its date, if the rule's look-back counts it.
-5. What the load meets at one stop counts against it at every later stop.
+5. What a hive meets at one stop counts against it at every later stop that it makes.
 6. If I arrange the inspections that I'm told to, and they pass, those hives may travel. A hive is
    told to stay only if no inspection could get it in.
 7. A misspelled name or an impossible date is refused, and never read as "no exposure".
+8. A planned route has no hive that must stay, and a hive is left behind only where no inspection
+   could get it in.
+9. A hive is judged on where it really stands: every day that it waits counts, and no stop that it
+   doesn't make.
 
 ## Other rules
+### Exposure
+- Only zones, splits and swaps expose a hive. Sharing a site or a truck doesn't.
+- The time before a hive's records begin counts as exposure to every hazard, up to and including the
+  first recorded day, and is passed on like any other.
+- A frame swap doesn't restart a region's look-back, which counts from the last day in the zone,
+  whichever hive stood there. While the look-back lasts, a certificate has to be dated after the swap.
 - On the day of a move, a hive stands at both sites. There are no days in transit, so to have a load
   inspected after it leaves a zone, give it a stop outside the zone first.
 - A hive's moves on one day, and stops on one day, happen in the order that they're listed.
-- Until the first stop, each hive stays where its records leave it.
-- A zone at a stop counts against the later stops, and not against entry to that one.
 - Swaps and splits on one day are taken in the order that passes on the most. What only one hive
   carries doesn't come back to it that day, but does with a later swap.
 - When swaps form a chain on one day, "frames from" names the hive that brought the exposure to the
   chain, which may not be the direct partner.
 - A split passes nothing from the new colony to its parent. But if that day's swaps and splits lead
   from the colony back to the parent, all the hives on that circle count as having swapped with each
-  other. So the parent gets back what the colony inherited.
+  other. So the parent gets back what the colony inherited. And if a colony is made and split again
+  that day, and the youngest swaps with the first parent, the middle one gets what the youngest met.
+
+### Certificates
+- A certified hive still passes its exposure on. A colony split from it, or a hive that swaps frames
+  with it, needs a certificate of its own.
+- An exposure from before the look-back can't spoil a certificate, even where every hive needs one,
+  and even if the frames that carried it came after the inspection.
 - An inspection on the day of arrival is in time. One on the day of an exposure doesn't excuse it.
 - A certificate has no expiry of its own. Each rule's look-back says how old it may be.
-- A hive that's refused at any stop must stay for the whole route, and gets no inspection. Each stop's
-  own verdict supposes that the whole load got that far.
+
+### Routes
+- Every stop is an entry, even after a move inside one region.
+- A hive stays where its records leave it until its first stop, and then at each stop until its next.
+  It meets that site's zones up to and including the day that it moves.
+- A zone at a stop counts against the later stops, and not against entry to that one.
+- In `check`, a hive that's refused at any of its stops must stay for the whole route, and gets no
+  inspection. Each stop's own verdict supposes that its hives made all of their earlier stops.
+
+### Plans
+- A hive that's left behind is tried only at the later stops that the given route has for it.
+- An entry gives only the rules that refuse the hive, and not those that an inspection would meet.
+- The day on which a hive could enter is the first, and a later one may not do, since a zone may begin
+  where it waits. It takes no account of the hive's later stops, and is never after 9999-12-31.
+- In the text, hives share an entry only at the same stop. `check`'s report numbers the stops of the
+  planned route, and not those of the given one.
+
+### Input
 - Moves, splits, swaps and certificates can't be dated after `as_of`, or before the records of their
   hives begin. Zones may have any dates. No stop can be before `as_of`.
 - Names are compared exactly. An unknown field, a repeated name, an empty load or route, and a zone
   that covers no site are refused.
+- A stop's `hives` can't be empty or name a hive outside the load, and each hive of the load has to
+  make a stop.
