@@ -6,6 +6,8 @@ import time
 // arithmetic on it.
 pub data Day { number: time.DayNumber }
 
+pub const last_day: Day = Day { number: 2_932_896 }
+
 pub Day is Ordered
 
 pub Day is Shown {
@@ -35,3 +37,4 @@ test "days are counted across a leap day" {
 }
 
 expect Day.read("2027-02-29") is none
+expect "{last_day}" == "9999-12-31"

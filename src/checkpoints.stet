@@ -8,6 +8,7 @@ pub data Checkpoint {
   stop: Stop,
   region: Name,
   rules: List<Rule>,
+  set_out: Day,  // The day of the first stop, which ends the wait where the records leave a hive.
   picked_up: List<Exposure>,  // At the earlier stops. This stop's zones only come after entry.
 }
 
@@ -15,6 +16,7 @@ pub fn along(apiary: Apiary, stops: [Stop]) -> List<Checkpoint> {
   claim result.size == stops.size
   claim every at, point in result {
     point.stop == stops[at]
+      and point.set_out == stops[0].arrive
       and point.region == apiary.region_of(point.stop.site).id
       and point.rules == apiary.region_of(point.stop.site).rules
   }
@@ -48,10 +50,22 @@ pub fn along(apiary: Apiary, stops: [Stop]) -> List<Checkpoint> {
       some(last) => last.picked_up + last.stay_until(stop.arrive).exposures(apiary.records.zones)
     }
 
-    points.push(Checkpoint { stop, region: region.id, rules: region.rules, picked_up })
+    set_out = stops[0].arrive
+    points.push(Checkpoint { stop, region: region.id, rules: region.rules, set_out, picked_up })
   }
 
   points
+}
+
+// What a hive has met when it gets here. `past` is what it would meet if it never set out.
+pub fn Checkpoint.history(self, past: [Exposure]) -> List<Exposure> {
+  claim result == @met(past)
+
+  exposure.up_to(past, @set_out) + @picked_up
+}
+
+pub spec fn Checkpoint.met(self, past: [Exposure]) -> [Exposure] {
+  exposure.met_by(past, @set_out) + @picked_up
 }
 
 pub fn Checkpoint.stay_until(self, last: Day) -> Stay {

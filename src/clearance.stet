@@ -40,8 +40,24 @@ pub data Finding { hive: Name, rule: Rule, exposure: Exposure?, inspect: Window?
 
 pub Clearance is Json
 
-// What's known of the hives when they reach the first stop.
-data Evidence { histories: Histories, inspected: Map<(Name, Name), Day>, today: Day }
+// What the records say of the hives, whatever the route.
+data Evidence {
+  histories: Histories,  // As if each hive stayed for good where its records leave it.
+  inspected: Map<(Name, Name), Day>,
+  today: Day,
+}
+
+fn Evidence.new(apiary: Apiary) -> Evidence {
+  claim identical(result.histories, Histories(apiary, calendar.last_day))
+  claim identical(result.inspected, entry.last_inspections(apiary.records.certificates))
+  claim result.today == apiary.records.as_of
+
+  Evidence {
+    histories: Histories(apiary, calendar.last_day),
+    inspected: entry.last_inspections(apiary.records.certificates),
+    today: apiary.records.as_of,
+  }
+}
 
 pub fn decide(apiary: Apiary, route: Route) -> Clearance fails Invalid {
   // Where a region asks for certificates, no hive gets in on one that doesn't list it.
@@ -64,23 +80,18 @@ pub fn decide(apiary: Apiary, route: Route) -> Clearance fails Invalid {
   // The answer is right for the hives' histories up to the first stop, the certificates on record,
   // and what the load picks up on the way.
   claim if succeeds {
-    known = Evidence {
-      histories: Histories(apiary, route.stops[0].arrive),
-      inspected: entry.last_inspections(apiary.records.certificates),
-      today: apiary.records.as_of,
-    }
-
+    known = Evidence(apiary)
     gates = checkpoints.along(apiary, route.stops)
     sorts_load(result, known, route.load, gates) and plans_visits(result, known, gates)
   }
 
   // A hive with an exposure that counts travels only on its own certificate, dated after it.
   claim if succeeds {
-    histories = Histories(apiary, route.stops[0].arrive)
+    histories = Histories(apiary, calendar.last_day)
     gates = checkpoints.along(apiary, route.stops)
     every hive in result.may_travel {
       histories.of(hive) is some(past) and every gate in gates {
-        is_excused(apiary.records.certificates, hive, past + gate.picked_up, gate)
+        is_excused(apiary.records.certificates, hive, gate.met(past), gate)
       }
     }
   }
@@ -101,12 +112,7 @@ pub fn decide(apiary: Apiary, route: Route) -> Clearance fails Invalid {
   }
 
   apiary.check_route(route)
-  evidence = Evidence {
-    histories: Histories(apiary, route.stops[0].arrive),
-    inspected: entry.last_inspections(apiary.records.certificates),
-    today: apiary.records.as_of,
-  }
-
+  evidence = Evidence(apiary)
   points = checkpoints.along(apiary, route.stops)
   clearance = judge(evidence, route.load, points)
   prove every hive in clearance.may_travel {
@@ -127,7 +133,7 @@ pub fn decide(apiary: Apiary, route: Route) -> Clearance fails Invalid {
   prove every hive in clearance.may_travel {
     every point in points {
       evidence.histories.of(hive) is some(past)
-        and is_excused(apiary.records.certificates, hive, past + point.picked_up, point)
+        and is_excused(apiary.records.certificates, hive, point.met(past), point)
     }
   } by {
     entry_needs_an_excuse(apiary.records.certificates, evidence, hive, point)
@@ -212,7 +218,7 @@ fn test_hive(evidence: Evidence, hive: Name, point: Checkpoint) -> List<Finding>
 
   claim reports_misses(result, evidence, hive, point)
 
-  history = (evidence.histories.of(hive) else panic("the load was checked")) + point.picked_up
+  history = point.history(evidence.histories.of(hive) else panic("the load was checked"))
   point.rules.filter_map(rule => {
     inspected = evidence.inspected.get((hive, rule.hazard))
     short = try entry.shortfall(rule, point.stop.arrive, history, inspected, evidence.today)

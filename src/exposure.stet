@@ -92,6 +92,27 @@ fn Stay.exposure_to(self, zone: Zone) -> Exposure? {
   Exposure { source, first, last, contact: last }
 }
 
+// The history as it stood at the end of `day`.
+pub fn up_to(history: [Exposure], day: Day) -> List<Exposure> {
+  claim result == met_by(history, day)
+
+  history
+    .filter(had => had.first <= day)
+    .map(had => Exposure { ..had, last: min(had.last, day), contact: min(had.contact, day) })
+}
+
+pub spec fn met_by(history: [Exposure], day: Day) -> [Exposure] {
+  history.filter(had => had.first.number <= day.number).map(had => cut_off(had, day))
+}
+
+pub spec fn cut_off(had: Exposure, day: Day) -> Exposure {
+  Exposure {
+    ..had,
+    last: if had.last.number <= day.number { had.last } else { day },
+    contact: if had.contact.number <= day.number { had.contact } else { day },
+  }
+}
+
 // The history that a colony starts with, when it's split on `day` from a parent with this history.
 pub fn inherited(history: [Exposure], parent: Name, day: Day) -> List<Exposure> {
   // Everything up to the split is inherited, and nothing else.

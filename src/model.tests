@@ -2,6 +2,7 @@
 // model shares only the types of its input and output with the library.
 import random
 import ./apiary { Apiary }
+import ./calendar
 import ./clearance
 import ./exposure { Exposure }
 import ./history { Histories }
@@ -342,6 +343,18 @@ test "a history has nothing that the model lacks, and leaves out only what's out
           and kept.contact >= taint.contact
       )
     )
+  }
+}
+
+test "a history that's cut off at a day is the one that's derived up to that day" (seed: u64) {
+  var rng = random.new(seed)
+  (world, route) = some_world(edit rng)
+  apiary = Apiary(world)
+  set_out = route.stops[0].arrive
+  whole = Histories(apiary, calendar.last_day)
+  short = Histories(apiary, set_out)
+  for hive in world.hives {
+    expect whole.of(hive.id) is some(past) and short.of(hive.id) == exposure.up_to(past, set_out)
   }
 }
 

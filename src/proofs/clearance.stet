@@ -37,7 +37,7 @@ proof fn entry_needs_an_excuse(
   }
 
   claim evidence.histories.of(hive) is some(past)
-    and is_excused(certificates, hive, past + point.picked_up, point)
+    and is_excused(certificates, hive, point.met(past), point)
 }
 
 proof fn exposure_ahead_holds_load(

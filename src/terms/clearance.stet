@@ -4,14 +4,14 @@ part of clearance
 spec fn may_enter(evidence: Evidence, hive: Name, point: Checkpoint) -> Bool {
   evidence.histories.of(hive) is some(past) and every rule in point.rules {
     inspected = evidence.inspected.get((hive, rule.hazard))
-    entry.admits(rule, point.stop.arrive, past + point.picked_up, inspected)
+    entry.admits(rule, point.stop.arrive, point.met(past), inspected)
   }
 }
 
 spec fn misses(evidence: Evidence, hive: Name, point: Checkpoint, rule: Rule) -> Bool {
   inspected = evidence.inspected.get((hive, rule.hazard))
   evidence.histories.of(hive) is some(past)
-    and not entry.admits(rule, point.stop.arrive, past + point.picked_up, inspected)
+    and not entry.admits(rule, point.stop.arrive, point.met(past), inspected)
 }
 
 // Whether an inspection can still be arranged for `day`, and passing it would meet the rule.
@@ -24,7 +24,7 @@ spec fn would_help(
 ) -> Bool {
   evidence.histories.of(hive) is some(past)
     and day >= evidence.today
-    and entry.admits(rule, point.stop.arrive, past + point.picked_up, day)
+    and entry.admits(rule, point.stop.arrive, point.met(past), day)
 }
 
 spec fn is_barred(evidence: Evidence, hive: Name, point: Checkpoint) -> Bool {
