@@ -101,6 +101,8 @@ pub type Problem =
   | ends_before_it_starts
   | too_few_hives
   | no_stops
+  | not_in_load(Text)
+  | makes_no_stop(Text)
   | arrives_before(Day)
 
 pub Invalid is Shown {
@@ -118,6 +120,8 @@ pub Invalid is Shown {
       :ends_before_it_starts => "it ends before it starts"
       :too_few_hives => "it lists too few hives"
       :no_stops => "there are none"
+      :not_in_load(name) => "{name} is not in the load"
+      :makes_no_stop(name) => "{name} makes no stop"
       :arrives_before(day) => "it can't be reached before {day}"
     }
 
@@ -163,6 +167,8 @@ pub fn Apiary.check_route(self, route: Route) fails Invalid {
     }
   }
 
+  claim if succeeds { shares_out_load(route) }
+
   // With nothing to test, a load would clear by default.
   if route.load.is_empty() { fail Invalid { place: "load", problem: :too_few_hives } }
   if route.stops.is_empty() { fail Invalid { place: "stops", problem: :no_stops } }
@@ -175,6 +181,46 @@ pub fn Apiary.check_route(self, route: Route) fails Invalid {
     checker.check_site(place, stop.site)
     if stop.arrive < earliest { fail Invalid { place, problem: :arrives_before(earliest) } }
     earliest = stop.arrive
+  }
+
+  check_shares(route)
+}
+
+// A stop lists only hives of the load, at least one and none twice, and each hive makes some stop.
+spec fn shares_out_load(route: Route) -> Bool {
+  (every stop in route.stops {
+    if stop.hives is some(listed) {
+      not listed.is_empty()
+        and listed.all_distinct(name => name)
+        and every hive in listed { route.load.has(hive) }
+    }
+  })
+    and every hive in route.load {
+      any stop in route.stops { stop.takes(hive) }
+    }
+}
+
+fn check_shares(route: Route) {
+  claim succeeds == shares_out_load(route)
+
+  load = Set.of(route.load)
+  var listed = Set<Name>()
+  for at, stop in route.stops {
+    hives = stop.hives else continue
+    place = "stops[{at}]"
+    if hives.is_empty() { fail Invalid { place, problem: :too_few_hives } }
+    check_unique(place, hives)
+    for hive in hives {
+      if not load.has(hive) { fail Invalid { place, problem: :not_in_load(hive) } }
+    }
+
+    listed.extend(hives)
+  }
+
+  // A hive with nothing to be tested at would be free to travel by default.
+  if route.stops.all(stop => stop.hives is not none)
+      and route.load.first_where(hive => not listed.has(hive)) is some(hive) {
+    fail Invalid { place: "load", problem: :makes_no_stop(hive) }
   }
 }
 

@@ -6,12 +6,12 @@ part terms/clearance, proofs/clearance
 import json { Json }
 import ./apiary { Apiary, Invalid }
 import ./calendar { Day }
-import ./checkpoints { Checkpoint }
+import ./checkpoints { Checkpoint, Itineraries }
 import ./entry { Window }
 import ./exposure { Exposure }
 import ./history { Histories }
 import ./inspections { Inspection, Need }
-import ./records { Certificate, Name, Route, Rule, Zone }
+import ./records { Certificate, Name, Route, Rule, Stop, Zone }
 
 pub type Verdict = clear | needs_inspection | refused
 
@@ -26,11 +26,12 @@ pub data Clearance {
   stops: List<StopResult>,
 }
 
-// Each stop is judged as if the whole load had followed the route that far.
+// Each stop is judged as if its hives had made all of their earlier stops.
 pub data StopResult {
   site: Name,
   region: Name,
   arrive: Day,
+  hives: List<Name>?,  // In the load's order, if the stop lists them.
   verdict: Verdict,
   findings: List<Finding>,
 }
@@ -64,7 +65,7 @@ pub fn decide(apiary: Apiary, route: Route) -> Clearance fails Invalid {
   claim if succeeds {
     every hive in result.may_travel {
       every stop in route.stops {
-        if apiary.region_of(stop.site) returns region {
+        if stop.takes(hive) and apiary.region_of(stop.site) returns region {
           every rule in region.rules {
             rule.needs != :certificate or any issued in apiary.records.certificates {
               issued.hives.has(hive) and issued.hazards.has(rule.hazard)
@@ -77,34 +78,36 @@ pub fn decide(apiary: Apiary, route: Route) -> Clearance fails Invalid {
 
   claim if succeeds and result.verdict == :clear { result.may_travel == route.load }
 
-  // The answer is right for the hives' histories up to the first stop, the certificates on record,
-  // and what the load picks up on the way.
+  // The answer is right for each hive's history up to its first stop, the certificates on record,
+  // and what it picks up at its own stops.
   claim if succeeds {
     known = Evidence(apiary)
-    gates = checkpoints.along(apiary, route.stops)
+    gates = Itineraries(apiary, route)
     sorts_load(result, known, route.load, gates) and plans_visits(result, known, gates)
   }
 
   // A hive with an exposure that counts travels only on its own certificate, dated after it.
   claim if succeeds {
     histories = Histories(apiary, calendar.last_day)
-    gates = checkpoints.along(apiary, route.stops)
+    gates = Itineraries(apiary, route)
     every hive in result.may_travel {
-      histories.of(hive) is some(past) and every gate in gates {
+      histories.of(hive) is some(past) and every gate in gates.of(hive) {
         is_excused(apiary.records.certificates, hive, gate.met(past), gate)
       }
     }
   }
 
-  // If the load stands in a zone within a later stop's look-back, no hive may go as it is, and
-  // those that go at all are inspected between that day and the later stop.
+  // If a hive stands in a zone within the look-back of one of its later stops, it may not go as it
+  // is, and if it goes at all, it's inspected between that day and the later stop.
   claim if succeeds {
-    gates = checkpoints.along(apiary, route.stops)
-    every later, gate in gates {
-      every rule in gate.rules {
-        every day: Day {
-          if spoils_entry(gates, later, apiary.records.zones, rule, day) {
-            holds_load(result, rule.hazard, day, gate.stop.arrive)
+    gates = Itineraries(apiary, route)
+    every hive in route.load {
+      every later, gate in gates.of(hive) {
+        every rule in gate.rules {
+          every day: Day {
+            if spoils_entry(gates.of(hive), later, apiary.records.zones, rule, day) {
+              holds_hive(result, hive, rule.hazard, day, gate.stop.arrive)
+            }
           }
         }
       }
@@ -113,25 +116,20 @@ pub fn decide(apiary: Apiary, route: Route) -> Clearance fails Invalid {
 
   apiary.check_route(route)
   evidence = Evidence(apiary)
-  points = checkpoints.along(apiary, route.stops)
-  clearance = judge(evidence, route.load, points)
-  prove every hive in clearance.may_travel {
-    every at, stop in route.stops {
-      may_enter(evidence, hive, points[at])
-        and points[at].rules == apiary.region_of(stop.site).rules
-    }
-  }
-
+  itineraries = Itineraries(apiary, route)
+  clearance = judge(apiary, evidence, route, itineraries)
   prove every hive in clearance.may_travel {
     every stop in route.stops {
-      every rule in apiary.region_of(stop.site).rules {
-        rule.needs != :certificate or evidence.inspected.has((hive, rule.hazard))
+      if stop.takes(hive) {
+        every rule in apiary.region_of(stop.site).rules {
+          rule.needs != :certificate or evidence.inspected.has((hive, rule.hazard))
+        }
       }
     }
   }
 
   prove every hive in clearance.may_travel {
-    every point in points {
+    every point in itineraries.of(hive) {
       evidence.histories.of(hive) is some(past)
         and is_excused(apiary.records.certificates, hive, point.met(past), point)
     }
@@ -140,74 +138,56 @@ pub fn decide(apiary: Apiary, route: Route) -> Clearance fails Invalid {
   }
 
   prove every _, date in evidence.inspected { date <= evidence.today }
-  prove every later, point in points {
-    every rule in point.rules {
-      every day: Day {
-        if spoils_entry(points, later, apiary.records.zones, rule, day) {
-          holds_load(clearance, rule.hazard, day, point.stop.arrive)
+  prove every hive in route.load {
+    every later, point in itineraries.of(hive) {
+      every rule in point.rules {
+        every day: Day {
+          if spoils_entry(itineraries.of(hive), later, apiary.records.zones, rule, day) {
+            holds_hive(clearance, hive, rule.hazard, day, point.stop.arrive)
+          }
         }
       }
     }
   } by {
-    exposure_ahead_holds_load(clearance, evidence, route.load, points, point, rule, day)
+    exposure_ahead_holds_hive(clearance, evidence, route.load, itineraries, hive, point, rule, day)
   }
 
   clearance
 }
 
-fn judge(evidence: Evidence, load: [Name], points: [Checkpoint]) -> Clearance {
-  claim sorts_load(result, evidence, load, points)
-  claim plans_visits(result, evidence, points)
-  claim points.is_empty() or every hive in load { evidence.histories.of(hive) is not none }
-  claim if result.verdict == :clear { result.may_travel == load }
+fn judge(apiary: Apiary, evidence: Evidence, route: Route, itineraries: Itineraries) -> Clearance {
+  claim sorts_load(result, evidence, route.load, itineraries)
+  claim plans_visits(result, evidence, itineraries)
+  claim if result.verdict == :clear { result.may_travel == route.load }
 
-  stops = points.map(point => test_stop(evidence, load, point))
-  clearance = sum_up(load, stops)
-  prove every hive in load {
-    every at, point in points {
-      is_barred(evidence, hive, point) == any finding in clearance.stops[at].findings {
-        finding.hive == hive and finding.inspect is none
-      }
+  var stops = List<StopResult>()
+  for at, findings in take test_load(evidence, route, itineraries) {
+    stop = route.stops[at]
+    stops.push(StopResult {
+      site: stop.site,
+      region: apiary.region_of(stop.site).id,
+      arrive: stop.arrive,
+      hives: if stop.hives is none { none } else { route.hives_at(stop) },
+      verdict: verdict_of(findings),
+      findings,
+    })
+  }
+
+  clearance = sum_up(route.load, stops)
+  proof answering_findings_is_enough(clearance, evidence, itineraries)
+  clearance
+}
+
+// Returns the findings at each stop, in the load's order.
+fn test_load(evidence: Evidence, route: Route, itineraries: Itineraries) -> List<List<Finding>> {
+  var by_stop = List.filled(route.stops.size, List<Finding>())
+  for hive in route.load {
+    for point in itineraries.of(hive) {
+      by_stop[point.position].append(test_hive(evidence, hive, point))
     }
   }
 
-  prove every hive in load {
-    clearance.must_stay.has(hive) == any point in points { is_barred(evidence, hive, point) }
-  }
-
-  proof answering_findings_is_enough(clearance, evidence, points)
-  clearance
-}
-
-fn test_stop(evidence: Evidence, load: [Name], point: Checkpoint) -> StopResult {
-  claim every finding in result.findings { load.has(finding.hive) }
-  claim every hive in load {
-    may_enter(evidence, hive, point) == every finding in result.findings { finding.hive != hive }
-  }
-
-  claim (result.verdict == :clear) == every hive in load { may_enter(evidence, hive, point) }
-
-  claim every finding in result.findings { is_finding(finding, evidence, point) }
-  claim every hive in load { reports_misses(result.findings, evidence, hive, point) }
-  claim every hive in load {
-    is_barred(evidence, hive, point)
-      == any finding in result.findings { finding.hive == hive and finding.inspect is none }
-  }
-
-  findings = load.flat_map(hive => test_hive(evidence, hive, point))
-
-  // Each hive's findings are all among the stop's.
-  prove every hive in load {
-    every finding in test_hive(evidence, hive, point) { findings.has(finding) }
-  }
-
-  StopResult {
-    site: point.stop.site,
-    region: point.region,
-    arrive: point.stop.arrive,
-    verdict: verdict_of(findings),
-    findings,
-  }
+  by_stop
 }
 
 fn test_hive(evidence: Evidence, hive: Name, point: Checkpoint) -> List<Finding> {

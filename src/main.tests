@@ -1,4 +1,6 @@
 import server/scenarios { CommandResult, run_command, write_file }
+import ./calendar { Day }
+import ./records { Stop }
 import ./samples { sample_records, sample_route }
 
 const summer_report: Str = embed "../examples/summer.txt"
@@ -11,6 +13,29 @@ fn with_tool(scene: fn()) {
 fn write_route(hive: Str, stops: [(Str, Str)]) {
   listed = stops.map(((site, date)) => `{"site":"` + site + `","arrive":"` + date + `"}`).join(",")
   write_file("route", `{"load":["` + hive + `"],"stops":[` + listed + "]}")
+}
+
+// Each stop is a site, a month and day in 2027, and any hives, as in "apples 04-15 A1 A2".
+fn write_season(load: Str, stops: [Str]) {
+  route = Route {
+    load: load.words().map(name => name),
+    stops: stops.map(stop => {
+      words = stop.words().list()
+      Stop {
+        site: words[0],
+        arrive: Day.read("2027-{words[1]}") else panic("it's a date"),
+        hives: if words.size == 2 { none } else { words[2..].map(name => name) },
+      }
+    }),
+  }
+
+  write_file("route", json.encode(route))
+}
+
+fn leave_c1_at_mill_lane() {
+  var records = Records.parse(sample_records)
+  records.moves.retain(move => move.hives != ["C1"])
+  write_file("records", json.encode(records))
 }
 
 fn refusal(message: Str) -> CommandResult {
@@ -110,5 +135,79 @@ test "bad input exits with 2, and gives no verdict" with scenarios {
     write_file("records", sample_records.replace("2027-03-10", "2028-03-10"))
     expect run_command("check records summer")
       == refusal("records: certificates[0]: 2028-03-10 is after as_of")
+  })
+}
+
+test "a hive picks up nothing at a stop that it doesn't make" with scenarios {
+  with_tool(() => {
+    write_season("A1 A2", ["apples 04-15 A2", "clover 05-20", "heather 07-01"])
+    report = """
+      The load doesn't clear until it passes the inspections below.
+
+      May travel: A1
+      May travel after inspection: A2
+      Must stay: (none)
+
+      Inspections to arrange
+        For foulbrood, from 2027-04-12 to 2027-04-15: A2
+        For hive-beetle, from 2027-05-28 to 2027-07-01: A2
+
+      Stop 1, apples in Orchard Valley on 2027-04-15: needs inspection
+        Hives: A2
+        A2: inspect for foulbrood from 2027-04-12 to 2027-04-15
+          frames from B1 on 2027-03-28, last in zone FB-1 on 2027-02-10
+
+      Stop 2, clover in Downs on 2027-05-20: clear
+
+      Stop 3, heather in Highlands on 2027-07-01: needs inspection
+        A2: inspect for hive-beetle from 2027-05-28 to 2027-07-01
+          in zone HB-7 from 2027-04-15 to 2027-05-20
+
+      """
+    expect run_command("check records route") == CommandResult { exit_code: 1, stdout: report }
+  })
+}
+
+test "a hive that's dropped off meets that site's zones until it's picked up" with scenarios {
+  with_tool(() => {
+    write_season("A1 B1", ["apples 04-15", "clover 05-20 A1", "heather 07-01"])
+    report = run_command("check records route").stdout
+    expect report.contains("Must stay: B1\n")
+    expect report.contains("  For hive-beetle, from 2027-05-28 to 2027-07-01: A1\n")
+    expect report.ends_with("    in zone HB-7 from 2027-04-15 to 2027-06-30\n")
+  })
+}
+
+test "a hive stands where its records leave it until its own first stop" with scenarios {
+  with_tool(() => {
+    leave_c1_at_mill_lane()
+    write_season("A1 C1", ["clover 04-05 A1", "clover 05-01 C1", "cherries 05-20"])
+    report = run_command("check records route").stdout
+    expect report.contains("May travel: A1\nMay travel after inspection: C1\n")
+    expect report.contains("  For foulbrood, from 2027-05-16 to 2027-05-20: C1\n")
+    expect report.ends_with("    in zone FB-1 from 2027-02-01 to 2027-05-01\n")
+  })
+}
+
+test "a stop's hives are given in the load's order, even if they're all of it" with scenarios {
+  with_tool(() => {
+    write_season("A2 A1", ["clover 05-20 A1 A2"])
+    expect run_command("check records route").stdout.ends_with(": clear\n  Hives: A2, A1\n")
+    expect run_command("check records route --json").stdout
+      .contains(`"arrive":"2027-05-20","hives":["A2","A1"],"verdict":"clear"`)
+  })
+}
+
+test "a stop's hives have to share out the load" with scenarios {
+  with_tool(() => {
+    (hives, problem) = each(
+      ("", "stops[0]: it lists too few hives"),
+      (`"A1","A2","A1"`, "stops[0]: A1 appears twice"),
+      (`"A1","A2","B1"`, "stops[0]: B1 is not in the load"),
+      (`"A1"`, "load: A2 makes no stop"),
+    )
+    stop = `{"site":"clover","arrive":"2027-05-20","hives":[` + hives + "]}"
+    write_file("route", `{"load":["A1","A2"],"stops":[` + stop + "]}")
+    expect run_command("check records route") == refusal("route: {problem}")
   })
 }

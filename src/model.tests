@@ -88,8 +88,20 @@ fn some_world(edit rng: random.Rng) -> (Records, Route) {
     route.stops.push(Stop { site: pick(edit rng, sites), arrive: day(arrive) })
   }
 
+  if rng.below(3) > 0 { share_out(edit rng, edit route) }
   (world, route)
 }
+
+// Has some of the stops take only part of the load.
+fn share_out(edit rng: random.Rng, edit route: Route) {
+  for edit stop in route.stops {
+    if rng.below(3) > 0 { stop.hives = pick_some(edit rng, route.load) }
+  }
+
+  route.load.retain(hive => route.stops.any(stop => goes_to(stop, hive)))
+}
+
+fn goes_to(stop: Stop, hive: Name) -> Bool { stop.hives is none or (stop.hives else []).has(hive) }
 
 // A hive's exposure on one day.
 data Taint {
@@ -222,7 +234,7 @@ fn live_through(world: Records, route: Route) -> List<List<Taint>> {
     if date <= today { mingle(edit taints, world, date) }
     for stop in route.stops.filter(stop => stop.arrive.number == date) {
       at_gates.push(taints.keys())
-      for hive in route.load {
+      for hive in stop.hives else route.load {
         site_of[hive] = stop.site
         stand(edit taints, world, hive, stop.site, date)
       }
@@ -249,6 +261,7 @@ fn Trip.counted(self, hive: Name, at: Int, rule: Rule) -> List<Taint> {
 }
 
 fn Trip.meets(self, hive: Name, at: Int, rule: Rule, booked: [Certificate]) -> Bool {
+  if not goes_to(@route.stops[at], hive) { return true }
   arrive = @route.stops[at].arrive.number
   taints = @counted(hive, at, rule)
   is_certified = (@world.certificates + booked).any(
@@ -364,7 +377,12 @@ test "each missed rule has a finding, with the last exposure and the days to ins
   trip = Trip(world, route)
   daily = daily_inspections(route.load)
   result = clearance.decide(Apiary(world), route)
-  expect result.stops.map(stop => Stop { site: stop.site, arrive: stop.arrive }) == route.stops
+  expect result.stops.map(stop => Stop { site: stop.site, arrive: stop.arrive, hives: stop.hives })
+    == route.stops.map(stop => Stop {
+      ..stop,
+      hives: stop.hives.map(listed => route.load.filter(hive => listed.has(hive))),
+    })
+
   for at, stop in result.stops {
     missed = route.load.flat_map(hive => {
       trip.rules(at).filter(rule => not trip.meets(hive, at, rule, [])).map(rule => (hive, rule))
@@ -382,5 +400,18 @@ test "each missed rule has a finding, with the last exposure and the days to ins
       expect finding.inspect?.first == useful.first()?.date
       expect finding.inspect?.last == useful.last()?.date
     }
+  }
+}
+
+test "a hive's findings are those that it would get if it made its stops alone" (seed: u64) {
+  var rng = random.new(seed)
+  (world, route) = some_world(edit rng)
+  apiary = Apiary(world)
+  result = clearance.decide(apiary, route)
+  for hive in route.load {
+    own = route.stops.filter(stop => goes_to(stop, hive)).map(stop => Stop { ..stop, hives: none })
+    alone = clearance.decide(apiary, Route { load: [hive], stops: own })
+    expect result.stops.flat_map(stop => stop.findings).filter(finding => finding.hive == hive)
+      == alone.stops.flat_map(stop => stop.findings)
   }
 }

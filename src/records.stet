@@ -61,8 +61,39 @@ pub data Certificate { id: Name, hives: List<Name>, hazards: List<Name>, date: D
 
 pub data Route { load: List<Name>, stops: List<Stop> }
 
-// The load stands at `site` from `arrive` until it arrives at the next stop.
-pub data Stop { site: Name, arrive: Day }
+// The hives stand at `site` from `arrive` until each arrives at its own next stop.
+pub data Stop {
+  site: Name,
+  arrive: Day,
+  hives: List<Name>? = none,  // Those of the load that go there, or none if all of it does.
+}
+
+pub spec fn Stop.takes(self, hive: Name) -> Bool {
+  if @hives is some(listed) { listed.has(hive) } else { true }
+}
+
+// The hives that make the stop, in the load's order.
+pub fn Route.hives_at(self, stop: Stop) -> List<Name> {
+  claim every hive: Name { result.has(hive) == (@load.has(hive) and stop.takes(hive)) }
+
+  listed = Set.of(stop.hives else return @load)
+  @load.filter(hive => listed.has(hive))
+}
+
+// For each hive of the load, the positions in `stops` of those that it makes.
+pub fn Route.positions_by_hive(self) -> Map<Name, List<Size>> {
+  going = @stops.map(stop => Set.of(@hives_at(stop)))
+  Map.of(@load, hive => (hive, positions_with(going, hive)))
+}
+
+fn positions_with(going: [Set<Name>], hive: Name) -> List<Size> {
+  var positions = List<Size>()
+  for at, hives in going {
+    if hives.has(hive) { positions.push(at) }
+  }
+
+  positions
+}
 
 pub Records is Json
 pub Route is Json

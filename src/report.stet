@@ -19,7 +19,9 @@ pub fn of_clearance(clearance: Clearance) -> Text {
 
   for at, stop in clearance.stops {
     out.add("\nStop {at + 1}, {stop.site} in {stop.region} on {stop.arrive}: ")
-    out.add("{label(stop.verdict)}\n{findings_at(stop)}")
+    out.add("{label(stop.verdict)}\n")
+    if stop.hives is some(hives) { out.add("  Hives: {listed(hives)}\n") }
+    out.add(findings_at(stop))
   }
 
   out

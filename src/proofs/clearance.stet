@@ -1,26 +1,24 @@
 part of clearance
 
-proof fn answering_findings_is_enough(answer: Clearance, evidence: Evidence, points: [Checkpoint]) {
+proof fn answering_findings_is_enough(
+  answer: Clearance,
+  evidence: Evidence,
+  itineraries: Itineraries,
+) {
   require plans_for(answer.inspections, answer.travel_after_inspection, answer.stops)
-  require answer.stops.size == points.size
-  require every at, stop in answer.stops {
-    (every finding in stop.findings { is_finding(finding, evidence, points[at]) })
-      and every hive in answer.travel_after_inspection {
-        reports_misses(stop.findings, evidence, hive, points[at])
-      }
-  }
-
-  claim plans_visits(answer, evidence, points)
-
-  prove every at, stop in answer.stops {
+  require every stop in answer.stops {
     every finding in stop.findings {
-      every visit in answer.inspections {
-        if answers(visit, finding) {
-          gets_in(visit, evidence, finding.hive, points[at], finding.rule)
-        }
-      }
+      any point in itineraries.of(finding.hive) { is_finding(finding, evidence, point) }
     }
   }
+
+  require every hive in answer.travel_after_inspection {
+    every point in itineraries.of(hive) {
+      any stop in answer.stops { reports_misses(stop.findings, evidence, hive, point) }
+    }
+  }
+
+  claim plans_visits(answer, evidence, itineraries)
 }
 
 proof fn entry_needs_an_excuse(
@@ -40,35 +38,31 @@ proof fn entry_needs_an_excuse(
     and is_excused(certificates, hive, point.met(past), point)
 }
 
-proof fn exposure_ahead_holds_load(
+proof fn exposure_ahead_holds_hive(
   answer: Clearance,
   evidence: Evidence,
   load: [Name],
-  points: [Checkpoint],
+  itineraries: Itineraries,
+  hive: Name,
   point: Checkpoint,
   rule: Rule,
   day: Day,
 ) {
-  require sorts_load(answer, evidence, load, points), plans_visits(answer, evidence, points)
-  require points.has(point), point.rules.has(rule)
+  require sorts_load(answer, evidence, load, itineraries),
+    plans_visits(answer, evidence, itineraries)
+  require load.has(hive), itineraries.of(hive).has(point), point.rules.has(rule)
   require every _, date in evidence.inspected { date <= day }
-  require every hive in load { evidence.histories.of(hive) is not none }
+  require evidence.histories.of(hive) is not none
   require any had in point.picked_up {
     entry.counts(rule, point.stop.arrive, had) and had.last >= day
   }
 
-  claim holds_load(answer, rule.hazard, day, point.stop.arrive)
+  claim holds_hive(answer, hive, rule.hazard, day, point.stop.arrive)
 
-  prove every hive in load {
-    misses(evidence, hive, point, rule) and not may_enter(evidence, hive, point)
-  }
-
-  prove every hive in answer.may_travel { load.has(hive) and may_enter(evidence, hive, point) }
-  prove every hive in load {
-    every visit in answer.inspections {
-      if gets_in(visit, evidence, hive, point, rule) {
-        day < visit.window.first and visit.window.last <= point.stop.arrive
-      }
+  prove misses(evidence, hive, point, rule) and not may_enter(evidence, hive, point)
+  prove every visit in answer.inspections {
+    if gets_in(visit, evidence, hive, point, rule) {
+      day < visit.window.first and visit.window.last <= point.stop.arrive
     }
   }
 }

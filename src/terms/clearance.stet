@@ -34,17 +34,18 @@ spec fn is_barred(evidence: Evidence, hive: Name, point: Checkpoint) -> Bool {
   }
 }
 
-// A hive may travel just when it meets every rule at every stop, and must stay just when it misses
-// one that no inspection could help with. The load clears just when all of its hives may travel.
+// A hive may travel just when it meets every rule at each of its stops, and must stay just when it
+// misses one that no inspection could help with. The load clears just when all of its hives may
+// travel.
 spec fn sorts_load(
   answer: Clearance,
   evidence: Evidence,
   load: [Name],
-  points: [Checkpoint],
+  itineraries: Itineraries,
 ) -> Bool {
   (every hive: Name {
-    is_free = every point in points { may_enter(evidence, hive, point) }
-    is_refused = any point in points { is_barred(evidence, hive, point) }
+    is_free = every point in itineraries.of(hive) { may_enter(evidence, hive, point) }
+    is_refused = any point in itineraries.of(hive) { is_barred(evidence, hive, point) }
     answer.may_travel.has(hive) == (load.has(hive) and is_free)
       and answer.must_stay.has(hive) == (load.has(hive) and is_refused)
       and answer.travel_after_inspection.has(hive)
@@ -72,9 +73,9 @@ spec fn gets_in(
 
 // Each hive that may travel after inspection has a visit for every rule that it misses. A visit
 // lists only such hives, and only for such a rule.
-spec fn plans_visits(answer: Clearance, evidence: Evidence, points: [Checkpoint]) -> Bool {
+spec fn plans_visits(answer: Clearance, evidence: Evidence, itineraries: Itineraries) -> Bool {
   is_enough = every hive in answer.travel_after_inspection {
-    every point in points {
+    every point in itineraries.of(hive) {
       every rule in point.rules {
         not misses(evidence, hive, point, rule)
           or any visit in answer.inspections { gets_in(visit, evidence, hive, point, rule) }
@@ -84,7 +85,7 @@ spec fn plans_visits(answer: Clearance, evidence: Evidence, points: [Checkpoint]
 
   is_enough and every visit in answer.inspections {
     not visit.hives.is_empty() and every hive in visit.hives {
-      answer.travel_after_inspection.has(hive) and any point in points {
+      answer.travel_after_inspection.has(hive) and any point in itineraries.of(hive) {
         any rule in point.rules {
           misses(evidence, hive, point, rule) and gets_in(visit, evidence, hive, point, rule)
         }
@@ -130,14 +131,13 @@ spec fn spoils_entry(
     }
 }
 
-spec fn holds_load(answer: Clearance, hazard: Name, exposed: Day, arrive: Day) -> Bool {
-  answer.may_travel.is_empty() and every hive in answer.travel_after_inspection {
-    any visit in answer.inspections {
+spec fn holds_hive(answer: Clearance, hive: Name, hazard: Name, exposed: Day, arrive: Day) -> Bool {
+  not answer.may_travel.has(hive)
+    and (answer.must_stay.has(hive) or any visit in answer.inspections {
       visit.hives.has(hive)
         and visit.hazard == hazard
         and exposed < visit.window.first <= visit.window.last <= arrive
-    }
-  }
+    })
 }
 
 // Whether the hive misses the rule, and is offered just the days when an inspection would help.
