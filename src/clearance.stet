@@ -42,13 +42,13 @@ pub data Finding { hive: Name, rule: Rule, exposure: Exposure?, inspect: Window?
 pub Clearance is Json
 
 // What the records say of the hives, whatever the route.
-data Evidence {
+internal data Evidence {
   histories: Histories,  // As if each hive stayed for good where its records leave it.
   inspected: Map<(Name, Name), Day>,
   today: Day,
 }
 
-fn Evidence.new(apiary: Apiary) -> Evidence {
+internal fn Evidence.new(apiary: Apiary) -> Evidence {
   claim identical(result.histories, Histories(apiary, calendar.last_day))
   claim identical(result.inspected, entry.last_inspections(apiary.records.certificates))
   claim result.today == apiary.records.as_of
@@ -155,7 +155,13 @@ pub fn decide(apiary: Apiary, route: Route) -> Clearance fails Invalid {
   clearance
 }
 
-fn judge(apiary: Apiary, evidence: Evidence, route: Route, itineraries: Itineraries) -> Clearance {
+// Decides on a route that has been checked.
+internal fn judge(
+  apiary: Apiary,
+  evidence: Evidence,
+  route: Route,
+  itineraries: Itineraries,
+) -> Clearance {
   claim sorts_load(result, evidence, route.load, itineraries)
   claim plans_visits(result, evidence, itineraries)
   claim if result.verdict == :clear { result.may_travel == route.load }
@@ -190,7 +196,7 @@ fn test_load(evidence: Evidence, route: Route, itineraries: Itineraries) -> List
   by_stop
 }
 
-fn test_hive(evidence: Evidence, hive: Name, point: Checkpoint) -> List<Finding> {
+internal fn test_hive(evidence: Evidence, hive: Name, point: Checkpoint) -> List<Finding> {
   claim result.is_empty() == may_enter(evidence, hive, point)
   claim every finding in result {
     finding.hive == hive and is_finding(finding, evidence, point)

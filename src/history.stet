@@ -315,6 +315,12 @@ fn Histories.add(edit self, hive: Name, take got: Exposure) {
   @by_hive[hive].add(got)
 }
 
+// Where the records leave each hive.
+pub fn last_sites(apiary: Apiary) -> Map<Name, Name> {
+  arrivals = arrivals_by_hive(apiary)
+  Map.of(apiary.records.hives, hive => (hive.id, arrivals[hive.id].last()?.site else hive.site))
+}
+
 data Arrival { site: Name, date: Day }
 
 fn from_locations(apiary: Apiary, through: Day) -> Map<Name, HiveHistory> {

@@ -6,6 +6,7 @@ import ./calendar
 import ./clearance
 import ./exposure { Exposure }
 import ./history { Histories }
+import ./planning
 import ./records { Certificate, Hive, Move, Name, Records, Region, Requirement, Route, Rule }
 import ./records { Stop, Swap, Zone }
 import ./samples { day }
@@ -414,4 +415,81 @@ test "a hive's findings are those that it would get if it made its stops alone" 
     expect result.stops.flat_map(stop => stop.findings).filter(finding => finding.hive == hive)
       == alone.stops.flat_map(stop => stop.findings)
   }
+}
+
+// The route as the model would plan it, with every stop kept and its hives listed.
+fn narrowed(world: Records, route: Route) -> Route {
+  var planned = copy route
+  for at, stop in route.stops {
+    trip = Trip(world, planned)
+    planned.stops[at].hives = route.load.filter(
+      hive => goes_to(stop, hive) and trip.enters(hive, at, daily_inspections([hive]))
+    )
+  }
+
+  planned
+}
+
+// Where the hive stands after its moves, and those of these stops that it makes.
+fn site_after(world: Records, stops: [Stop], name: Name) -> Name {
+  var site = (world.hives.first_where(hive => hive.id == name) else panic("it's a hive")).site
+  for date in 0..=today {
+    for move in world.moves {
+      if move.date.number == date and move.hives.has(name) { site = move.site }
+    }
+  }
+
+  stops.last_where(stop => goes_to(stop, name))?.site else site
+}
+
+test "a plan leaves behind just what the model does, and says where and why" (seed: u64) {
+  var rng = random.new(seed)
+  (world, route) = some_world(edit rng)
+  apiary = Apiary(world)
+  result = planning.plan(apiary, route)
+  made = narrowed(world, route).stops
+  var missed = List<(Int, Name)>()
+  for at, stop in route.stops {
+    for hive in route.load {
+      if goes_to(stop, hive) and not goes_to(made[at], hive) { missed.push((at, hive)) }
+    }
+  }
+
+  expect result.left_behind.map(left => (Int(left.position), left.hive)) == missed
+  for left in result.left_behind {
+    stop = route.stops[left.position]
+    expect left.site == stop.site and left.arrive == stop.arrive
+    expect left.waits_at == site_after(world, made[..left.position], left.hive)
+
+    own = made[..left.position].filter(earlier => goes_to(earlier, left.hive)) + [stop]
+    tried = Route { load: [left.hive], stops: own.map(listed => Stop { ..listed, hives: none }) }
+    expect left.findings == clearance.decide(apiary, tried).stops
+      .last()?.findings
+      .filter(found => found.inspect is none)
+  }
+
+  load = route.load.filter(hive => made.any(stop => goes_to(stop, hive)))
+  stops = made.filter_map(stop => match (stop.hives else []).size {
+    0 => none
+    size if size == load.size => Stop { ..stop, hives: none }
+    else => stop
+  })
+
+  expect result.route == if load.is_empty() { none } else { Route { load, stops } }
+}
+
+test "a planned route has no hive that must stay, and needs no more planning" (seed: u64) {
+  var rng = random.new(seed)
+  (world, route) = some_world(edit rng)
+  apiary = Apiary(world)
+  result = planning.plan(apiary, route)
+  expect Set.of(result.left_behind.map(left => left.hive))
+    == Set.of(clearance.decide(apiary, route).must_stay)
+
+  planned = result.route else return
+  answer = clearance.decide(apiary, planned)
+  trip = Trip(world, planned)
+  expect result.clearance == answer and answer.must_stay.is_empty()
+  expect planned.load.all(hive => trip.completes(hive, daily_inspections([hive])))
+  expect planning.plan(apiary, planned) == planning.Plan { ..result, left_behind: [] }
 }
