@@ -60,6 +60,12 @@ internal fn Evidence.new(apiary: Apiary) -> Evidence {
   }
 }
 
+internal fn Evidence.history_at(self, hive: Name, point: Checkpoint) -> List<Exposure> {
+  claim @histories.of(hive) is some(past) and result == point.met(past)
+
+  point.history(@histories.of(hive) else panic("the load was checked"))
+}
+
 pub fn decide(apiary: Apiary, route: Route) -> Clearance fails Invalid {
   // Where a region asks for certificates, no hive gets in on one that doesn't list it.
   claim if succeeds {
@@ -204,7 +210,7 @@ internal fn test_hive(evidence: Evidence, hive: Name, point: Checkpoint) -> List
 
   claim reports_misses(result, evidence, hive, point)
 
-  history = point.history(evidence.histories.of(hive) else panic("the load was checked"))
+  history = evidence.history_at(hive, point)
   point.rules.filter_map(rule => {
     inspected = evidence.inspected.get((hive, rule.hazard))
     short = try entry.shortfall(rule, point.stop.arrive, history, inspected, evidence.today)

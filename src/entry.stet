@@ -110,8 +110,49 @@ pub fn shortfall(
 }
 
 fn is_counted(rule: Rule, arrive: Day, had: Exposure) -> Bool {
-  arrive.days_since(had.contact) <= rule.look_back_days and match had.source {
+  arrive.days_since(had.contact) <= rule.look_back_days and concerns(rule, had)
+}
+
+fn concerns(rule: Rule, had: Exposure) -> Bool {
+  match had.source {
     :zone(zone) => zone.hazard == rule.hazard
     :unrecorded => true
+  }
+}
+
+// The numbers of the days on which no inspection could get a hive in. They may outrun the calendar.
+data Ban { first: Int, last: Int }
+
+// The first of the days on which a hive could meet all of the rules, if it passed an inspection on
+// arrival. The history has to run to the last of those days, since a ban may begin on any of them.
+pub fn first_open_day(rules: [Rule], history: [Exposure], days: Window) -> Day? {
+  var open: Int = days.first.number
+  for ban in bans_from(days.first, rules, history).sorted_by(ban => ban.first) {
+    if ban.first <= open { open = max(open, ban.last + 1) }
+  }
+
+  if open <= days.last.number { Day { number: open } } else { none }
+}
+
+// The bans that aren't over by `day`.
+fn bans_from(day: Day, rules: [Rule], history: [Exposure]) -> List<Ban> {
+  var bans = List<Ban>()
+  for rule in rules {
+    for had in history {
+      ban = ban_for(rule, had)
+      if ban.last >= day.number and concerns(rule, had) { bans.push(ban) }
+    }
+  }
+
+  bans
+}
+
+// A ban ends with the look-back, or with the wait if that's sooner and a certificate will do.
+fn ban_for(rule: Rule, had: Exposure) -> Ban {
+  counted = had.contact.number + Int(rule.look_back_days)
+  waited = had.last.number + Int(rule.wait_days)
+  Ban {
+    first: had.first.number,
+    last: if rule.needs == :no_exposure { counted } else { min(counted, waited) },
   }
 }

@@ -493,3 +493,22 @@ test "a planned route has no hive that must stay, and needs no more planning" (s
   expect planned.load.all(hive => trip.completes(hive, daily_inspections([hive])))
   expect planning.plan(apiary, planned) == planning.Plan { ..result, left_behind: [] }
 }
+
+test "a hive could enter on the first day that `decide` would take it" (seed: u64) {
+  var rng = random.new(seed)
+  (world, route) = some_world(edit rng)
+  apiary = Apiary(world)
+  made = narrowed(world, route).stops
+  for left in planning.plan(apiary, route).left_behind {
+    earlier = made[..left.position]
+      .filter(stop => goes_to(stop, left.hive))
+      .map(stop => Stop { ..stop, hives: none })
+
+    // In these worlds, a hive that's still refused on day 40 is in a zone that's never lifted.
+    days = List.filled_by(40 - left.arrive.number, after => day(left.arrive.number + 1 + after))
+    expect left.could_enter == days.first_where(arrive => {
+      waited = Route { load: [left.hive], stops: earlier + [Stop { site: left.site, arrive }] }
+      clearance.decide(apiary, waited).must_stay.is_empty()
+    })
+  }
+}

@@ -6,8 +6,12 @@ import ./apiary { Apiary, Invalid }
 import ./calendar { Day }
 import ./checkpoints { Checkpoint, Itineraries }
 import ./clearance { Clearance, Evidence, Finding }
+import ./entry { Window }
 import ./history
 import ./records { Name, Route, Stop }
+
+// How many days after a stop are searched for one on which a refused hive could enter.
+pub const search_days = 365
 
 pub data Plan {
   left_behind: List<LeftBehind>,  // By stop, and then in the load's order.
@@ -23,6 +27,7 @@ pub data LeftBehind {
   arrive: Day,
   waits_at: Name,
   findings: List<Finding>,  // Only those that no inspection could help with.
+  could_enter: Day?,        // If it waited there until then, and was inspected if need be.
 }
 
 pub Plan is Json
@@ -74,10 +79,31 @@ fn follow(
       arrive: stop.arrive,
       waits_at: last?.stop.site else home,
       findings: refusals,
+      could_enter: first_chance(apiary, evidence, hive, last, point),
     })
   }
 
   left_behind
+}
+
+// The first day after `refused` on which the hive could get in there, if it waited at `last`.
+fn first_chance(
+  apiary: Apiary,
+  evidence: Evidence,
+  hive: Name,
+  last: read Checkpoint?,
+  refused: Checkpoint,
+) -> Day? {
+  arrive = refused.stop.arrive
+  if arrive == calendar.last_day { return none }
+
+  days = Window {
+    first: Day { number: arrive.number + 1 },
+    last: Day { number: min(arrive.number + search_days, calendar.last_day.number) },
+  }
+
+  latest = checkpoints.next(apiary, last, refused.position, refused.stop.site, days.last)
+  entry.first_open_day(latest.rules, evidence.history_at(hive, latest), days)
 }
 
 // What remains of the route, which may be nothing.
