@@ -6,6 +6,7 @@ import system
 import ./apiary { Apiary }
 import ./clearance
 import ./history { Histories }
+import ./planning
 import ./records { Records, Route }
 import ./report
 
@@ -18,9 +19,16 @@ data Options {
 type Command =
   // test a route, and exit with 1 unless the load clears
   | check(records: cli.File, route: cli.File)
+  // leave each hive behind where it would be refused, and exit as check would
+  | plan(records: cli.File, route: cli.File, PlanOptions)
   | history(records: cli.File, hive: Text)  // list what a hive has been exposed to
 
+data PlanOptions {
+  route: Bool,  // print only the planned route
+}
+
 Options is cli.Cli { command as "COMMAND" }
+PlanOptions is cli.Cli
 
 data Answer { output: Text, exit_code: u8 = 0 }
 data BadInput { message: Text }
@@ -44,6 +52,31 @@ fn check_route(apiary: Apiary, file: cli.File, as_json: Bool) -> Answer {
   Answer { output, exit_code: if result.verdict == :clear { 0 } else { 1 } }
 }
 
+type PlanFormat = text | json | route
+
+fn plan_route(apiary: Apiary, file: cli.File, format: PlanFormat) -> Answer {
+  contents = read_file(file)
+  plan = planning.plan(apiary, Route.parse(contents)) catch e {
+    fail BadInput { message: "route: {e}" }
+  }
+
+  output = match format {
+    :text => report.of_plan(plan)
+    :json => json.encode(plan) + "\n"
+    :route => plan.route.map(route => json.encode(route) + "\n") else ""
+  }
+
+  Answer { output, exit_code: if plan.was_clear() { 0 } else { 1 } }
+}
+
+fn plan_format(as_json: Bool, as_route: Bool) -> PlanFormat {
+  if as_json and as_route {
+    fail BadInput { message: "give --json or --route, but not both" }
+  }
+
+  if as_json { :json } else if as_route { :route } else { :text }
+}
+
 fn show_history(apiary: Apiary, name: Str, as_json: Bool) -> Answer {
   hive = apiary.records.hives.first_where(hive => hive.id == name)
     else fail BadInput { message: "there is no hive {name}" }
@@ -57,6 +90,10 @@ fn show_history(apiary: Apiary, name: Str, as_json: Bool) -> Answer {
 fn run(options: Options) -> Answer {
   match options.command {
     :check(records_file, route) => check_route(read_apiary(records_file), route, options.json)
+    :plan(records_file, route, planned) => {
+      format = plan_format(options.json, planned.route)
+      plan_route(read_apiary(records_file), route, format)
+    }
     :history(records_file, hive) => show_history(read_apiary(records_file), hive, options.json)
   }
 }

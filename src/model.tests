@@ -486,6 +486,8 @@ test "a planned route has no hive that must stay, and needs no more planning" (s
   expect Set.of(result.left_behind.map(left => left.hive))
     == Set.of(clearance.decide(apiary, route).must_stay)
 
+  expect result.was_clear() == (clearance.decide(apiary, route).verdict == :clear)
+
   planned = result.route else return
   answer = clearance.decide(apiary, planned)
   trip = Trip(world, planned)

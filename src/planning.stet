@@ -33,6 +33,9 @@ pub data LeftBehind {
 pub Plan is Json
 pub LeftBehind is Json { skip position }
 
+// Whether the route that was given clears as it is.
+pub fn Plan.was_clear(self) -> Bool { @left_behind.is_empty() and @clearance?.verdict == :clear }
+
 // Takes the stops in order, and never skips an earlier one to save a later one.
 pub fn plan(apiary: Apiary, route: Route) -> Plan fails Invalid {
   apiary.check_route(route)

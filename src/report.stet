@@ -4,6 +4,7 @@ pub module
 import ./clearance { Clearance, Finding, StopResult, Verdict }
 import ./entry { Window }
 import ./exposure { Exposure }
+import ./planning { LeftBehind, Plan }
 import ./records { Name }
 
 pub fn of_clearance(clearance: Clearance) -> Text {
@@ -25,6 +26,20 @@ pub fn of_clearance(clearance: Clearance) -> Text {
   }
 
   out
+}
+
+pub fn of_plan(plan: Plan) -> Text {
+  rest = plan.clearance.map(answer => of_clearance(answer)) else "No hive can make any stop.\n"
+  if plan.left_behind.is_empty() { return "Left behind: (none)\n\n{rest}" }
+
+  // Hives that one stop leaves behind in the same way share an entry.
+  var hives_by_entry = Map<(Size, Text), List<Name>>()
+  for left in plan.left_behind {
+    hives_by_entry.get_or_insert((left.position, setback(left)), []).push(left.hive)
+  }
+
+  entries = hives_by_entry.map(((_, entry), hives) => "  {listed(hives)}: {entry}").join("")
+  "Left behind\n{entries}\n{rest}"
 }
 
 pub fn of_history(hive: Name, history: [Exposure]) -> Text {
@@ -61,6 +76,15 @@ fn findings_at(stop: StopResult) -> Text {
   }
 
   hives_by_reason.map((why, hives) => "  {listed(hives.keys())}: {why}\n").join("")
+}
+
+fn setback(left: LeftBehind) -> Text {
+  chance = left.could_enter.map(day => "could enter on {day}")
+    else "there's no day in the next {planning.search_days} on which it could enter"
+  refusals = Set.of(left.findings.map(finding => reason(finding).replace("\n", "\n  ")))
+  "can't enter {left.site} on {left.arrive}\n"
+    + refusals.map(why => "    {why}\n").join("")
+    + "    waits at {left.waits_at}, and {chance}\n"
 }
 
 fn reason(finding: Finding) -> Text {
