@@ -96,9 +96,14 @@ fn Stay.exposure_to(self, zone: Zone) -> Exposure? {
 pub fn up_to(history: [Exposure], day: Day) -> List<Exposure> {
   claim result == met_by(history, day)
 
-  history
-    .filter(had => had.first <= day)
-    .map(had => Exposure { ..had, last: min(had.last, day), contact: min(had.contact, day) })
+  var met = List<Exposure>()
+  met.reserve(history.size)
+  for had in history {
+    if had.first > day { continue }
+    met.push(Exposure { ..had, last: min(had.last, day), contact: min(had.contact, day) })
+  }
+
+  met
 }
 
 pub spec fn met_by(history: [Exposure], day: Day) -> [Exposure] {

@@ -80,3 +80,15 @@ assert code == 1 and output.startswith("The load doesn't clear.\n")
 
 code, output = run("history", "records.json", line[-1])
 assert code == 0 and f"foulbrood: in zone isle on {date(today - 5)}, inherited from sick" in output
+
+# Each hive goes to its own half of the stops, so that few of them share an itinerary.
+for stop in stops[1:]:
+    stop["hives"] = rng.sample(load, len(load) // 2)
+with open("route.json", "w") as file:
+    json.dump({"load": load, "stops": stops}, file)
+
+code, output = run("plan", "records.json", "route.json", "--json")
+result = json.loads(output)
+assert code == 1 and result["clearance"]["must_stay"] == []
+assert set(line) <= {left["hive"] for left in result["left_behind"] if left["site"] == sites[0]}
+assert "well" in result["route"]["load"]

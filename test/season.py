@@ -1,0 +1,62 @@
+#!/usr/bin/env python3
+"""Plans a truck's season with the built program: season.py [WEEKS OF RECORDS]"""
+import datetime
+import json
+import os
+import resource
+import subprocess
+import sys
+
+today = 7 * (int(sys.argv[1]) if len(sys.argv) > 1 else 104)
+names = [f"H{n}" for n in range(408)]
+
+
+def date(day):
+    return str(datetime.date(2000, 1, 1) + datetime.timedelta(days=day))
+
+
+def plan(last_restricted_day):
+    """The hives swap frames every week, and then wait in a zone that every stop looks back to."""
+    yards = [f"yard{n}" for n in range(10)]
+    sites = [f"site{n}" for n in range(12)]
+    rules = [{"hazard": "rot", "needs": "no_exposure", "look_back_days": 30},
+             {"hazard": "mites", "needs": "certificate", "look_back_days": 3650, "wait_days": 7}]
+    zones = [{"id": f"Z{n}", "hazard": "mites", "sites": [yards[n % 10]], "from": date(n), "to": date(n)}
+             for n in range(20)]
+    zones.append({"id": "home", "hazard": "rot", "regions": ["Home"], "from": date(today),
+                  "to": date(last_restricted_day)})
+    records = {
+        "as_of": date(today),
+        "hazards": ["rot", "mites"],
+        "regions": [{"id": "Home", "sites": yards, "rules": []},
+                    {"id": "Away", "sites": sites, "rules": rules}],
+        "zones": zones,
+        "hives": [{"id": name, "site": yards[n % 10], "since": date(0)} for n, name in enumerate(names)],
+        "swaps": [{"hives": names, "date": date(day)} for day in range(0, today, 7)],
+    }
+    stops = [{"site": site, "arrive": date(today + 10 + 15 * n)} for n, site in enumerate(sites)]
+    for path, value in [("records.json", records), ("route.json", {"load": names, "stops": stops})]:
+        with open(path, "w") as file:
+            json.dump(value, file)
+
+    before = resource.getrusage(resource.RUSAGE_CHILDREN).ru_utime
+    done = subprocess.run([os.environ["PROGRAM"], "plan", "records.json", "route.json", "--json"],
+                          stdout=subprocess.PIPE)
+    seconds = resource.getrusage(resource.RUSAGE_CHILDREN).ru_utime - before
+    assert seconds < 15, f"the plan took {seconds:.0f} s"
+    assert done.returncode == 1
+    return json.loads(done.stdout), stops
+
+
+# Every hive is refused everywhere, and only the last stop is within 365 days of a chance.
+result, stops = plan(today + 175 + 365 - 31)
+assert list(result) == ["left_behind"]
+assert [(left["site"], left["hive"], left.get("could_enter")) for left in result["left_behind"]] == [
+    (stop["site"], name, date(today + 175 + 365) if stop is stops[-1] else None)
+    for stop in stops for name in names]
+
+# The zone is lifted in time for the second half of the season.
+result, stops = plan(today + 60)
+assert [left["could_enter"] for left in result["left_behind"]] == [date(today + 91)] * 6 * len(names)
+assert result["route"] == {"load": names, "stops": stops[6:]}
+assert result["clearance"]["travel_after_inspection"] == names
