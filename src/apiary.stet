@@ -147,8 +147,13 @@ pub fn Apiary.new(take records: Records) -> Apiary fails Invalid {
 
 pub fn Apiary.region_of(self, site: Name) -> read Region {
   claim @records.regions.has(result) and result.sites.has(site)
+  claim @region_at(site) == result
 
   @records.regions[@region_by_site.get(site) else panic("the site was checked")]
+}
+
+pub spec fn Apiary.region_at(self, site: Name) -> Region? {
+  @records.regions.get(try @region_by_site.get(site))
 }
 
 pub fn Apiary.check_route(self, route: Route) fails Invalid {
@@ -206,6 +211,10 @@ fn check_shares(route: Route) {
   load = Set.of(route.load)
   var listed = Set<Name>()
   for at, stop in route.stops {
+    invariant every done in route.stops[..at] {
+      every hive in done.hives else [] { listed.has(hive) }
+    }
+
     hives = stop.hives else continue
     place = "stops[{at}]"
     if hives.is_empty() { fail Invalid { place, problem: :too_few_hives } }

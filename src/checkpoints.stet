@@ -1,8 +1,10 @@
 // Lays out what a hive will face at each of its stops, and what it will have met on the way there.
+part terms/checkpoints, proofs/checkpoints
+
 import ./apiary { Apiary }
 import ./calendar { Day }
 import ./exposure { Exposure, Stay }
-import ./records { Name, Route, Rule, Stop, Zone }
+import ./records { Name, Route, Rule, Stop, is_attendance, stops_of }
 
 pub data Checkpoint {
   position: Size,  // Among all of the route's stops.
@@ -17,13 +19,24 @@ pub data Checkpoint {
 pub type Itineraries { by_hive: Map<Name, Frozen<List<Checkpoint>>> }
 
 pub fn Itineraries.new(apiary: Apiary, route: Route) -> Itineraries {
-  var by_positions = Map<List<Size>, Frozen<List<Checkpoint>>>()
+  claim every hive in route.load { is_itinerary(result.of(hive), apiary, hive, route.stops) }
+
+  var by_attendance = Map<List<Bool>, Frozen<List<Checkpoint>>>()
   var by_hive = Map<Name, Frozen<List<Checkpoint>>>()
-  for hive, positions in route.positions_by_hive() {
-    by_hive[hive] = by_positions.get_or_insert_by(
-      positions,
-      () => Frozen.of(along(apiary, route.stops, positions)),
-    )
+  attendance = route.attendance()
+  for hive, makes in attendance {
+    invariant every mask, points in by_attendance {
+      serves(points.value, apiary, mask, route.stops)
+    }
+
+    invariant every done, _ in attendance {
+      _rest.has(done)
+        or (by_hive.get(done) is some(points)
+          and is_itinerary(points.value, apiary, done, route.stops))
+    }
+
+    by_hive[hive] =
+      by_attendance.get_or_insert_by(makes, () => Frozen.of(along(apiary, route.stops, makes)))
   }
 
   Itineraries { by_hive }
@@ -34,41 +47,27 @@ pub fn Itineraries.of(self, hive: Name) -> [Checkpoint] {
   if @by_hive.get(hive) is some(points) { points.value } else { [] }
 }
 
-fn along(apiary: Apiary, stops: [Stop], positions: [Size]) -> List<Checkpoint> {
-  claim result.size == positions.size
-  claim every at, point in result {
-    point.position == positions[at]
-      and point.stop == Stop { ..stops[positions[at]], hives: none }
-      and point.set_out == result[0].stop.arrive
-      and point.region == apiary.region_of(point.stop.site).id
-      and point.rules == apiary.region_of(point.stop.site).rules
-  }
-
-  // Each day that the hive spends in a zone counts against it at every later stop.
-  claim every later in 0..result.size {
-    every at in 0..later {
-      exposure.accounts_for(
-        result[later].picked_up,
-        result[at].stay_until(result[at + 1].stop.arrive),
-        apiary.records.zones,
-      )
-    }
-  }
-
-  // Nothing else does.
-  claim every later in 0..result.size {
-    every had in result[later].picked_up {
-      any at in 0..later {
-        stay = result[at].stay_until(result[at + 1].stop.arrive)
-        exposure.is_from_stay(had, stay, apiary.records.zones)
-      }
-    }
-  }
+fn along(apiary: Apiary, stops: [Stop], makes: [Bool]) -> List<Checkpoint> {
+  claim serves(result, apiary, makes, stops)
 
   var points = List<Checkpoint>()
-  for position in positions {
-    stop = stops[position]
-    points.push(next(apiary, points.last(), position, stop.site, stop.arrive))
+  for position, stop in stops {
+    invariant every hive: Name {
+      if is_attendance(makes, hive, stops) { is_itinerary(points, apiary, hive, stops[..position]) }
+    }
+
+    spec earlier = points
+    if makes[position] {
+      points.push(next(apiary, points.last(), position, stop.site, stop.arrive))
+    }
+
+    prove every hive: Name {
+      if is_attendance(makes, hive, stops) {
+        is_itinerary(points, apiary, hive, stops[..position + 1])
+      }
+    } by {
+      one_more_stop(earlier, points, apiary, hive, stops, position)
+    }
   }
 
   points
@@ -82,6 +81,9 @@ pub fn next(
   site: Name,
   arrive: Day,
 ) -> Checkpoint {
+  claim result.position == position and result.stop == Stop { site, arrive }
+  claim result.follows(apiary, last)
+
   region = apiary.region_of(site)
   picked_up: List<Exposure> = match last {
     none => []
@@ -105,11 +107,7 @@ pub fn Checkpoint.history(self, past: [Exposure]) -> List<Exposure> {
   exposure.up_to(past, @set_out) + @picked_up
 }
 
-pub spec fn Checkpoint.met(self, past: [Exposure]) -> [Exposure] {
-  exposure.met_by(past, @set_out) + @picked_up
-}
-
-pub fn Checkpoint.stay_until(self, last: Day) -> Stay {
+fn Checkpoint.stay_until(self, last: Day) -> Stay {
   claim result.site == @stop.site and result.region == @region
   claim result.first == @stop.arrive and result.last == last
 

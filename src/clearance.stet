@@ -11,7 +11,7 @@ import ./entry { Window }
 import ./exposure { Exposure }
 import ./history { Histories }
 import ./inspections { Inspection, Need }
-import ./records { Certificate, Name, Route, Rule, Stop, Zone }
+import ./records { Certificate, Name, Route, Rule, Stop, stops_of }
 
 pub type Verdict = clear | needs_inspection | refused
 
@@ -106,17 +106,8 @@ pub fn decide(apiary: Apiary, route: Route) -> Clearance fails Invalid {
   // If a hive stands in a zone within the look-back of one of its later stops, it may not go as it
   // is, and if it goes at all, it's inspected between that day and the later stop.
   claim if succeeds {
-    gates = Itineraries(apiary, route)
     every hive in route.load {
-      every later, gate in gates.of(hive) {
-        every rule in gate.rules {
-          every day: Day {
-            if spoils_entry(gates.of(hive), later, apiary.records.zones, rule, day) {
-              holds_hive(result, hive, rule.hazard, day, gate.stop.arrive)
-            }
-          }
-        }
-      }
+      heeds_earlier_stops(result, apiary, hive, stops_of(hive, route.stops))
     }
   }
 
@@ -126,12 +117,19 @@ pub fn decide(apiary: Apiary, route: Route) -> Clearance fails Invalid {
   clearance = judge(apiary, evidence, route, itineraries)
   prove every hive in clearance.may_travel {
     every stop in route.stops {
-      if stop.takes(hive) {
-        every rule in apiary.region_of(stop.site).rules {
+      if stop.takes(hive) and apiary.region_at(stop.site) is some(region) {
+        every rule in region.rules {
           rule.needs != :certificate or evidence.inspected.has((hive, rule.hazard))
         }
       }
     }
+  } by {
+    prove checkpoints.is_itinerary(itineraries.of(hive), apiary, hive, route.stops)
+    prove every point in itineraries.of(hive) {
+      point.has_its_rules(apiary) and may_enter(evidence, hive, point)
+    }
+
+    prove not stop.takes(hive) or any point in itineraries.of(hive) { point.stop.site == stop.site }
   }
 
   prove every hive in clearance.may_travel {
@@ -145,17 +143,9 @@ pub fn decide(apiary: Apiary, route: Route) -> Clearance fails Invalid {
 
   prove every _, date in evidence.inspected { date <= evidence.today }
   prove every hive in route.load {
-    every later, point in itineraries.of(hive) {
-      every rule in point.rules {
-        every day: Day {
-          if spoils_entry(itineraries.of(hive), later, apiary.records.zones, rule, day) {
-            holds_hive(clearance, hive, rule.hazard, day, point.stop.arrive)
-          }
-        }
-      }
-    }
+    heeds_earlier_stops(clearance, apiary, hive, stops_of(hive, route.stops))
   } by {
-    exposure_ahead_holds_hive(clearance, evidence, route.load, itineraries, hive, point, rule, day)
+    earlier_stops_are_heeded(clearance, apiary, evidence, route, itineraries, hive)
   }
 
   clearance
@@ -171,9 +161,16 @@ internal fn judge(
   claim sorts_load(result, evidence, route.load, itineraries)
   claim plans_visits(result, evidence, itineraries)
   claim if result.verdict == :clear { result.may_travel == route.load }
+  claim every hive in route.load {
+    itineraries.of(hive).is_empty() or evidence.histories.of(hive) is not none
+  }
 
+  by_stop = test_load(evidence, route, itineraries)
+  spec found = by_stop
   var stops = List<StopResult>()
-  for at, findings in take test_load(evidence, route, itineraries) {
+  for at, findings in take by_stop {
+    invariant stops.size == at and every done, stop in stops { stop.findings == found[done] }
+
     stop = route.stops[at]
     stops.push(StopResult {
       site: stop.site,
@@ -186,16 +183,40 @@ internal fn judge(
   }
 
   clearance = sum_up(route.load, stops)
+  proof findings_sort_load(clearance, found, evidence, route.load, itineraries)
   proof answering_findings_is_enough(clearance, evidence, itineraries)
   clearance
 }
 
 // Returns the findings at each stop, in the load's order.
 fn test_load(evidence: Evidence, route: Route, itineraries: Itineraries) -> List<List<Finding>> {
+  claim has_only_true_findings(result, evidence, route.load, itineraries)
+  claim every hive in route.load {
+    every point in itineraries.of(hive) { is_reported(result, evidence, hive, point) }
+  }
+
   var by_stop = List.filled(route.stops.size, List<Finding>())
-  for hive in route.load {
-    for point in itineraries.of(hive) {
-      by_stop[point.position].append(test_hive(evidence, hive, point))
+  for at, hive in route.load {
+    invariant has_only_true_findings(by_stop, evidence, route.load, itineraries)
+    invariant every done in route.load[..at] {
+      every point in itineraries.of(done) { is_reported(by_stop, evidence, done, point) }
+    }
+
+    for nth, point in itineraries.of(hive) {
+      invariant has_only_true_findings(by_stop, evidence, route.load, itineraries)
+      invariant every done in route.load[..at] {
+        every passed in itineraries.of(done) { is_reported(by_stop, evidence, done, passed) }
+      }
+
+      invariant every passed in itineraries.of(hive)[..nth] {
+        is_reported(by_stop, evidence, hive, passed)
+      }
+
+      spec earlier = by_stop
+      findings = test_hive(evidence, hive, point)
+      spec added = findings
+      by_stop[point.position].append(findings)
+      proof more_findings(earlier, by_stop, added, evidence, route.load, itineraries, hive, point)
     }
   }
 
@@ -208,7 +229,8 @@ internal fn test_hive(evidence: Evidence, hive: Name, point: Checkpoint) -> List
     finding.hive == hive and is_finding(finding, evidence, point)
   }
 
-  claim reports_misses(result, evidence, hive, point)
+  claim reports_misses(result, evidence, hive, point) and evidence.histories.of(hive) is not none
+  claim is_barred(evidence, hive, point) == any finding in result { finding.inspect is none }
 
   history = evidence.history_at(hive, point)
   point.rules.filter_map(rule => {

@@ -51,6 +51,12 @@ pub spec fn counts(rule: Rule, arrive: Day, had: Exposure) -> Bool {
     and had.contact.number >= arrive.number - rule.look_back_days
 }
 
+// Whether the exposure keeps a hive out, even if it passes an inspection on arrival.
+pub spec fn bars(rule: Rule, arrive: Day, had: Exposure) -> Bool {
+  counts(rule, arrive, had)
+    and (rule.needs == :no_exposure or arrive.number <= had.last.number + rule.wait_days)
+}
+
 // Whether a hive with this history, which was last found free of the hazard on `inspected`, meets
 // the rule.
 pub spec fn admits(rule: Rule, arrive: Day, history: [Exposure], inspected: Day?) -> Bool {

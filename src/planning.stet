@@ -50,9 +50,9 @@ pub fn plan(apiary: Apiary, route: Route) -> Plan fails Invalid {
 
 fn find_left_behind(apiary: Apiary, evidence: Evidence, route: Route) -> List<LeftBehind> {
   homes = history.last_sites(apiary)
-  positions = route.positions_by_hive()
+  attendance = route.attendance()
   route.load
-    .flat_map(hive => follow(apiary, evidence, hive, homes[hive], route.stops, positions[hive]))
+    .flat_map(hive => follow(apiary, evidence, hive, homes[hive], route.stops, attendance[hive]))
     .sorted_by(left => left.position)
 }
 
@@ -63,11 +63,11 @@ fn follow(
   hive: Name,
   home: Name,
   stops: [Stop],
-  positions: [Size],
+  makes: [Bool],
 ) -> List<LeftBehind> {
   var last: Checkpoint? = none, left_behind = List<LeftBehind>()
-  for position in positions {
-    stop = stops[position]
+  for position, stop in stops {
+    if not makes[position] { continue }
     point = checkpoints.next(apiary, last, position, stop.site, stop.arrive)
     refusals = clearance.test_hive(evidence, hive, point).filter(finding => finding.inspect is none)
     if refusals.is_empty() {

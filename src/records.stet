@@ -72,6 +72,13 @@ pub spec fn Stop.takes(self, hive: Name) -> Bool {
   if @hives is some(listed) { listed.has(hive) } else { true }
 }
 
+pub spec fn Stop.bare(self) -> Stop { Stop { site: @site, arrive: @arrive } }
+
+// The stops that the hive makes, without their lists of hives.
+pub spec fn stops_of(hive: Name, stops: [Stop]) -> [Stop] {
+  stops.filter(stop => stop.takes(hive)).map(stop => stop.bare())
+}
+
 // The hives that make the stop, in the load's order.
 pub fn Route.hives_at(self, stop: Stop) -> List<Name> {
   claim every hive: Name { result.has(hive) == (@load.has(hive) and stop.takes(hive)) }
@@ -80,19 +87,17 @@ pub fn Route.hives_at(self, stop: Stop) -> List<Name> {
   @load.filter(hive => listed.has(hive))
 }
 
-// For each hive of the load, the positions in `stops` of those that it makes.
-pub fn Route.positions_by_hive(self) -> Map<Name, List<Size>> {
+// For each hive of the load, whether it makes each stop.
+pub fn Route.attendance(self) -> Map<Name, List<Bool>> {
+  claim every hive: Name { result.has(hive) == @load.has(hive) }
+  claim every hive, makes in result { is_attendance(makes, hive, @stops) }
+
   going = @stops.map(stop => Set.of(@hives_at(stop)))
-  Map.of(@load, hive => (hive, positions_with(going, hive)))
+  Map.of(@load, hive => (hive, going.map(hives => hives.has(hive))))
 }
 
-fn positions_with(going: [Set<Name>], hive: Name) -> List<Size> {
-  var positions = List<Size>()
-  for at, hives in going {
-    if hives.has(hive) { positions.push(at) }
-  }
-
-  positions
+pub spec fn is_attendance(makes: [Bool], hive: Name, stops: [Stop]) -> Bool {
+  makes.size == stops.size and every at, stop in stops { makes[at] == stop.takes(hive) }
 }
 
 pub Records is Json

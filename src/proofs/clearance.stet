@@ -1,5 +1,124 @@
 part of clearance
 
+proof fn more_findings(
+  earlier: [List<Finding>],
+  by_stop: [List<Finding>],
+  added: [Finding],
+  evidence: Evidence,
+  load: [Name],
+  itineraries: Itineraries,
+  hive: Name,
+  point: Checkpoint,
+) {
+  require has_only_true_findings(earlier, evidence, load, itineraries)
+  require load.has(hive), itineraries.of(hive).has(point), evidence.histories.of(hive) is not none
+  require reports_misses(added, evidence, hive, point)
+  require every finding in added {
+    finding.hive == hive and is_finding(finding, evidence, point)
+  }
+
+  require point.position < earlier.size, by_stop.size == earlier.size
+  require every at, findings in earlier {
+    by_stop[at] == if at == point.position { findings + added } else { findings }
+  }
+
+  claim has_only_true_findings(by_stop, evidence, load, itineraries)
+  claim is_reported(by_stop, evidence, hive, point)
+  claim every other: Name {
+    every passed: Checkpoint {
+      if is_reported(earlier, evidence, other, passed) {
+        is_reported(by_stop, evidence, other, passed)
+      }
+    }
+  }
+
+  prove every at, findings in earlier {
+    every finding in findings { by_stop[at].has(finding) }
+  }
+
+  prove every finding in added { by_stop[point.position].has(finding) }
+}
+
+// A hive has a finding just if it misses a rule, and one with no days just if it's barred.
+proof fn findings_sort_load(
+  answer: Clearance,
+  found: [List<Finding>],
+  evidence: Evidence,
+  load: [Name],
+  itineraries: Itineraries,
+) {
+  require has_only_true_findings(found, evidence, load, itineraries)
+  require every hive in load {
+    every point in itineraries.of(hive) { is_reported(found, evidence, hive, point) }
+  }
+
+  require answer.stops.size == found.size
+  require every at, stop in answer.stops { stop.findings == found[at] }
+  claim every stop in answer.stops {
+    every finding in stop.findings {
+      load.has(finding.hive)
+        and any point in itineraries.of(finding.hive) { is_finding(finding, evidence, point) }
+    }
+  }
+
+  claim every hive in load {
+    every point in itineraries.of(hive) {
+      evidence.histories.of(hive) is not none
+        and any stop in answer.stops { reports_misses(stop.findings, evidence, hive, point) }
+    }
+  }
+
+  claim every hive in load {
+    (every point in itineraries.of(hive) { may_enter(evidence, hive, point) })
+      == every stop in answer.stops {
+        every finding in stop.findings { finding.hive != hive }
+      }
+  }
+
+  claim every hive in load {
+    (any point in itineraries.of(hive) { is_barred(evidence, hive, point) })
+      == any stop in answer.stops {
+        any finding in stop.findings { finding.hive == hive and finding.inspect is none }
+      }
+  }
+
+  prove every hive in load {
+    every point in itineraries.of(hive) {
+      point.position < answer.stops.size
+        and evidence.histories.of(hive) is not none
+        and reports_misses(answer.stops[point.position].findings, evidence, hive, point)
+    }
+  }
+
+  prove every hive in load {
+    every point in itineraries.of(hive) {
+      if is_barred(evidence, hive, point) {
+        any finding in answer.stops[point.position].findings {
+          finding.hive == hive and finding.inspect is none
+        }
+      }
+    }
+  } by {
+    barred_hive_is_refused(answer.stops[point.position].findings, evidence, hive, point)
+  }
+}
+
+proof fn barred_hive_is_refused(
+  findings: [Finding],
+  evidence: Evidence,
+  hive: Name,
+  point: Checkpoint,
+) {
+  require is_barred(evidence, hive, point), reports_misses(findings, evidence, hive, point)
+  claim any finding in findings { finding.hive == hive and finding.inspect is none }
+
+  prove every finding in findings {
+    if is_finding(finding, evidence, point) and finding.inspect is some(window) {
+      would_help(evidence, finding.hive, point, finding.rule, window.first)
+    }
+  }
+}
+
 proof fn answering_findings_is_enough(
   answer: Clearance,
   evidence: Evidence,
@@ -64,5 +183,112 @@ proof fn exposure_ahead_holds_hive(
     if gets_in(visit, evidence, hive, point, rule) {
       day < visit.window.first and visit.window.last <= point.stop.arrive
     }
+  }
+}
+
+proof fn earlier_stops_are_heeded(
+  answer: Clearance,
+  apiary: Apiary,
+  evidence: Evidence,
+  route: Route,
+  itineraries: Itineraries,
+  hive: Name,
+) {
+  require sorts_load(answer, evidence, route.load, itineraries),
+    plans_visits(answer, evidence, itineraries)
+  require route.load.has(hive),
+    checkpoints.is_itinerary(itineraries.of(hive), apiary, hive, route.stops)
+  require every _, date in evidence.inspected { date <= evidence.today }
+  require every stop in route.stops { evidence.today <= stop.arrive }
+  require itineraries.of(hive).is_empty() or evidence.histories.of(hive) is not none
+  claim heeds_earlier_stops(answer, apiary, hive, stops_of(hive, route.stops))
+
+  made = stops_of(hive, route.stops)
+  points = itineraries.of(hive)
+  prove points.size == made.size
+  prove every later, point in points {
+    point.stop == made[later] and point.comes_after(apiary, made[..later])
+  }
+
+  prove every point in points { point.has_its_rules(apiary) }
+  prove every stop in made { evidence.today <= stop.arrive }
+  prove every later, point in points {
+    every rule in point.rules {
+      every day: Day {
+        if day.number >= point.stop.arrive.number - rule.look_back_days
+            and stood_in_zone(apiary, made[..later], point.stop.arrive, rule.hazard, day) {
+          holds_hive(answer, hive, rule.hazard, day, point.stop.arrive)
+        }
+      }
+    }
+  } by {
+    days_in_zones_are_picked_up(apiary, made[..later], point, rule.hazard, day)
+    prove evidence.today <= day
+    exposure_ahead_holds_hive(answer, evidence, route.load, itineraries, hive, point, rule, day)
+  }
+}
+
+proof fn days_in_zones_are_picked_up(
+  apiary: Apiary,
+  made: [Stop],
+  point: Checkpoint,
+  hazard: Name,
+  day: Day,
+) {
+  require point.comes_after(apiary, made),
+    stood_in_zone(apiary, made, point.stop.arrive, hazard, day)
+  claim any had in point.picked_up {
+    had.source is :zone(zone) and zone.hazard == hazard and had.last >= day and had.contact >= day
+  }
+}
+
+internal proof fn barred_means_shut_out(
+  apiary: Apiary,
+  evidence: Evidence,
+  hive: Name,
+  made: [Stop],
+  point: Checkpoint,
+) {
+  require point.comes_after(apiary, made), evidence.today <= point.stop.arrive
+  require evidence.histories.of(hive) is not none
+  claim is_barred(evidence, hive, point)
+    == is_shut_out(apiary, evidence.histories.past(hive), made, point.stop)
+
+  past = evidence.histories.past(hive)
+  arrive = point.stop.arrive
+  prove point.has_its_rules(apiary) and point.set_out == checkpoints.set_out_on(made, point.stop)
+  prove every rule in point.rules {
+    (any had in point.met(past) { entry.bars(rule, arrive, had) })
+      == (misses(evidence, hive, point, rule)
+        and every day: Day { not would_help(evidence, hive, point, rule, day) })
+  } by {
+    prove would_help(evidence, hive, point, rule, arrive)
+      == every had in point.met(past) { not entry.bars(rule, arrive, had) }
+  }
+
+  prove every rule in point.rules {
+    every had in point.picked_up {
+      if entry.bars(rule, arrive, had) {
+        stood_in_zone(apiary, made, arrive, rule.hazard, had.last)
+          and is_too_recent(rule, arrive, had.last)
+      }
+    }
+  }
+
+  prove every rule in point.rules {
+    every day: Day {
+      if stood_in_zone(apiary, made, arrive, rule.hazard, day)
+          and is_too_recent(rule, arrive, day) {
+        any had in point.picked_up { entry.bars(rule, arrive, had) }
+      }
+    }
+  } by {
+    days_in_zones_are_picked_up(apiary, made, point, rule.hazard, day)
+  }
+
+  prove every rule in point.rules {
+    (any had in point.met(past) { entry.bars(rule, arrive, had) })
+      == ((any had in exposure.met_by(past, point.set_out) { entry.bars(rule, arrive, had) })
+        or any had in point.picked_up { entry.bars(rule, arrive, had) })
   }
 }

@@ -27,7 +27,7 @@ spec fn would_help(
     and entry.admits(rule, point.stop.arrive, point.met(past), day)
 }
 
-spec fn is_barred(evidence: Evidence, hive: Name, point: Checkpoint) -> Bool {
+internal spec fn is_barred(evidence: Evidence, hive: Name, point: Checkpoint) -> Bool {
   any rule in point.rules {
     misses(evidence, hive, point, rule)
       and every day: Day { not would_help(evidence, hive, point, rule, day) }
@@ -37,7 +37,7 @@ spec fn is_barred(evidence: Evidence, hive: Name, point: Checkpoint) -> Bool {
 // A hive may travel just when it meets every rule at each of its stops, and must stay just when it
 // misses one that no inspection could help with. The load clears just when all of its hives may
 // travel.
-spec fn sorts_load(
+internal spec fn sorts_load(
   answer: Clearance,
   evidence: Evidence,
   load: [Name],
@@ -113,22 +113,47 @@ spec fn is_excused(
   }
 }
 
-// Whether an earlier stop is in a zone for the rule's hazard on `day`, within the rule's look-back.
-spec fn spoils_entry(
-  points: [Checkpoint],
-  later: Int,
-  zones: [Zone],
-  rule: Rule,
-  day: Day,
-) -> Bool {
-  0 <= later < points.size
-    and day.number >= points[later].stop.arrive.number - rule.look_back_days
-    and any at in 0..later {
-      stay = points[at].stay_until(points[at + 1].stop.arrive)
-      any zone in zones {
-        zone.hazard == rule.hazard and exposure.is_inside(stay, zone, day)
+// Whether a hive that made these stops stood in a zone for the hazard at one of them on `day`.
+spec fn stood_in_zone(apiary: Apiary, made: [Stop], end: Day, hazard: Name, day: Day) -> Bool {
+  any at in 0..made.size {
+    any zone in apiary.records.zones {
+      zone.hazard == hazard
+        and exposure.is_inside(checkpoints.stay_at(apiary, made, at, end), zone, day)
+    }
+  }
+}
+
+// Whether the hive is held for each day in a zone that's within a later stop's look-back.
+spec fn heeds_earlier_stops(answer: Clearance, apiary: Apiary, hive: Name, made: [Stop]) -> Bool {
+  opaque
+  every later, stop in made {
+    apiary.region_at(stop.site) is some(region) and every rule in region.rules {
+      every day: Day {
+        if day.number >= stop.arrive.number - rule.look_back_days
+            and stood_in_zone(apiary, made[..later], stop.arrive, rule.hazard, day) {
+          holds_hive(answer, hive, rule.hazard, day, stop.arrive)
+        }
       }
     }
+  }
+}
+
+// Whether no inspection could get a hive into `stop` after it made just these stops, because of
+// what it met before it set out, or of a day that it stood in a zone since.
+internal spec fn is_shut_out(apiary: Apiary, past: [Exposure], made: [Stop], stop: Stop) -> Bool {
+  opaque
+  at_home = exposure.met_by(past, checkpoints.set_out_on(made, stop))
+  apiary.region_at(stop.site) is some(region) and any rule in region.rules {
+    (any had in at_home { entry.bars(rule, stop.arrive, had) }) or any day: Day {
+      stood_in_zone(apiary, made, stop.arrive, rule.hazard, day)
+        and is_too_recent(rule, stop.arrive, day)
+    }
+  }
+}
+
+spec fn is_too_recent(rule: Rule, arrive: Day, day: Day) -> Bool {
+  arrive.number <= day.number + rule.look_back_days
+    and (rule.needs == :no_exposure or arrive.number <= day.number + rule.wait_days)
 }
 
 spec fn holds_hive(answer: Clearance, hive: Name, hazard: Name, exposed: Day, arrive: Day) -> Bool {
@@ -158,9 +183,39 @@ spec fn reports_misses(
   point: Checkpoint,
 ) -> Bool {
   every rule in point.rules {
-    not misses(evidence, hive, point, rule)
-      or any finding in findings { finding.hive == hive and finding.rule == rule }
+    not misses(evidence, hive, point, rule) or any finding in findings {
+      finding.hive == hive and finding.rule == rule and is_finding(finding, evidence, point)
+    }
   }
+}
+
+// Whether each finding is true of a hive of the load, and is listed under that stop.
+spec fn has_only_true_findings(
+  by_stop: [List<Finding>],
+  evidence: Evidence,
+  load: [Name],
+  itineraries: Itineraries,
+) -> Bool {
+  opaque
+  every at, findings in by_stop {
+    every finding in findings {
+      load.has(finding.hive) and any point in itineraries.of(finding.hive) {
+        point.position == at and is_finding(finding, evidence, point)
+      }
+    }
+  }
+}
+
+spec fn is_reported(
+  by_stop: [List<Finding>],
+  evidence: Evidence,
+  hive: Name,
+  point: Checkpoint,
+) -> Bool {
+  opaque
+  evidence.histories.of(hive) is not none
+    and point.position < by_stop.size
+    and reports_misses(by_stop[point.position], evidence, hive, point)
 }
 
 spec fn answers(visit: Inspection, finding: Finding) -> Bool {
