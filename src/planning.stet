@@ -1,14 +1,17 @@
 // Takes each hive as far along a route as it can go.
 pub module
 
+part terms/planning, proofs/planning
+
 import json { Json }
 import ./apiary { Apiary, Invalid }
 import ./calendar { Day }
 import ./checkpoints { Checkpoint, Itineraries }
 import ./clearance { Clearance, Evidence, Finding }
 import ./entry { Window }
-import ./history
-import ./records { Name, Route, Stop }
+import ./exposure { Exposure }
+import ./history { Histories }
+import ./records { Name, Route, Stop, is_attendance, stops_of }
 
 // How many days after a stop are searched for one on which a refused hive could enter.
 pub const search_days = 365
@@ -38,17 +41,52 @@ pub fn Plan.was_clear(self) -> Bool { @left_behind.is_empty() and @clearance?.ve
 
 // Takes the stops in order, and never skips an earlier one to save a later one.
 pub fn plan(apiary: Apiary, route: Route) -> Plan fails Invalid {
+  // The clearance is the one that `decide` gives for the planned route, where no hive must stay.
+  claim if succeeds { (result.route is none) == (result.clearance is none) }
+  claim if succeeds and result.clearance is some(answer) { answer.must_stay.is_empty() }
+  claim if succeeds and result.route is some(remaining) {
+    if clearance.decide(apiary, remaining) returns answer { result.clearance == answer }
+  }
+
+  // A hive is left behind at just those of its stops where no inspection could get it in, after the
+  // stops that it really made. The planned route takes it to all the others.
+  claim if succeeds {
+    histories = Evidence(apiary).histories
+    remaining = result.route else Route { load: [], stops: [] }
+    lists_refusals(result.left_behind, apiary, histories, route)
+      and goes_as_far_as_it_can(remaining, apiary, histories, route)
+  }
+
   apiary.check_route(route)
   evidence = Evidence(apiary)
   left_behind = find_left_behind(apiary, evidence, route)
   planned = without(route, left_behind)
+  proof what_remains_is_reachable(left_behind, apiary, evidence.histories, route)
   if planned.stops.is_empty() { return Plan { left_behind, route: none, clearance: none } }
 
-  answer = clearance.judge(apiary, evidence, planned, Itineraries(apiary, planned))
+  itineraries = Itineraries(apiary, planned)
+  answer = clearance.judge(apiary, evidence, planned, itineraries)
+  prove every hive in planned.load {
+    every point in itineraries.of(hive) { not clearance.is_barred(evidence, hive, point) }
+  } by {
+    nothing_bars_a_planned_hive(
+      itineraries.of(hive),
+      apiary,
+      evidence,
+      hive,
+      planned.stops,
+      route.stops,
+    )
+  }
+
+  prove answer.must_stay.is_empty() or planned.load.has(answer.must_stay[0])
   Plan { left_behind, route: planned, clearance: answer }
 }
 
 fn find_left_behind(apiary: Apiary, evidence: Evidence, route: Route) -> List<LeftBehind> {
+  proved require every stop in route.stops { evidence.today <= stop.arrive }
+  claim lists_refusals(result, apiary, evidence.histories, route)
+
   homes = history.last_sites(apiary)
   attendance = route.attendance()
   route.load
@@ -65,12 +103,37 @@ fn follow(
   stops: [Stop],
   makes: [Bool],
 ) -> List<LeftBehind> {
+  spec past = evidence.histories.past(hive)
+  proved require is_attendance(makes, hive, stops)
+  proved require every stop in stops { evidence.today <= stop.arrive }
+  claim every left in result { left.hive == hive and is_refusal(left, apiary, past, stops) }
+  claim every at in 0..stops.size {
+    not is_refused_at(apiary, past, hive, stops, at) or any left in result { left.position == at }
+  }
+
   var last: Checkpoint? = none, left_behind = List<LeftBehind>()
   for position, stop in stops {
+    invariant checkpoints.is_last_of(last, apiary, reachable(apiary, past, hive, stops[..position]))
+    invariant every left in left_behind {
+      left.hive == hive and is_refusal(left, apiary, past, stops)
+    }
+
+    invariant every at in 0..position {
+      not is_refused_at(apiary, past, hive, stops, at)
+        or any left in left_behind { left.position == at }
+    }
+
+    spec made = reachable(apiary, past, hive, stops[..position])
+    proof one_stop_further(apiary, past, hive, stops, position)
     if not makes[position] { continue }
     point = checkpoints.next(apiary, last, position, stop.site, stop.arrive)
     refusals = clearance.test_hive(evidence, hive, point).filter(finding => finding.inspect is none)
+    proof checkpoints.next_comes_after(point, apiary, last, made)
+    proof clearance.barred_means_shut_out(apiary, evidence, hive, made, point)
+    prove refusals.is_empty() == not clearance.is_barred(evidence, hive, point)
+    prove refusals.is_empty() == not is_refused_at(apiary, past, hive, stops, position)
     if refusals.is_empty() {
+      prove (made + [point.stop])[..made.size] == made
       last = point
       continue
     }
@@ -111,18 +174,55 @@ fn first_chance(
 
 // What remains of the route, which may be nothing.
 fn without(route: Route, left_behind: [LeftBehind]) -> Route {
+  claim every hive in result.load { route.load.has(hive) }
+  claim every hive in route.load {
+    kept = not_skipped(left_behind, hive, route.stops)
+    result.load.has(hive) == not kept.is_empty()
+      and (kept.is_empty() or stops_of(hive, result.stops) == kept)
+  }
+
+  claim result.stops.is_empty() == result.load.is_empty()
+
   skipped = Set.of(left_behind.map(left => (left.position, left.hive)))
   var stops = List<Stop>(), traveling = Set<Name>()
   for position, stop in route.stops {
+    invariant every hive in route.load {
+      kept = not_skipped(left_behind, hive, route.stops[..position])
+      stops_of(hive, stops) == kept and traveling.has(hive) == not kept.is_empty()
+    }
+
+    invariant stops.is_empty() or any hive in route.load { traveling.has(hive) }
+
     hives = route.hives_at(stop).filter(hive => not skipped.has((position, hive)))
-    if hives.is_empty() { continue }
-    traveling.extend(hives)
-    stops.push(Stop { site: stop.site, arrive: stop.arrive, hives })
+    prove every hive in route.load {
+      hives.has(hive) == (stop.takes(hive) and not is_listed(left_behind, hive, position))
+    }
+
+    spec earlier = stops
+    spec going = hives
+    if not hives.is_empty() {
+      prove route.load.has(hives[0])
+      traveling.extend(hives)
+      stops.push(Stop { site: stop.site, arrive: stop.arrive, hives })
+    }
+
+    prove every hive in route.load {
+      kept = not_skipped(left_behind, hive, route.stops[..position + 1])
+      stops_of(hive, stops) == kept and traveling.has(hive) == not kept.is_empty()
+    } by {
+      one_stop_kept(left_behind, hive, route.stops, position)
+      prove stops_of(hive, stops)
+        == stops_of(hive, earlier) + if going.has(hive) { [stop.bare()] } else { [] }
+    }
   }
 
+  prove route.stops[..route.stops.size] == route.stops
   load = route.load.filter(hive => traveling.has(hive))
-  Route {
-    load,
-    stops: stops.map(stop => if stop.hives == load { Stop { ..stop, hives: none } } else { stop }),
+  tidy = stops.map(stop => if stop.hives == load { Stop { ..stop, hives: none } } else { stop })
+  prove every hive in load { stops_of(hive, tidy) == stops_of(hive, stops) } by {
+    same_stops(hive, tidy, stops)
   }
+
+  prove load.is_empty() or not stops_of(load[0], stops).is_empty()
+  Route { load, stops: tidy }
 }

@@ -1,0 +1,134 @@
+part of planning
+
+proof fn one_stop_further(apiary: Apiary, past: [Exposure], hive: Name, stops: [Stop], at: Int) {
+  require 0 <= at < stops.size
+
+  spec made = reachable(apiary, past, hive, stops[..at])
+  spec goes = stops[at].takes(hive) and not is_refused_at(apiary, past, hive, stops, at)
+  claim reachable(apiary, past, hive, stops[..at + 1])
+    == if goes { made + [stops[at].bare()] } else { made }
+  claim is_refused_at(apiary, past, hive, stops, at)
+    == (stops[at].takes(hive) and clearance.is_shut_out(apiary, past, made, stops[at].bare()))
+
+  prove stops[..at + 1][..at] == stops[..at]
+}
+
+proof fn one_stop_kept(left_behind: [LeftBehind], hive: Name, stops: [Stop], at: Int) {
+  require 0 <= at < stops.size
+
+  spec kept = not_skipped(left_behind, hive, stops[..at])
+  spec goes = stops[at].takes(hive) and not is_listed(left_behind, hive, at)
+  claim not_skipped(left_behind, hive, stops[..at + 1])
+    == if goes { kept + [stops[at].bare()] } else { kept }
+
+  prove stops[..at + 1][..at] == stops[..at]
+}
+
+proof fn same_stops(hive: Name, one: [Stop], other: [Stop]) {
+  require one.size == other.size
+  require every at, stop in one {
+    stop.bare() == other[at].bare() and stop.takes(hive) == other[at].takes(hive)
+  }
+
+  claim stops_of(hive, one) == stops_of(hive, other)
+
+  if one.is_empty() { return }
+  last = one.size - 1
+  same_stops(hive, one[..last], other[..last])
+  prove one == one[..last] + [one[last]] and other == other[..last] + [other[last]]
+}
+
+proof fn kept_stops_are_reachable(
+  left_behind: [LeftBehind],
+  apiary: Apiary,
+  past: [Exposure],
+  hive: Name,
+  stops: [Stop],
+  count: Int,
+) {
+  require 0 <= count <= stops.size
+  require every at in 0..stops.size {
+    is_listed(left_behind, hive, at) == is_refused_at(apiary, past, hive, stops, at)
+  }
+
+  claim not_skipped(left_behind, hive, stops[..count])
+    == reachable(apiary, past, hive, stops[..count])
+
+  if count == 0 { return }
+  kept_stops_are_reachable(left_behind, apiary, past, hive, stops, count - 1)
+  one_stop_further(apiary, past, hive, stops, count - 1)
+  one_stop_kept(left_behind, hive, stops, count - 1)
+}
+
+proof fn what_remains_is_reachable(
+  left_behind: [LeftBehind],
+  apiary: Apiary,
+  histories: Histories,
+  route: Route,
+) {
+  require lists_refusals(left_behind, apiary, histories, route)
+  claim every hive in route.load {
+    not_skipped(left_behind, hive, route.stops)
+      == reachable(apiary, histories.past(hive), hive, route.stops)
+  } by {
+    prove route.stops[..route.stops.size] == route.stops
+    kept_stops_are_reachable(
+      left_behind,
+      apiary,
+      histories.past(hive),
+      hive,
+      route.stops,
+      route.stops.size,
+    )
+  }
+}
+
+proof fn reachable_stops_are_open(
+  apiary: Apiary,
+  past: [Exposure],
+  hive: Name,
+  stops: [Stop],
+  today: Day,
+) {
+  require every stop in stops { today <= stop.arrive }
+
+  spec made = reachable(apiary, past, hive, stops)
+  claim every nth, stop in made {
+    today <= stop.arrive and not clearance.is_shut_out(apiary, past, made[..nth], stop)
+  }
+
+  if stops.is_empty() { return }
+  reachable_stops_are_open(apiary, past, hive, stops[..stops.size - 1], today)
+  earlier = reachable(apiary, past, hive, stops[..stops.size - 1])
+  prove every nth in 0..=earlier.size { made[..nth] == earlier[..nth] }
+  prove earlier[..earlier.size] == earlier
+}
+
+proof fn nothing_bars_a_planned_hive(
+  points: [Checkpoint],
+  apiary: Apiary,
+  evidence: Evidence,
+  hive: Name,
+  planned: [Stop],
+  given: [Stop],
+) {
+  spec past = evidence.histories.past(hive)
+
+  require checkpoints.is_itinerary(points, apiary, hive, planned)
+  require stops_of(hive, planned) == reachable(apiary, past, hive, given)
+  require every stop in given { evidence.today <= stop.arrive }
+
+  claim every point in points { not clearance.is_barred(evidence, hive, point) }
+
+  if evidence.histories.of(hive) is none { return }
+  made = stops_of(hive, planned)
+  reachable_stops_are_open(apiary, past, hive, given, evidence.today)
+  prove points.size == made.size
+  prove every nth, point in points {
+    point.stop == made[nth] and point.comes_after(apiary, made[..nth])
+  }
+
+  prove every nth, point in points { not clearance.is_barred(evidence, hive, point) } by {
+    clearance.barred_means_shut_out(apiary, evidence, hive, made[..nth], point)
+  }
+}
