@@ -132,19 +132,70 @@ data Ban { first: Int, last: Int }
 // The first of the days on which a hive could meet all of the rules, if it passed an inspection on
 // arrival. The history has to run to the last of those days, since a ban may begin on any of them.
 pub fn first_open_day(rules: [Rule], history: [Exposure], days: Window) -> Day? {
-  var open: Int = days.first.number
-  for ban in bans_from(days.first, rules, history).sorted_by(ban => ban.first) {
+  claim if result is some(found) { days.holds(found) and not is_closed(rules, history, found) }
+  claim every day: Day {
+    if days.holds(day) and not is_closed(rules, history, day) {
+      result is some(found) and found <= day
+    }
+  }
+
+  bans = bans_from(days.first, rules, history)
+  open = first_gap(bans, days.first.number)
+  if open <= days.last.number { Day { number: open } } else { none }
+}
+
+// Whether something that the hive has met by `day` keeps it out on that day.
+pub spec fn is_closed(rules: [Rule], history: [Exposure], day: Day) -> Bool {
+  any rule in rules {
+    any had in history { has_barred(rule, day, had) }
+  }
+}
+
+pub spec fn has_barred(rule: Rule, day: Day, had: Exposure) -> Bool {
+  had.first.number <= day.number and bars(rule, day, exposure.cut_off(had, day))
+}
+
+spec fn is_banned(bans: [Ban], day: Int) -> Bool {
+  any ban in bans { ban.first <= day <= ban.last }
+}
+
+// The first day from `start` on that no ban covers.
+fn first_gap(bans: [Ban], start: Int) -> Int {
+  claim result >= start and not is_banned(bans, result)
+  claim every day in start..result { is_banned(bans, day) }
+
+  var open = start
+  in_order = bans.sorted_by(ban => ban.first)
+  for at, ban in in_order {
+    invariant open >= start and every day in start..open { is_banned(bans, day) }
+    invariant every done in in_order[..at] { done.last < open or done.first > open }
+
     if ban.first <= open { open = max(open, ban.last + 1) }
   }
 
-  if open <= days.last.number { Day { number: open } } else { none }
+  open
 }
 
 // The bans that aren't over by `day`.
 fn bans_from(day: Day, rules: [Rule], history: [Exposure]) -> List<Ban> {
+  claim every later: Day {
+    later < day or is_banned(result, later.number) == is_closed(rules, history, later)
+  }
+
   var bans = List<Ban>()
-  for rule in rules {
-    for had in history {
+  for at, rule in rules {
+    invariant every later: Day {
+      later < day or is_banned(bans, later.number) == is_closed(rules[..at], history, later)
+    }
+
+    for nth, had in history {
+      invariant every later: Day {
+        later < day
+          or is_banned(bans, later.number)
+            == (is_closed(rules[..at], history, later)
+              or any done in history[..nth] { has_barred(rule, later, done) })
+      }
+
       ban = ban_for(rule, had)
       if ban.last >= day.number and concerns(rule, had) { bans.push(ban) }
     }
@@ -155,6 +206,11 @@ fn bans_from(day: Day, rules: [Rule], history: [Exposure]) -> List<Ban> {
 
 // A ban ends with the look-back, or with the wait if that's sooner and a certificate will do.
 fn ban_for(rule: Rule, had: Exposure) -> Ban {
+  claim every day: Day {
+    has_barred(rule, day, had)
+      == (concerns(rule, had) and result.first <= day.number <= result.last)
+  }
+
   counted = had.contact.number + Int(rule.look_back_days)
   waited = had.last.number + Int(rule.wait_days)
   Ban {

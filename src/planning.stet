@@ -49,7 +49,8 @@ pub fn plan(apiary: Apiary, route: Route) -> Plan fails Invalid {
   }
 
   // A hive is left behind at just those of its stops where no inspection could get it in, after the
-  // stops that it really made. The planned route takes it to all the others.
+  // stops that it really made. Each entry has the first day that would do. The planned route takes
+  // the hive to all of its other stops.
   claim if succeeds {
     histories = Evidence(apiary).histories
     remaining = result.route else Route { load: [], stops: [] }
@@ -84,7 +85,7 @@ pub fn plan(apiary: Apiary, route: Route) -> Plan fails Invalid {
 }
 
 fn find_left_behind(apiary: Apiary, evidence: Evidence, route: Route) -> List<LeftBehind> {
-  proved require every stop in route.stops { evidence.today <= stop.arrive }
+  proved require go_forward(route.stops, evidence.today)
   claim lists_refusals(result, apiary, evidence.histories, route)
 
   homes = history.last_sites(apiary)
@@ -105,7 +106,7 @@ fn follow(
 ) -> List<LeftBehind> {
   spec past = evidence.histories.past(hive)
   proved require is_attendance(makes, hive, stops)
-  proved require every stop in stops { evidence.today <= stop.arrive }
+  proved require go_forward(stops, evidence.today)
   claim every left in result { left.hive == hive and is_refusal(left, apiary, past, stops) }
   claim every at in 0..stops.size {
     not is_refused_at(apiary, past, hive, stops, at) or any left in result { left.position == at }
@@ -138,6 +139,10 @@ fn follow(
       continue
     }
 
+    prove every earlier in stops[..position] { earlier.arrive <= stop.arrive }
+    proof reachable_stops_are_given(apiary, past, hive, stops[..position], stop.arrive)
+    could_enter = first_chance(apiary, evidence, hive, last, point)
+    prove is_first_chance(could_enter, apiary, past, made, stop.bare())
     left_behind.push(LeftBehind {
       hive,
       position,
@@ -145,7 +150,7 @@ fn follow(
       arrive: stop.arrive,
       waits_at: last?.stop.site else home,
       findings: refusals,
-      could_enter: first_chance(apiary, evidence, hive, last, point),
+      could_enter,
     })
   }
 
@@ -160,6 +165,12 @@ fn first_chance(
   last: read Checkpoint?,
   refused: Checkpoint,
 ) -> Day? {
+  claim every made: List<Stop> {
+    if checkpoints.is_last_of(last, apiary, made) and are_by(made, refused.stop.arrive) {
+      is_first_chance(result, apiary, evidence.histories.past(hive), made, refused.stop)
+    }
+  }
+
   arrive = refused.stop.arrive
   if arrive == calendar.last_day { return none }
 
@@ -169,7 +180,28 @@ fn first_chance(
   }
 
   latest = checkpoints.next(apiary, last, refused.position, refused.stop.site, days.last)
-  entry.first_open_day(latest.rules, evidence.history_at(hive, latest), days)
+  chance = entry.first_open_day(latest.rules, evidence.history_at(hive, latest), days)
+  spec past = evidence.histories.past(hive)
+  prove every made: List<Stop> {
+    if checkpoints.is_last_of(last, apiary, made) and are_by(made, arrive) {
+      is_first_chance(chance, apiary, past, made, refused.stop)
+    }
+  } by {
+    checkpoints.next_comes_after(latest, apiary, last, made)
+    prove every day: Day {
+      if days.holds(day) {
+        entry.is_closed(latest.rules, latest.met(past), day)
+          == clearance.is_shut_out(apiary, past, made, Stop {
+            site: refused.stop.site,
+            arrive: day,
+          })
+      }
+    } by {
+      clearance.waiting_shows_each_day(apiary, past, made, latest, day)
+    }
+  }
+
+  chance
 }
 
 // What remains of the route, which may be nothing.

@@ -238,7 +238,10 @@ proof fn days_in_zones_are_picked_up(
   require point.comes_after(apiary, made),
     stood_in_zone(apiary, made, point.stop.arrive, hazard, day)
   claim any had in point.picked_up {
-    had.source is :zone(zone) and zone.hazard == hazard and had.last >= day and had.contact >= day
+    had.source is :zone(zone)
+      and zone.hazard == hazard
+      and had.first <= day <= had.last
+      and had.contact >= day
   }
 }
 
@@ -290,5 +293,105 @@ internal proof fn barred_means_shut_out(
     (any had in point.met(past) { entry.bars(rule, arrive, had) })
       == ((any had in exposure.met_by(past, point.set_out) { entry.bars(rule, arrive, had) })
         or any had in point.picked_up { entry.bars(rule, arrive, had) })
+  }
+}
+
+// What a hive would meet by waiting until `point` shows whether it's shut out on any earlier day.
+internal proof fn waiting_shows_each_day(
+  apiary: Apiary,
+  past: [Exposure],
+  made: [Stop],
+  point: Checkpoint,
+  day: Day,
+) {
+  require point.comes_after(apiary, made), day <= point.stop.arrive
+  require every stop in made { stop.arrive <= day }
+
+  spec stop = Stop { site: point.stop.site, arrive: day }
+  claim entry.is_closed(point.rules, point.met(past), day) == is_shut_out(apiary, past, made, stop)
+
+  prove point.has_its_rules(apiary) and point.set_out == checkpoints.set_out_on(made, point.stop)
+  set_out = checkpoints.set_out_on(made, stop)
+  prove set_out.number == min(point.set_out.number, day.number)
+  prove every rule in point.rules {
+    (any had in exposure.met_by(past, point.set_out) { entry.has_barred(rule, day, had) })
+      == any had in exposure.met_by(past, set_out) { entry.bars(rule, day, had) }
+  } by {
+    cutting_twice(past, rule, point.set_out, set_out, day)
+  }
+
+  prove every rule in point.rules {
+    (any had in point.picked_up { entry.has_barred(rule, day, had) }) == any met: Day {
+      stood_in_zone(apiary, made, day, rule.hazard, met) and is_too_recent(rule, day, met)
+    }
+  } by {
+    stays_show_each_day(apiary, made, point, rule, day)
+  }
+
+  prove every rule in point.rules {
+    (any had in point.met(past) { entry.has_barred(rule, day, had) })
+      == ((any had in exposure.met_by(past, point.set_out) { entry.has_barred(rule, day, had) })
+        or any had in point.picked_up { entry.has_barred(rule, day, had) })
+  }
+}
+
+proof fn cutting_twice(past: [Exposure], rule: Rule, late: Day, early: Day, day: Day) {
+  require early.number == min(late.number, day.number)
+  claim (any had in exposure.met_by(past, late) { entry.has_barred(rule, day, had) })
+    == any had in exposure.met_by(past, early) { entry.bars(rule, day, had) }
+
+  prove every had in past {
+    exposure.cut_off(exposure.cut_off(had, late), day) == exposure.cut_off(had, early)
+  }
+
+  prove every had in past {
+    had.first > early
+      or (exposure.met_by(past, late).has(exposure.cut_off(had, late))
+        and exposure.met_by(past, early).has(exposure.cut_off(had, early)))
+  }
+}
+
+proof fn stays_show_each_day(
+  apiary: Apiary,
+  made: [Stop],
+  point: Checkpoint,
+  rule: Rule,
+  day: Day,
+) {
+  require point.comes_after(apiary, made), day <= point.stop.arrive
+  require every stop in made { stop.arrive <= day }
+  claim (any had in point.picked_up { entry.has_barred(rule, day, had) }) == any met: Day {
+    stood_in_zone(apiary, made, day, rule.hazard, met) and is_too_recent(rule, day, met)
+  }
+
+  zones = apiary.records.zones
+  prove every at in 0..made.size {
+    every zone in zones {
+      every met: Day {
+        exposure.is_inside(checkpoints.stay_at(apiary, made, at, day), zone, met)
+          == (met <= day
+            and exposure.is_inside(
+              checkpoints.stay_at(apiary, made, at, point.stop.arrive),
+              zone,
+              met,
+            ))
+      }
+    }
+  }
+
+  prove every had in point.picked_up {
+    if entry.has_barred(rule, day, had) {
+      met = exposure.cut_off(had, day).last
+      stood_in_zone(apiary, made, day, rule.hazard, met) and is_too_recent(rule, day, met)
+    }
+  }
+
+  prove every met: Day {
+    if stood_in_zone(apiary, made, day, rule.hazard, met) and is_too_recent(rule, day, met) {
+      any had in point.picked_up { entry.has_barred(rule, day, had) }
+    }
+  } by {
+    prove met <= day and stood_in_zone(apiary, made, point.stop.arrive, rule.hazard, met)
+    days_in_zones_are_picked_up(apiary, made, point, rule.hazard, met)
   }
 }

@@ -83,6 +83,21 @@ proof fn what_remains_is_reachable(
   }
 }
 
+proof fn reachable_stops_are_given(
+  apiary: Apiary,
+  past: [Exposure],
+  hive: Name,
+  stops: [Stop],
+  day: Day,
+) {
+  require are_by(stops, day)
+  claim are_by(reachable(apiary, past, hive, stops), day)
+
+  if not stops.is_empty() {
+    reachable_stops_are_given(apiary, past, hive, stops[..stops.size - 1], day)
+  }
+}
+
 proof fn reachable_stops_are_open(
   apiary: Apiary,
   past: [Exposure],

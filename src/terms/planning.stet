@@ -3,6 +3,8 @@ part of planning
 
 // The stops that a hive makes, if it goes to each of its own that doesn't shut it out.
 spec fn reachable(apiary: Apiary, past: [Exposure], hive: Name, stops: [Stop]) -> [Stop] {
+  claim result.size <= stops.size
+
   stop = stops.last() else return []
   made = reachable(apiary, past, hive, stops[..stops.size - 1])
   goes = stop.takes(hive) and not clearance.is_shut_out(apiary, past, made, stop.bare())
@@ -32,6 +34,45 @@ spec fn is_refusal(left: LeftBehind, apiary: Apiary, past: [Exposure], stops: [S
     and is_refused_at(apiary, past, left.hive, stops, left.position)
     and left.site == stops[left.position].site
     and left.arrive == stops[left.position].arrive
+    and is_first_chance(
+      left.could_enter,
+      apiary,
+      past,
+      reachable(apiary, past, left.hive, stops[..left.position]),
+      stops[left.position].bare(),
+    )
+}
+
+// Whether `chance` is the first of the 365 days after the stop on which the hive isn't shut out
+// there, or none if it's shut out on all of them.
+spec fn is_first_chance(
+  chance: Day?,
+  apiary: Apiary,
+  past: [Exposure],
+  made: [Stop],
+  stop: Stop,
+) -> Bool {
+  opaque
+  (if chance is some(found) { would_do(found, apiary, past, made, stop) } else { true })
+    and every day: Day {
+      not would_do(day, apiary, past, made, stop)
+        or (chance is some(found) and found.number <= day.number)
+    }
+}
+
+spec fn would_do(day: Day, apiary: Apiary, past: [Exposure], made: [Stop], stop: Stop) -> Bool {
+  stop.arrive.number < day.number <= stop.arrive.number + 365
+    and not clearance.is_shut_out(apiary, past, made, Stop { site: stop.site, arrive: day })
+}
+
+spec fn are_by(stops: [Stop], day: Day) -> Bool {
+  every stop in stops { stop.arrive.number <= day.number }
+}
+
+spec fn go_forward(stops: [Stop], today: Day) -> Bool {
+  every at, stop in stops {
+    today <= stop.arrive and every earlier in 0..at { stops[earlier].arrive <= stop.arrive }
+  }
 }
 
 spec fn is_listed(left_behind: [LeftBehind], hive: Name, at: Int) -> Bool {
