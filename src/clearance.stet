@@ -141,7 +141,6 @@ pub fn decide(apiary: Apiary, route: Route) -> Clearance fails Invalid {
     entry_needs_an_excuse(apiary.records.certificates, evidence, hive, point)
   }
 
-  prove every _, date in evidence.inspected { date <= evidence.today }
   prove every hive in route.load {
     heeds_earlier_stops(clearance, apiary, hive, stops_of(hive, route.stops))
   } by {
@@ -169,8 +168,6 @@ internal fn judge(
   spec found = by_stop
   var stops = List<StopResult>()
   for at, findings in take by_stop {
-    invariant stops.size == at and every done, stop in stops { stop.findings == found[done] }
-
     stop = route.stops[at]
     stops.push(StopResult {
       site: stop.site,

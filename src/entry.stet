@@ -167,6 +167,7 @@ fn first_gap(bans: [Ban], start: Int) -> Int {
   var open = start
   in_order = bans.sorted_by(ban => ban.first)
   for at, ban in in_order {
+    // The days passed over are all banned, and none of the bans so far covers `open`.
     invariant open >= start and every day in start..open { is_banned(bans, day) }
     invariant every done in in_order[..at] { done.last < open or done.first > open }
 
@@ -184,10 +185,6 @@ fn bans_from(day: Day, rules: [Rule], history: [Exposure]) -> List<Ban> {
 
   var bans = List<Ban>()
   for at, rule in rules {
-    invariant every later: Day {
-      later < day or is_banned(bans, later.number) == is_closed(rules[..at], history, later)
-    }
-
     for nth, had in history {
       invariant every later: Day {
         later < day

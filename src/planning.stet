@@ -114,35 +114,25 @@ fn follow(
 
   var last: Checkpoint? = none, left_behind = List<LeftBehind>()
   for position, stop in stops {
+    // The hive stands at the last of the stops that it could reach.
     invariant checkpoints.is_last_of(last, apiary, reachable(apiary, past, hive, stops[..position]))
-    invariant every left in left_behind {
-      left.hive == hive and is_refusal(left, apiary, past, stops)
-    }
-
-    invariant every at in 0..position {
-      not is_refused_at(apiary, past, hive, stops, at)
-        or any left in left_behind { left.position == at }
-    }
 
     spec made = reachable(apiary, past, hive, stops[..position])
     proof one_stop_further(apiary, past, hive, stops, position)
     if not makes[position] { continue }
+
     point = checkpoints.next(apiary, last, position, stop.site, stop.arrive)
     refusals = clearance.test_hive(evidence, hive, point).filter(finding => finding.inspect is none)
     proof checkpoints.next_comes_after(point, apiary, last, made)
     proof clearance.barred_means_shut_out(apiary, evidence, hive, made, point)
     prove refusals.is_empty() == not clearance.is_barred(evidence, hive, point)
-    prove refusals.is_empty() == not is_refused_at(apiary, past, hive, stops, position)
     if refusals.is_empty() {
-      prove (made + [point.stop])[..made.size] == made
       last = point
       continue
     }
 
-    prove every earlier in stops[..position] { earlier.arrive <= stop.arrive }
-    proof reachable_stops_are_given(apiary, past, hive, stops[..position], stop.arrive)
+    proof reachable_stops_are_by(apiary, past, hive, stops[..position], stop.arrive)
     could_enter = first_chance(apiary, evidence, hive, last, point)
-    prove is_first_chance(could_enter, apiary, past, made, stop.bare())
     left_behind.push(LeftBehind {
       hive,
       position,
@@ -248,13 +238,11 @@ fn without(route: Route, left_behind: [LeftBehind]) -> Route {
     }
   }
 
-  prove route.stops[..route.stops.size] == route.stops
   load = route.load.filter(hive => traveling.has(hive))
   tidy = stops.map(stop => if stop.hives == load { Stop { ..stop, hives: none } } else { stop })
   prove every hive in load { stops_of(hive, tidy) == stops_of(hive, stops) } by {
     same_stops(hive, tidy, stops)
   }
 
-  prove load.is_empty() or not stops_of(load[0], stops).is_empty()
   Route { load, stops: tidy }
 }

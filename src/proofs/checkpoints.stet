@@ -1,5 +1,6 @@
 part of checkpoints
 
+// Adding one stay at a time gives all of the hive's stays.
 pub proof fn next_comes_after(point: Checkpoint, apiary: Apiary, last: Checkpoint?, made: [Stop]) {
   require is_last_of(last, apiary, made), point.follows(apiary, last)
   claim point.comes_after(apiary, made)
@@ -8,16 +9,8 @@ pub proof fn next_comes_after(point: Checkpoint, apiary: Apiary, last: Checkpoin
   zones = apiary.records.zones
   newest = made.size - 1
   earlier = made[..newest]
-  prove from.has_its_rules(apiary) and from.set_out == set_out_on(earlier, from.stop)
   prove every at in 0..newest {
     stay_at(apiary, made, at, point.stop.arrive) == stay_at(apiary, earlier, at, from.stop.arrive)
-  }
-
-  prove stay_at(apiary, made, newest, point.stop.arrive) == Stay {
-    site: from.stop.site,
-    region: from.region,
-    first: from.stop.arrive,
-    last: point.stop.arrive,
   }
 
   prove every at in 0..newest {
@@ -60,19 +53,9 @@ proof fn one_more_stop(
 
   made = stops_of(hive, stops[..at])
   now = stops_of(hive, stops[..at + 1])
-  prove stops[..at + 1] == stops[..at] + [stops[at]]
   prove now == if stops[at].takes(hive) { made + [stops[at].bare()] } else { made }
-  prove earlier.size == made.size
-  prove every nth, point in earlier {
-    point.stop == made[nth] and point.comes_after(apiary, made[..nth])
-  }
 
-  prove every nth in 0..=made.size { now[..nth] == made[..nth] }
   if stops[at].takes(hive) {
     next_comes_after(points[earlier.size], apiary, earlier.last(), made)
-  }
-
-  prove every nth, point in points {
-    point.stop == now[nth] and point.comes_after(apiary, now[..nth])
   }
 }

@@ -1,5 +1,6 @@
 part of clearance
 
+// Adding one checkpoint's findings reports it, and spoils nothing that was there.
 proof fn more_findings(
   earlier: [List<Finding>],
   by_stop: [List<Finding>],
@@ -31,12 +32,6 @@ proof fn more_findings(
       }
     }
   }
-
-  prove every at, findings in earlier {
-    every finding in findings { by_stop[at].has(finding) }
-  }
-
-  prove every finding in added { by_stop[point.position].has(finding) }
 }
 
 // A hive has a finding just if it misses a rule, and one with no days just if it's barred.
@@ -205,12 +200,10 @@ proof fn earlier_stops_are_heeded(
 
   made = stops_of(hive, route.stops)
   points = itineraries.of(hive)
-  prove points.size == made.size
   prove every later, point in points {
     point.stop == made[later] and point.comes_after(apiary, made[..later])
   }
 
-  prove every point in points { point.has_its_rules(apiary) }
   prove every stop in made { evidence.today <= stop.arrive }
   prove every later, point in points {
     every rule in point.rules {
@@ -223,7 +216,6 @@ proof fn earlier_stops_are_heeded(
     }
   } by {
     days_in_zones_are_picked_up(apiary, made[..later], point, rule.hazard, day)
-    prove evidence.today <= day
     exposure_ahead_holds_hive(answer, evidence, route.load, itineraries, hive, point, rule, day)
   }
 }
@@ -245,6 +237,7 @@ proof fn days_in_zones_are_picked_up(
   }
 }
 
+// The findings at a checkpoint refuse a hive just when the stops that it made shut it out.
 internal proof fn barred_means_shut_out(
   apiary: Apiary,
   evidence: Evidence,
@@ -257,17 +250,7 @@ internal proof fn barred_means_shut_out(
   claim is_barred(evidence, hive, point)
     == is_shut_out(apiary, evidence.histories.past(hive), made, point.stop)
 
-  past = evidence.histories.past(hive)
   arrive = point.stop.arrive
-  prove point.has_its_rules(apiary) and point.set_out == checkpoints.set_out_on(made, point.stop)
-  prove every rule in point.rules {
-    (any had in point.met(past) { entry.bars(rule, arrive, had) })
-      == (misses(evidence, hive, point, rule)
-        and every day: Day { not would_help(evidence, hive, point, rule, day) })
-  } by {
-    prove would_help(evidence, hive, point, rule, arrive)
-      == every had in point.met(past) { not entry.bars(rule, arrive, had) }
-  }
 
   prove every rule in point.rules {
     every had in point.picked_up {
@@ -288,12 +271,6 @@ internal proof fn barred_means_shut_out(
   } by {
     days_in_zones_are_picked_up(apiary, made, point, rule.hazard, day)
   }
-
-  prove every rule in point.rules {
-    (any had in point.met(past) { entry.bars(rule, arrive, had) })
-      == ((any had in exposure.met_by(past, point.set_out) { entry.bars(rule, arrive, had) })
-        or any had in point.picked_up { entry.bars(rule, arrive, had) })
-  }
 }
 
 // What a hive would meet by waiting until `point` shows whether it's shut out on any earlier day.
@@ -310,9 +287,7 @@ internal proof fn waiting_shows_each_day(
   spec stop = Stop { site: point.stop.site, arrive: day }
   claim entry.is_closed(point.rules, point.met(past), day) == is_shut_out(apiary, past, made, stop)
 
-  prove point.has_its_rules(apiary) and point.set_out == checkpoints.set_out_on(made, point.stop)
   set_out = checkpoints.set_out_on(made, stop)
-  prove set_out.number == min(point.set_out.number, day.number)
   prove every rule in point.rules {
     (any had in exposure.met_by(past, point.set_out) { entry.has_barred(rule, day, had) })
       == any had in exposure.met_by(past, set_out) { entry.bars(rule, day, had) }
@@ -327,12 +302,6 @@ internal proof fn waiting_shows_each_day(
   } by {
     stays_show_each_day(apiary, made, point, rule, day)
   }
-
-  prove every rule in point.rules {
-    (any had in point.met(past) { entry.has_barred(rule, day, had) })
-      == ((any had in exposure.met_by(past, point.set_out) { entry.has_barred(rule, day, had) })
-        or any had in point.picked_up { entry.has_barred(rule, day, had) })
-  }
 }
 
 proof fn cutting_twice(past: [Exposure], rule: Rule, late: Day, early: Day, day: Day) {
@@ -342,12 +311,6 @@ proof fn cutting_twice(past: [Exposure], rule: Rule, late: Day, early: Day, day:
 
   prove every had in past {
     exposure.cut_off(exposure.cut_off(had, late), day) == exposure.cut_off(had, early)
-  }
-
-  prove every had in past {
-    had.first > early
-      or (exposure.met_by(past, late).has(exposure.cut_off(had, late))
-        and exposure.met_by(past, early).has(exposure.cut_off(had, early)))
   }
 }
 
@@ -364,34 +327,11 @@ proof fn stays_show_each_day(
     stood_in_zone(apiary, made, day, rule.hazard, met) and is_too_recent(rule, day, met)
   }
 
-  zones = apiary.records.zones
-  prove every at in 0..made.size {
-    every zone in zones {
-      every met: Day {
-        exposure.is_inside(checkpoints.stay_at(apiary, made, at, day), zone, met)
-          == (met <= day
-            and exposure.is_inside(
-              checkpoints.stay_at(apiary, made, at, point.stop.arrive),
-              zone,
-              met,
-            ))
-      }
-    }
-  }
-
-  prove every had in point.picked_up {
-    if entry.has_barred(rule, day, had) {
-      met = exposure.cut_off(had, day).last
-      stood_in_zone(apiary, made, day, rule.hazard, met) and is_too_recent(rule, day, met)
-    }
-  }
-
   prove every met: Day {
     if stood_in_zone(apiary, made, day, rule.hazard, met) and is_too_recent(rule, day, met) {
       any had in point.picked_up { entry.has_barred(rule, day, had) }
     }
   } by {
-    prove met <= day and stood_in_zone(apiary, made, point.stop.arrive, rule.hazard, met)
     days_in_zones_are_picked_up(apiary, made, point, rule.hazard, met)
   }
 }

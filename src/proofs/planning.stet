@@ -9,8 +9,6 @@ proof fn one_stop_further(apiary: Apiary, past: [Exposure], hive: Name, stops: [
     == if goes { made + [stops[at].bare()] } else { made }
   claim is_refused_at(apiary, past, hive, stops, at)
     == (stops[at].takes(hive) and clearance.is_shut_out(apiary, past, made, stops[at].bare()))
-
-  prove stops[..at + 1][..at] == stops[..at]
 }
 
 proof fn one_stop_kept(left_behind: [LeftBehind], hive: Name, stops: [Stop], at: Int) {
@@ -20,8 +18,6 @@ proof fn one_stop_kept(left_behind: [LeftBehind], hive: Name, stops: [Stop], at:
   spec goes = stops[at].takes(hive) and not is_listed(left_behind, hive, at)
   claim not_skipped(left_behind, hive, stops[..at + 1])
     == if goes { kept + [stops[at].bare()] } else { kept }
-
-  prove stops[..at + 1][..at] == stops[..at]
 }
 
 proof fn same_stops(hive: Name, one: [Stop], other: [Stop]) {
@@ -35,7 +31,6 @@ proof fn same_stops(hive: Name, one: [Stop], other: [Stop]) {
   if one.is_empty() { return }
   last = one.size - 1
   same_stops(hive, one[..last], other[..last])
-  prove one == one[..last] + [one[last]] and other == other[..last] + [other[last]]
 }
 
 proof fn kept_stops_are_reachable(
@@ -56,8 +51,6 @@ proof fn kept_stops_are_reachable(
 
   if count == 0 { return }
   kept_stops_are_reachable(left_behind, apiary, past, hive, stops, count - 1)
-  one_stop_further(apiary, past, hive, stops, count - 1)
-  one_stop_kept(left_behind, hive, stops, count - 1)
 }
 
 proof fn what_remains_is_reachable(
@@ -71,7 +64,6 @@ proof fn what_remains_is_reachable(
     not_skipped(left_behind, hive, route.stops)
       == reachable(apiary, histories.past(hive), hive, route.stops)
   } by {
-    prove route.stops[..route.stops.size] == route.stops
     kept_stops_are_reachable(
       left_behind,
       apiary,
@@ -83,7 +75,7 @@ proof fn what_remains_is_reachable(
   }
 }
 
-proof fn reachable_stops_are_given(
+proof fn reachable_stops_are_by(
   apiary: Apiary,
   past: [Exposure],
   hive: Name,
@@ -94,7 +86,7 @@ proof fn reachable_stops_are_given(
   claim are_by(reachable(apiary, past, hive, stops), day)
 
   if not stops.is_empty() {
-    reachable_stops_are_given(apiary, past, hive, stops[..stops.size - 1], day)
+    reachable_stops_are_by(apiary, past, hive, stops[..stops.size - 1], day)
   }
 }
 
@@ -114,11 +106,9 @@ proof fn reachable_stops_are_open(
 
   if stops.is_empty() { return }
   reachable_stops_are_open(apiary, past, hive, stops[..stops.size - 1], today)
-  earlier = reachable(apiary, past, hive, stops[..stops.size - 1])
-  prove every nth in 0..=earlier.size { made[..nth] == earlier[..nth] }
-  prove earlier[..earlier.size] == earlier
 }
 
+// At each planned stop, the hive has made the same stops as when it was let in there.
 proof fn nothing_bars_a_planned_hive(
   points: [Checkpoint],
   apiary: Apiary,
@@ -138,10 +128,6 @@ proof fn nothing_bars_a_planned_hive(
   if evidence.histories.of(hive) is none { return }
   made = stops_of(hive, planned)
   reachable_stops_are_open(apiary, past, hive, given, evidence.today)
-  prove points.size == made.size
-  prove every nth, point in points {
-    point.stop == made[nth] and point.comes_after(apiary, made[..nth])
-  }
 
   prove every nth, point in points { not clearance.is_barred(evidence, hive, point) } by {
     clearance.barred_means_shut_out(apiary, evidence, hive, made[..nth], point)
