@@ -92,8 +92,8 @@ pub fn Route.attendance(self) -> Map<Name, List<Bool>> {
   claim every hive: Name { result.has(hive) == @load.has(hive) }
   claim every hive, makes in result { is_attendance(makes, hive, @stops) }
 
-  going = @stops.map(stop => Set.of(@hives_at(stop)))
-  Map.of(@load, hive => (hive, going.map(hives => hives.has(hive))))
+  listed = @stops.map(stop => stop.hives.map(hives => Set.of(hives)))
+  Map.of(@load, hive => (hive, listed.map(hives => hives?.has(hive) else true)))
 }
 
 pub spec fn is_attendance(makes: [Bool], hive: Name, stops: [Stop]) -> Bool {
