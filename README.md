@@ -3,9 +3,11 @@
 Decides whether a load of hives may enter each region on a seasonal route. It works out each hive's
 exposure history from where it has stood, its splits and its frame swaps, and tests the stops in
 order. Then it names the hives that may travel, those that must stay, and the inspections to arrange.
+It can also plan a route, so that each hive goes as far as it can.
 
     stet build
     tmp/main check examples/records.json examples/summer.json
+    tmp/main plan examples/records.json examples/summer.json
     tmp/main history examples/records.json A2
 
 The first command prints [examples/summer.txt](examples/summer.txt), which begins:
@@ -20,8 +22,36 @@ The first command prints [examples/summer.txt](examples/summer.txt), which begin
       For foulbrood, from 2027-04-12 to 2027-04-15: A2, B2
       For hive-beetle, from 2027-05-28 to 2027-07-01: A1, A2, B1, B2
 
-Either command takes `--json`. `check` exits with 0 only if the load clears as it is, and with 1 if
+Each command takes `--json`. `check` exits with 0 only if the load clears as it is, and with 1 if
 it doesn't. Bad input gives 2, and lost output 3.
+
+## Plans
+`plan` takes the stops in order, and never changes a site or a date. A hive that only needs an
+inspection goes. One that no inspection could get in is left behind: it waits where it is, and is tried
+at its later stops with the history that it then has. **The plan never skips an earlier stop to save a
+later one,** so a hive goes to the orchard even if that costs it the heather. To choose otherwise, take
+it out of the earlier stop's `hives`.
+
+The second command above prints [examples/summer-plan.txt](examples/summer-plan.txt), which begins:
+
+    Left behind
+      C1: can't enter heather on 2027-07-01
+        refused for exposure to foulbrood within 120 days
+          in zone FB-1 from 2027-02-01 to 2027-03-15
+        waits at clover, and could enter on 2027-07-14
+
+That day is the first of the 365 after the stop on which the hive could get in, with an inspection if
+need be, if it waited there until then. Next comes `check`'s report on the planned route, or "No hive
+can make any stop." The planned route has no stop without hives, and no hive without stops. A stop has
+`hives` only if it takes less than the whole planned load.
+
+- `--json` prints `left_behind`, `route` and `clearance`, which is `check`'s answer for that route. Each
+  entry has `hive`, `site`, `arrive`, `waits_at`, `findings` and `could_enter`. What doesn't exist is
+  left out.
+- `--route` prints only the planned route, ready to be saved and checked, or nothing if there's none.
+  It can't be given with `--json`.
+
+`plan` exits as `check` would on the route that it was given, so with 1 if anything is left behind.
 
 ## The input
 Both files are JSON, as in [examples/](examples/). Dates are whole days, and a range includes both of
@@ -38,7 +68,10 @@ its ends. A `?` marks what may be left out.
 | `swaps?` | `hives`, `date`. Two or more hives shared frames or other equipment. |
 | `certificates?` | `id`, `hives`, `hazards`, `date`. The hives were found free of the hazards. |
 
-A route has a `load` of hives, and `stops`, each with a `site` and the day to `arrive`.
+A route has a `load` of hives, and `stops`, each with a `site`, the day to `arrive` and `hives?`. Those
+are the hives of the load that go there, and without the list, all of them do. Any other hive stays
+where it is, and meets that site's zones up to and including the day that it next moves. Each hive is
+judged on its own stops, and has to make at least one. `check` repeats a stop's list, in the load's order.
 
 A rule has a `hazard`, `look_back_days`, `wait_days?` and `needs`. A hive counts as exposed if it, its
 ancestor or the frames that it got were in a zone for that hazard within the look-back.
@@ -49,7 +82,7 @@ ancestor or the frames that it got were in a zone for that hazard within the loo
 | `certificate_if_exposed` | it isn't exposed, or has a certificate from after the last exposure reached it, with `wait_days` whole days between. |
 | `certificate` | it has a certificate from within the look-back, which also follows any exposure in that way. |
 
-[NOTES.md](NOTES.md) has the finer rules, and the questions that the brief leaves open.
+[NOTES.md](NOTES.md) has the finer rules.
 
 ## The library
 The library is all of src/ but main.stet, and does no input or output. `Records` and `Route` can be
@@ -68,8 +101,9 @@ fn main() {
 }
 ```
 
-It isn't laid out as a package, so another project can't `stet add` it. `history.Histories` gives
-each hive's exposures, and `report` words the answers.
+It isn't laid out as a package, so another project can't `stet add` it. `planning.plan` takes the
+same arguments as `decide`, `history.Histories` gives each hive's exposures, and `report` words the
+answers.
 
 ## What's proved, and what's tested
 These are proved for every input that gets an answer. The numbers are those of the rules in NOTES.md.
@@ -84,23 +118,34 @@ Of the histories (`Histories.new`):
   had it before any of them. A chain of that day's swaps and splits connects all three.
 
 Of the decision (`decide`), on those histories:
-- A hive may travel just when it meets every rule at every stop, and the load clears just when all of
-  its hives may travel (1). Each hive of the load is in just one of the three lists.
+- A hive is tested at each stop that it makes, and at no other. There it has its history up to and
+  including the day of its own first stop, and each day that it stood in a zone at one of its earlier
+  stops, until it moved on. It picks up nothing else (9).
+- A hive may travel just when it meets every rule at each of its stops, and the load clears just when
+  all of its hives may travel (1). Each hive of the load is in just one of the three lists.
 - Where a rule asks for a certificate, only one that lists the hive and the hazard will do (3). A hive
   with an exposure that a rule counts travels only on such a certificate, dated after the exposure
   and the wait (4). None gets it past `no_exposure`.
-- If the load stands in a zone on a day that a later stop's rule counts, no hive may travel as it is.
-  Those that may go at all are inspected after that day, and by that stop (5). The load picks up
-  nothing on the way but the zones of its earlier stops.
+- If a hive stands in a zone at one of its stops, on a day that a rule at a later one counts, it may
+  not travel as it is. If it may go at all, it's inspected after that day, and by that stop (5).
 - A hive that may travel after inspection has a visit for each rule that it misses. Passing on any day
   of that visit's window meets the rule, and none of those days is before `as_of`. A visit lists no
   other hive. A hive must stay just when it misses a rule that no inspection could meet (6).
+
+Of the plan (`plan`), on the same histories:
+- The plan's clearance has no hive that must stay. If `decide` accepts the planned route, it gives that
+  same clearance (8).
+- A hive is left behind at just those of its stops where no inspection could get it in, given the stops
+  that it really made and the days that it waited. The planned route takes it to all of its other
+  stops, with their sites and dates, and to no more (8, 9).
+- The day on which it could enter is the first such day of the 365, and is left out only if there's none.
 
 Of the input (`Apiary`, `check_route`):
 - What's accepted names only declared hives, sites, regions and hazards, and the records have no
   list of names with a repeat. Nothing happens to a hive after `as_of` or before its records begin,
   and no colony descends from itself. Each zone covers a site, and doesn't end before it starts. The
   stops go forward in time from `as_of` (7).
+- A stop's `hives` are all in the load, with at least one and no repeat, and each hive makes a stop.
 
 Only tested, against a slow day-by-day model on generated apiaries (src/model.tests):
 - That a new colony exposes its parent only if its frames can get back there. The proof lets a chain
@@ -108,10 +153,16 @@ Only tested, against a slow day-by-day model on generated apiaries (src/model.te
 - That when both ends of one day's chain of swaps have met the same zone, each end gets the other's
   exposure. The proof's exception would let one of the two go missing.
 - That a hive's moves on one day keep the order that they're listed in.
-- What the answer says under each stop: its verdict, and each finding's rule, days, exposure, carrier
-  and ancestor.
+- What the answer says under each stop: its hives, its verdict, and each finding's rule, days,
+  exposure, carrier and ancestor.
+- The order of a plan's entries, that none is repeated, and where each says that the hive waits.
+- That the planned route has no empty stop, keeps the load's order, and lists `hives` only where needed.
 - That no visit could be left out.
 - That valid input gets an answer. A program that refused everything would meet the claims.
+
+Only tested, against `decide` on the same apiaries:
+- That an entry's refusals are those that `check` would give, and that `plan` exits as `check` would.
+- That `decide` accepts a planned route, and that planning it again changes nothing.
 
 Only tested, by examples:
 - Reading JSON and dates, refusing a load that lists a hive twice, and the messages.
@@ -126,3 +177,6 @@ Two years' records for 12,000 hives, with 40,000 swaps and a route of 12 stops, 
 and 700 MB (test/large.py). A history has an entry for each zone that each swap could pass on, so time
 and memory grow with swaps times zones (test/growth.py). Ten years of weekly swaps among 300 hives,
 with 100 zones between them, take about 10 seconds and 2 GB.
+
+A plan takes up to twice as long as a check. For 408 hives with two years of weekly swaps, over 12 stops
+that refuse them all, that's about 2 seconds (test/season.py).

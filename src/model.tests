@@ -1,5 +1,6 @@
 // Compares the library with a slow model that lives through a small world one day at a time. The
-// model shares only the types of its input and output with the library.
+// model shares only the types of its input and output with the library. Some of the later tests
+// also compare the library's own answers with each other.
 import random
 import ./apiary { Apiary }
 import ./calendar
