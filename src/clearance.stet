@@ -164,6 +164,10 @@ internal fn judge(
     itineraries.of(hive).is_empty() or evidence.histories.of(hive) is not none
   }
 
+  claim every at, stop in result.stops {
+    (stop.verdict == :clear) == lets_all_in(evidence, route.load, itineraries, at)
+  }
+
   by_stop = test_load(evidence, route, itineraries)
   spec found = by_stop
   var stops = List<StopResult>()
@@ -182,6 +186,12 @@ internal fn judge(
   clearance = sum_up(route.load, stops)
   proof findings_sort_load(clearance, found, evidence, route.load, itineraries)
   proof answering_findings_is_enough(clearance, evidence, itineraries)
+  prove every at, findings in found {
+    findings.is_empty() == lets_all_in(evidence, route.load, itineraries, at)
+  } by {
+    no_findings_means_all_enter(found, evidence, route.load, itineraries, at)
+  }
+
   clearance
 }
 

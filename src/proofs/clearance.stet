@@ -98,6 +98,24 @@ proof fn findings_sort_load(
   }
 }
 
+proof fn no_findings_means_all_enter(
+  found: [List<Finding>],
+  evidence: Evidence,
+  load: [Name],
+  itineraries: Itineraries,
+  at: Int,
+) {
+  require 0 <= at < found.size, has_only_true_findings(found, evidence, load, itineraries)
+  require every hive in load {
+    every point in itineraries.of(hive) { is_reported(found, evidence, hive, point) }
+  }
+
+  claim found[at].is_empty() == lets_all_in(evidence, load, itineraries, at)
+
+  // Any one finding names a hive that may not enter.
+  prove found[at].is_empty() or load.has(found[at][0].hive)
+}
+
 proof fn barred_hive_is_refused(
   findings: [Finding],
   evidence: Evidence,

@@ -34,6 +34,14 @@ internal spec fn is_barred(evidence: Evidence, hive: Name, point: Checkpoint) ->
   }
 }
 
+// Whether each hive that makes the stop at this position meets its rules.
+spec fn lets_all_in(evidence: Evidence, load: [Name], itineraries: Itineraries, at: Int) -> Bool {
+  opaque
+  every hive in load {
+    every point in itineraries.of(hive) { point.position != at or may_enter(evidence, hive, point) }
+  }
+}
+
 // A hive may travel just when it meets every rule at each of its stops, and must stay just when it
 // misses one that no inspection could help with. The load clears just when all of its hives may
 // travel.
