@@ -208,6 +208,7 @@ fn without(route: Route, left_behind: [LeftBehind]) -> Route {
   skipped = Set.of(left_behind.map(left => (left.position, left.hive)))
   var stops = List<Stop>(), traveling = Set<Name>()
   for position, stop in route.stops {
+    // So far, each hive has just those of its stops that have no entry for it.
     invariant every hive in route.load {
       kept = not_skipped(left_behind, hive, route.stops[..position])
       stops_of(hive, stops) == kept and traveling.has(hive) == not kept.is_empty()
