@@ -1,7 +1,13 @@
 # Notes
 
 ## Open questions
-There are none.
+1. What should happen if every day that would do for an inspection is a day off? The ticket on days off
+   doesn't say. By rules 6 and 8 no inspection could get the hive in, so it's refused: `check` says that
+   it must stay, and `plan` leaves it behind. Nothing supposes that the inspector will make an exception.
+2. May that refusal have words of its own? The ticket keeps the wording, so the report still says that
+   an inspection "would come too soon after the exposure" if the wait lasts to `as_of` or later. That
+   would be false of a hive with no exposure, or whose wait is already over. There it says "refused, as
+   there's no working day for an inspection for foulbrood". The JSON has no new field.
 
 ## Rules that must always hold
 1. A load clears only when every hive on it clears at every stop that it makes.
@@ -17,6 +23,8 @@ There are none.
    could get it in.
 9. A hive is judged on where it really stands: every day that it waits counts, and no stop that it
    doesn't make.
+10. Every range of days that I'm given for an inspection begins and ends on a working day.
+11. Records with no days off get exactly the answers that they got before there was `days_off`.
 
 ## Other rules
 ### Exposure
@@ -43,6 +51,8 @@ There are none.
 - An exposure from before the look-back can't spoil a certificate, even where every hive needs one,
   and even if the frames that carried it came after the inspection.
 - An inspection on the day of arrival is in time. One on the day of an exposure doesn't excuse it.
+- An inspection can be arranged only for a working day, from `as_of` on. Hives share a visit only if
+  a working day would do for them all.
 - A certificate has no expiry of its own. Each rule's look-back says how old it may be.
 
 ### Routes
@@ -58,6 +68,8 @@ There are none.
 - An entry gives only the rules that refuse the hive, and not those that an inspection would meet.
 - The day on which a hive could enter is the first, and a later one may not do, since a zone may begin
   where it waits. It takes no account of the hive's later stops, and is never after 9999-12-31.
+- That day may be a day off, if the hive needs no inspection by then, or one on an earlier working day
+  would do.
 - In the text, hives share an entry only at the same stop. `check`'s report numbers the stops of the
   planned route, and not those of the given one.
 
@@ -68,3 +80,4 @@ There are none.
   that covers no site are refused.
 - A stop's `hives` can't be empty or name a hive outside the load, and each hive of the load has to
   make a stop.
+- `days_off` and its lists may be left out, but can't be `null`.
