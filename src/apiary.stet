@@ -2,8 +2,8 @@
 // exposed", so every name has to be declared, and the rest of the library takes only an Apiary.
 pub module
 
-import ./calendar { Day }
-import ./records { Hive, Name, Records, Region, Route, Zone }
+import ./calendar { Day, Weekday }
+import ./records { DaysOff, Hive, Name, Records, Region, Route, Zone }
 
 pub type Apiary {
   pub readonly records: Records,
@@ -20,6 +20,8 @@ pub type Apiary {
     and @records.zones.all_distinct(zone => zone.id)
     and @records.hives.all_distinct(hive => hive.id)
     and @records.certificates.all_distinct(issued => issued.id)
+
+  claim is_calendar(@records.days_off)
 
   // The two indexes agree with the records.
   claim every hive in @records.hives { @hives.get(hive.id) == hive }
@@ -65,6 +67,13 @@ spec fn is_zone(records: Records, zone: Zone) -> Bool {
     and zone.from.number <= (zone.to else zone.from).number
 }
 
+// No day off is listed twice, and some weekday is left to work on.
+spec fn is_calendar(days_off: DaysOff) -> Bool {
+  days_off.weekdays.all_distinct(weekday => weekday)
+    and days_off.dates.all_distinct(date => date)
+    and days_off.weekdays.size < 7
+}
+
 spec fn is_site(records: Records, site: Name) -> Bool {
   any region in records.regions { region.sites.has(site) }
 }
@@ -104,6 +113,7 @@ pub type Problem =
   | not_in_load(Text)
   | makes_no_stop(Text)
   | arrives_before(Day)
+  | no_working_day
 
 pub Invalid is Shown {
   fn text(self) -> Text {
@@ -123,6 +133,7 @@ pub Invalid is Shown {
       :not_in_load(name) => "{name} is not in the load"
       :makes_no_stop(name) => "{name} makes no stop"
       :arrives_before(day) => "it can't be reached before {day}"
+      :no_working_day => "all seven are off"
     }
 
     "{@place}: {reason}"
@@ -138,6 +149,7 @@ pub fn Apiary.new(take records: Records) -> Apiary fails Invalid {
   check_unique("zones", records.zones.map(zone => zone.id))
   check_unique("hives", records.hives.map(hive => hive.id))
   check_unique("certificates", records.certificates.map(certificate => certificate.id))
+  check_days_off(records.days_off)
 
   region_by_site = by_site(records.regions)
   hives = by_descent(records.hives)
@@ -230,6 +242,16 @@ fn check_shares(route: Route) {
   if route.stops.all(stop => stop.hives is not none)
       and route.load.first_where(hive => not listed.has(hive)) is some(hive) {
     fail Invalid { place: "load", problem: :makes_no_stop(hive) }
+  }
+}
+
+fn check_days_off(days_off: DaysOff) {
+  claim succeeds == is_calendar(days_off)
+
+  check_unique("days_off.weekdays", days_off.weekdays)
+  check_unique("days_off.dates", days_off.dates)
+  if days_off.weekdays.size >= Weekday.all.size {
+    fail Invalid { place: "days_off.weekdays", problem: :no_working_day }
   }
 }
 
@@ -381,11 +403,11 @@ fn Checker.check_hazard(self, place: Str, hazard: Name) {
   if not @records.hazards.has(hazard) { fail Invalid { place, problem: :unknown_hazard(hazard) } }
 }
 
-fn check_unique(place: Str, names: [Name]) {
+fn check_unique<T: Key + Copy + Owned + Shown>(place: Str, names: [T]) {
   claim succeeds == names.all_distinct(name => name)
 
-  var seen = Set<Name>()
+  var seen = Set<T>()
   for name in names {
-    if not seen.add(name) { fail Invalid { place, problem: :repeated(name) } }
+    if not seen.add(name) { fail Invalid { place, problem: :repeated("{name}") } }
   }
 }

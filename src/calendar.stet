@@ -8,6 +8,8 @@ pub data Day { number: time.DayNumber }
 
 pub const last_day: Day = Day { number: 2_932_896 }
 
+pub type Weekday = monday | tuesday | wednesday | thursday | friday | saturday | sunday
+
 pub Day is Ordered
 
 pub Day is Shown {

@@ -341,3 +341,28 @@ test "--route goes only with plan, and not with --json" with scenarios {
     expect run_command("check records summer --route").exit_code == 2
   })
 }
+
+// Writes the sample records with this `days_off`.
+fn write_days_off(days_off: Str) {
+  write_file("records", sample_records.replace(`"as_of"`, `"days_off": ` + days_off + `, "as_of"`))
+}
+
+test "days off that make no sense are refused by every command" with scenarios {
+  with_tool(() => {
+    unknown = `"days_off.weekdays[0]": must be monday, tuesday, wednesday, thursday, friday, `
+      + "saturday or sunday"
+    week = `"monday", "tuesday", "wednesday", "thursday", "friday", "saturday", "sunday"`
+    (days_off, problem) = each(
+      (`{"weekdays": ["Saturday"]}`, unknown),
+      (`{"weekdays": ["sat"]}`, unknown),
+      (`{"weekdays": ["sunday", "sunday"]}`, "days_off.weekdays: sunday appears twice"),
+      (`{"weekdays": [` + week + "]}", "days_off.weekdays: all seven are off"),
+      (`{"dates": ["2027-02-29"]}`, `"days_off.dates[0]": must be a date, such as 2027-03-01`),
+      (`{"dates": ["2027-05-31", "2027-05-31"]}`, "days_off.dates: 2027-05-31 appears twice"),
+      (`{"holidays": []}`, `"days_off": line 2: the name at column 16 isn't allowed here`),
+    )
+    write_days_off(days_off)
+    expect run_command(each("check records summer", "plan records summer", "history records A2"))
+      == refusal("records: {problem}")
+  })
+}

@@ -2,7 +2,7 @@
 pub module
 
 import json { Json }
-import ./calendar { Day }
+import ./calendar { Day, Weekday }
 
 // Names are printed in reports, where a line break or an escape code could forge a verdict.
 pub type Name = Text where is_name(it), "must not be blank or hold control characters"
@@ -20,6 +20,7 @@ pub data Records {
   moves: List<Move> = [],
   swaps: List<Swap> = [],
   certificates: List<Certificate> = [],
+  days_off: DaysOff = DaysOff {},
 }
 
 pub data Region { id: Name, sites: List<Name>, rules: List<Rule> }
@@ -58,6 +59,9 @@ pub data Swap { hives: List<Name>, date: Day }
 
 // The hives were inspected on `date`, and found free of the hazards.
 pub data Certificate { id: Name, hives: List<Name>, hazards: List<Name>, date: Day }
+
+// The days on which no inspection can be arranged. Any other day is a working day.
+pub data DaysOff { weekdays: List<Weekday> = [], dates: List<Day> = [] }
 
 pub data Route { load: List<Name>, stops: List<Stop> }
 
