@@ -29,6 +29,13 @@ pub fn Day.date(self) -> time.Date { time.Date.from_day_number(@number) }
 // This is negative if `earlier` is the later of the two.
 pub fn Day.days_since(self, earlier: Day) -> Int { @number - earlier.number }
 
+// Day 0 was a Thursday.
+pub fn weekday_of(number: Int) -> Weekday { Weekday.all[(number.floor_mod(7) + 3) % 7] }
+
+test "the days of the week are the standard library's" (day: Day) {
+  expect Int(weekday_of(day.number)) + 1 == day.date().weekday()
+}
+
 test "a day reads back as it's written" (day: Day) { expect Day.read("{day}") == day }
 
 test "days are counted across a leap day" {
@@ -39,4 +46,5 @@ test "days are counted across a leap day" {
 }
 
 expect Day.read("2027-02-29") is none
+expect Day.read("2027-04-12") is some(day) and weekday_of(day.number) == :monday
 expect "{last_day}" == "9999-12-31"

@@ -63,6 +63,12 @@ pub data Certificate { id: Name, hives: List<Name>, hazards: List<Name>, date: D
 // The days on which no inspection can be arranged. Any other day is a working day.
 pub data DaysOff { weekdays: List<Weekday> = [], dates: List<Day> = [] }
 
+pub spec fn DaysOff.has(self, day: Int) -> Bool {
+  opaque
+  (any weekday in @weekdays { Int(weekday) == (day + 3).floor_mod(7) })
+    or any date in @dates { date.number == day }
+}
+
 pub data Route { load: List<Name>, stops: List<Stop> }
 
 // The hives stand at `site` from `arrive` until each arrives at its own next stop.
