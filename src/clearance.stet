@@ -11,6 +11,7 @@ import ./entry { Window }
 import ./exposure { Exposure }
 import ./history { Histories }
 import ./inspections { Inspection, Need }
+import ./inspector { Inspector }
 import ./records { Certificate, Name, Route, Rule, Stop, stops_of }
 
 pub type Verdict = clear | needs_inspection | refused
@@ -45,18 +46,19 @@ pub Clearance is Json
 internal data Evidence {
   histories: Histories,  // As if each hive stayed for good where its records leave it.
   inspected: Map<(Name, Name), Day>,
-  today: Day,
+  inspector: Inspector,
 }
 
 internal fn Evidence.new(apiary: Apiary) -> Evidence {
   claim identical(result.histories, Histories(apiary, calendar.last_day))
   claim identical(result.inspected, entry.last_inspections(apiary.records.certificates))
-  claim result.today == apiary.records.as_of
+  claim result.inspector.today == apiary.records.as_of
+  claim result.inspector.days_off == apiary.records.days_off
 
   Evidence {
     histories: Histories(apiary, calendar.last_day),
     inspected: entry.last_inspections(apiary.records.certificates),
-    today: apiary.records.as_of,
+    inspector: Inspector(apiary.records.as_of, apiary.records.days_off),
   }
 }
 
@@ -242,7 +244,7 @@ internal fn test_hive(evidence: Evidence, hive: Name, point: Checkpoint) -> List
   history = evidence.history_at(hive, point)
   point.rules.filter_map(rule => {
     inspected = evidence.inspected.get((hive, rule.hazard))
-    short = try entry.shortfall(rule, point.stop.arrive, history, inspected, evidence.today)
+    short = try entry.shortfall(rule, point.stop.arrive, history, inspected, evidence.inspector)
     Finding { hive, rule, exposure: short.exposure, inspect: short.inspect }
   })
 }

@@ -115,3 +115,23 @@ test "an exposure from before the look-back doesn't spoil a certificate" {
   expect travel(records, ["A", "B"], [("moor", 109)]).may_travel == []
   expect travel(records, ["A", "B"], [("moor", 110)]).verdict == :clear
 }
+
+test "hives don't share a visit if their days have only days off in common" {
+  var records = north_needs(:certificate)
+  records.regions[1].rules[0].look_back_days = 4
+  route = Route {
+    load: ["A", "B"],
+    stops: [
+      Stop { site: "moor", arrive: day(108), hives: ["A"] },
+      Stop { site: "moor", arrive: day(111), hives: ["B"] },
+    ],
+  }
+
+  expect decide(Apiary(records), route).inspections.map(visit => visit.hives) == [["A", "B"]]
+
+  records.days_off.dates = [day(107), day(108)]
+  expect decide(Apiary(records), route).inspections == [
+    Inspection { hazard: "rot", hives: ["A"], window: Window { first: day(104), last: day(106) } },
+    Inspection { hazard: "rot", hives: ["B"], window: Window { first: day(109), last: day(111) } },
+  ]
+}

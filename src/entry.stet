@@ -3,7 +3,8 @@ pub module
 
 import ./calendar { Day }
 import ./exposure { Exposure }
-import ./records { Certificate, Name, Rule }
+import ./inspector { Inspector }
+import ./records { Certificate, DaysOff, Name, Rule }
 
 // The days from `first` to `last`.
 pub data Window { first: Day, last: Day }
@@ -15,6 +16,12 @@ pub data Shortfall {
 }
 
 pub spec fn Window.holds(self, day: Day) -> Bool { @first.number <= day.number <= @last.number }
+
+pub spec fn Window.has_working_ends(self, days_off: DaysOff) -> Bool {
+  @first.number <= @last.number
+    and not days_off.has(@first.number)
+    and not days_off.has(@last.number)
+}
 
 // The date of the latest certificate, by hive and hazard. An older one never does better.
 pub fn last_inspections(certificates: [Certificate]) -> Map<(Name, Name), Day> {
@@ -74,13 +81,13 @@ pub spec fn admits(rule: Rule, arrive: Day, history: [Exposure], inspected: Day?
   }
 }
 
-// Returns none if the hive meets the rule. An inspection can't be arranged before `today`.
+// Returns none if the hive meets the rule.
 pub fn shortfall(
   rule: Rule,
   arrive: Day,
   history: [Exposure],
   inspected: Day?,
-  today: Day,
+  inspector: Inspector,
 ) -> Shortfall? {
   claim (result is none) == admits(rule, arrive, history, inspected)
 
@@ -89,15 +96,20 @@ pub fn shortfall(
     if counts(rule, arrive, had) and result is none { inspected is some(date) and date > had.last }
   }
 
-  // The window holds just the days, from today on, when an inspection would get the hive in.
+  // The window's working days are just those, from today on, when an inspection would get the hive
+  // in. It begins and ends with one.
   claim if result is some(short) {
     every day: Day {
-      (short.inspect is some(window) and window.holds(day))
-        == (day >= today and admits(rule, arrive, history, day))
+      (short.inspect is some(window)
+          and window.holds(day)
+          and not inspector.days_off.has(day.number))
+        == (inspector.is_free(day.number) and admits(rule, arrive, history, day))
     }
   }
 
-  claim if result is some(short) and short.inspect is some(window) { window.first <= window.last }
+  claim if result is some(short) and short.inspect is some(window) {
+    window.has_working_ends(inspector.days_off)
+  }
 
   exposure = history.filter(had => is_counted(rule, arrive, had)).max_by(had => had.last.number)
   if exposure is none and rule.needs != :certificate { return none }
@@ -110,9 +122,14 @@ pub fn shortfall(
 
   if inspected is some(date) and earliest <= date.number <= arrive.number { return none }
 
-  first = max(earliest, today.number)
-  if first > arrive.number { return Shortfall { exposure, inspect: none } }
-  Shortfall { exposure, inspect: Window { first: Day { number: first }, last: arrive } }
+  Shortfall { exposure, inspect: free_days(inspector, earliest, arrive) }
+}
+
+// From the first to the last of these days for which an inspection can be arranged, if any can.
+fn free_days(inspector: Inspector, earliest: Int, latest: Day) -> Window? {
+  last = try inspector.last_by(latest)
+  if last.number < earliest { return none }
+  Window { first: Day { number: inspector.first_from(earliest) }, last }
 }
 
 fn is_counted(rule: Rule, arrive: Day, had: Exposure) -> Bool {

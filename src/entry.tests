@@ -12,8 +12,9 @@ fn looking_back(needs: Requirement, wait_days: u32 = 0) -> Rule {
 }
 
 // Today is day 90, and the hive arrives on day 100.
-fn ruling(rule: Rule, history: [Exposure], inspected: Int? = none) -> Text {
-  short = shortfall(rule, day(100), history, inspected.map(number => day(number)), day(90))
+fn ruling(rule: Rule, history: [Exposure], inspected: Int? = none, off: [Int] = []) -> Text {
+  inspector = Inspector(day(90), DaysOff { dates: off.map(number => day(number)) })
+  short = shortfall(rule, day(100), history, inspected.map(number => day(number)), inspector)
     else return "clear"
   window = short.inspect else return "refused"
   "inspect {window.first.number}-{window.last.number}"
@@ -54,6 +55,16 @@ test "a region can ask every hive for a recent certificate" {
   expect ruling(rule, [], inspected: 40) == "clear"
   expect ruling(rule, [], inspected: each(39, 101)) == "inspect 90-100"
   expect ruling(Rule { ..rule, look_back_days: 3 }, []) == "inspect 97-100"
+}
+
+test "a window begins and ends on working days, and with none the hive is refused" {
+  rule = looking_back(:certificate_if_exposed, wait_days: 14)
+  expect ruling(rule, [rot(50, 50)], off: [100, 95, 90, 91]) == "inspect 92-99"
+  expect ruling(rule, [rot(83, 83)], off: [98, 100]) == "inspect 99-99"
+  expect ruling(rule, [rot(83, 83)], off: [98, 99, 100]) == "refused"
+  expect ruling(rule, [rot(83, 83)], inspected: 98, off: [98, 99, 100]) == "clear"
+  expect ruling(Rule { ..rule, needs: :certificate, look_back_days: 1 }, [], off: [99, 100])
+    == "refused"
 }
 
 test "the largest look-back and wait don't overflow" {

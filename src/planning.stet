@@ -85,7 +85,7 @@ pub fn plan(apiary: Apiary, route: Route) -> Plan fails Invalid {
 }
 
 fn find_left_behind(apiary: Apiary, evidence: Evidence, route: Route) -> List<LeftBehind> {
-  proved require go_forward(route.stops, evidence.today)
+  proved require go_forward(route.stops, evidence.inspector.today)
   claim lists_refusals(result, apiary, evidence.histories, route)
 
   homes = history.last_sites(apiary)
@@ -106,7 +106,7 @@ fn follow(
 ) -> List<LeftBehind> {
   spec past = evidence.histories.past(hive)
   proved require is_attendance(makes, hive, stops)
-  proved require go_forward(stops, evidence.today)
+  proved require go_forward(stops, evidence.inspector.today)
   claim every left in result { left.hive == hive and is_refusal(left, apiary, past, stops) }
   claim every at in 0..stops.size {
     not is_refused_at(apiary, past, hive, stops, at) or any left in result { left.position == at }

@@ -211,8 +211,8 @@ proof fn earlier_stops_are_heeded(
     plans_visits(answer, evidence, itineraries)
   require route.load.has(hive),
     checkpoints.is_itinerary(itineraries.of(hive), apiary, hive, route.stops)
-  require every _, date in evidence.inspected { date <= evidence.today }
-  require every stop in route.stops { evidence.today <= stop.arrive }
+  require every _, date in evidence.inspected { date <= evidence.inspector.today }
+  require every stop in route.stops { evidence.inspector.today <= stop.arrive }
   require itineraries.of(hive).is_empty() or evidence.histories.of(hive) is not none
   claim heeds_earlier_stops(answer, apiary, hive, stops_of(hive, route.stops))
 
@@ -222,7 +222,7 @@ proof fn earlier_stops_are_heeded(
     point.stop == made[later] and point.comes_after(apiary, made[..later])
   }
 
-  prove every stop in made { evidence.today <= stop.arrive }
+  prove every stop in made { evidence.inspector.today <= stop.arrive }
   prove every later, point in points {
     every rule in point.rules {
       every day: Day {
@@ -263,7 +263,7 @@ internal proof fn barred_means_shut_out(
   made: [Stop],
   point: Checkpoint,
 ) {
-  require point.comes_after(apiary, made), evidence.today <= point.stop.arrive
+  require point.comes_after(apiary, made), evidence.inspector.today <= point.stop.arrive
   require evidence.histories.of(hive) is not none
   claim is_barred(evidence, hive, point)
     == is_shut_out(apiary, evidence.histories.past(hive), made, point.stop)

@@ -121,13 +121,13 @@ proof fn nothing_bars_a_planned_hive(
 
   require checkpoints.is_itinerary(points, apiary, hive, planned)
   require stops_of(hive, planned) == reachable(apiary, past, hive, given)
-  require every stop in given { evidence.today <= stop.arrive }
+  require every stop in given { evidence.inspector.today <= stop.arrive }
 
   claim every point in points { not clearance.is_barred(evidence, hive, point) }
 
   if evidence.histories.of(hive) is none { return }
   made = stops_of(hive, planned)
-  reachable_stops_are_open(apiary, past, hive, given, evidence.today)
+  reachable_stops_are_open(apiary, past, hive, given, evidence.inspector.today)
 
   prove every nth, point in points { not clearance.is_barred(evidence, hive, point) } by {
     clearance.barred_means_shut_out(apiary, evidence, hive, made[..nth], point)

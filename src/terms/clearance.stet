@@ -23,7 +23,7 @@ spec fn would_help(
   day: Day,
 ) -> Bool {
   evidence.histories.of(hive) is some(past)
-    and day >= evidence.today
+    and evidence.inspector.is_free(day.number)
     and entry.admits(rule, point.stop.arrive, point.met(past), day)
 }
 
@@ -63,7 +63,8 @@ internal spec fn sorts_load(
     and (answer.verdict == :clear) == every hive in load { answer.may_travel.has(hive) }
 }
 
-// Whether the visit inspects the hive for the rule's hazard, and would help on any of its days.
+// Whether the visit inspects the hive for the rule's hazard, and would help on any of its working
+// days, which include the first and the last.
 spec fn gets_in(
   visit: Inspection,
   evidence: Evidence,
@@ -73,10 +74,14 @@ spec fn gets_in(
 ) -> Bool {
   visit.hives.has(hive)
     and visit.hazard == rule.hazard
-    and visit.window.first <= visit.window.last
+    and visit.window.has_working_ends(evidence.inspector.days_off)
     and every day: Day {
-      not visit.window.holds(day) or would_help(evidence, hive, point, rule, day)
+      not offers(visit.window, evidence, day) or would_help(evidence, hive, point, rule, day)
     }
+}
+
+spec fn offers(window: Window, evidence: Evidence, day: Day) -> Bool {
+  window.holds(day) and not evidence.inspector.days_off.has(day.number)
 }
 
 // Each hive that may travel after inspection has a visit for every rule that it misses. A visit
@@ -177,9 +182,13 @@ spec fn holds_hive(answer: Clearance, hive: Name, hazard: Name, exposed: Day, ar
 spec fn is_finding(finding: Finding, evidence: Evidence, point: Checkpoint) -> Bool {
   point.rules.has(finding.rule)
     and misses(evidence, finding.hive, point, finding.rule)
-    and (if finding.inspect is some(window) { window.first <= window.last } else { true })
+    and (if finding.inspect is some(window) {
+      window.has_working_ends(evidence.inspector.days_off)
+    } else {
+      true
+    })
     and every day: Day {
-      (finding.inspect is some(window) and window.holds(day))
+      (finding.inspect is some(window) and offers(window, evidence, day))
         == would_help(evidence, finding.hive, point, finding.rule, day)
     }
 }
