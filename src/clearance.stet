@@ -37,10 +37,17 @@ pub data StopResult {
   findings: List<Finding>,
 }
 
-// A rule that a hive doesn't meet. The last two fields are those of an entry.Shortfall.
-pub data Finding { hive: Name, rule: Rule, exposure: Exposure?, inspect: Window? }
+// A rule that a hive doesn't meet. `exposure` and `inspect` are those of an entry.Shortfall.
+pub data Finding {
+  hive: Name,
+  rule: Rule,
+  exposure: Exposure?,
+  inspect: Window?,
+  must_wait: Bool = false,  // Whether `as_of` is too soon after the exposure for an inspection.
+}
 
 pub Clearance is Json
+pub Finding is Json { skip must_wait }
 
 // What the records say of the hives, whatever the route.
 internal data Evidence {
@@ -245,7 +252,9 @@ internal fn test_hive(evidence: Evidence, hive: Name, point: Checkpoint) -> List
   point.rules.filter_map(rule => {
     inspected = evidence.inspected.get((hive, rule.hazard))
     short = try entry.shortfall(rule, point.stop.arrive, history, inspected, evidence.inspector)
-    Finding { hive, rule, exposure: short.exposure, inspect: short.inspect }
+    must_wait = short.exposure is some(had)
+      and evidence.inspector.today.days_since(had.last) <= rule.wait_days
+    Finding { hive, rule, exposure: short.exposure, inspect: short.inspect, must_wait }
   })
 }
 

@@ -1,6 +1,6 @@
 import server/scenarios { CommandResult, run_command, write_file }
 import ./calendar { Day }
-import ./records { Certificate, Stop }
+import ./records { Certificate, DaysOff, Stop }
 import ./samples { sample_records, sample_route }
 
 const summer_report: Str = embed "../examples/summer.txt"
@@ -441,5 +441,36 @@ test "a certificate on record is good though it's dated on a day off" with scena
     write_season("B2", ["apples 04-18"])
     result = run_command("check records route")
     expect result.exit_code == 0 and result.stdout.starts_with("The load clears.")
+  })
+}
+
+test "a hive must stay if its wait ends too late for a working day" with scenarios {
+  with_tool(() => {
+    write_days_off(weekends_and("04-12"))
+    write_season("A2", ["apples 04-12"])
+    report = run_command("check records route").stdout
+    expect report.contains("Must stay: A2\n") and not report.contains("Inspections to arrange")
+    expect report.contains(
+      "  A2: refused, as an inspection for foulbrood would come too soon after the exposure\n"
+    )
+  })
+}
+
+test "a refusal doesn't blame a wait that's over, or an exposure that there wasn't" with scenarios {
+  with_tool(() => {
+    var records = Records.parse(sample_records)
+    records.days_off = DaysOff { weekdays: [:thursday] }
+    records.regions[1].rules[0].needs = :certificate
+    records.regions[1].rules[0].wait_days = 3
+    write_file("records", json.encode(records))
+    write_season("A1 A2", ["apples 04-01"])
+    refused = "refused, as there's no working day for an inspection for foulbrood\n"
+    report = run_command("check records route").stdout
+    expect report.contains("  A1: {refused}    no certificate within 180 days\n")
+    expect report.contains("  A2: {refused}    frames from B1 on 2027-03-28")
+
+    records.regions[1].rules[0].wait_days = 4
+    write_file("records", json.encode(records))
+    expect run_command("check records route").stdout.contains("  A2: refused, as an inspection")
   })
 }

@@ -93,8 +93,10 @@ fn reason(finding: Finding) -> Text {
     "inspect for {rule.hazard} {days(window)}"
   } else if rule.needs == :no_exposure {
     "refused for exposure to {rule.hazard} within {look_back(finding)}"
-  } else {
+  } else if finding.must_wait {
     "refused, as an inspection for {rule.hazard} would come too soon after the exposure"
+  } else {
+    "refused, as there's no working day for an inspection for {rule.hazard}"
   }
 
   cause = finding.exposure.map(had => story(had)) else "no certificate within {look_back(finding)}"
