@@ -58,10 +58,29 @@ pub spec fn counts(rule: Rule, arrive: Day, had: Exposure) -> Bool {
     and had.contact.number >= arrive.number - rule.look_back_days
 }
 
-// Whether the exposure keeps a hive out, even if it passes an inspection on arrival.
-pub spec fn bars(rule: Rule, arrive: Day, had: Exposure) -> Bool {
+// Whether a hive has, or can still get, a certificate that's dated from `earliest` to `latest`.
+pub spec fn can_certify(earliest: Int, latest: Int, inspected: Day?, inspector: Inspector) -> Bool {
+  (inspected is some(date) and earliest <= date.number <= latest)
+    or any day in earliest..latest + 1 { inspector.is_free(day) }
+}
+
+// Whether the exposure keeps a hive out, whatever inspection is arranged.
+pub spec fn bars(
+  rule: Rule,
+  arrive: Day,
+  had: Exposure,
+  inspected: Day?,
+  inspector: Inspector,
+) -> Bool {
   counts(rule, arrive, had)
-    and (rule.needs == :no_exposure or arrive.number <= had.last.number + rule.wait_days)
+    and (rule.needs == :no_exposure
+      or not can_certify(had.last.number + rule.wait_days + 1, arrive.number, inspected, inspector))
+}
+
+// Whether the rule asks every hive for a recent certificate, and this one can't have it.
+pub spec fn is_uncertified(rule: Rule, arrive: Int, inspected: Day?, inspector: Inspector) -> Bool {
+  rule.needs == :certificate
+    and not can_certify(arrive - rule.look_back_days, arrive, inspected, inspector)
 }
 
 // Whether a hive with this history, which was last found free of the hazard on `inspected`, meets
@@ -146,30 +165,132 @@ fn concerns(rule: Rule, had: Exposure) -> Bool {
 // The numbers of the days on which no inspection could get a hive in. They may outrun the calendar.
 data Ban { first: Int, last: Int }
 
-// The first of the days on which a hive could meet all of the rules, if it passed an inspection on
-// arrival. The history has to run to the last of those days, since a ban may begin on any of them.
-pub fn first_open_day(rules: [Rule], history: [Exposure], days: Window) -> Day? {
-  claim if result is some(found) { days.holds(found) and not is_closed(rules, history, found) }
+// The first of the days on which a hive could meet all of the rules, on its certificates or on any
+// inspections that can be arranged. The history has to run to the last of those days, since a ban
+// may begin on any of them.
+pub fn first_open_day(
+  rules: [Rule],
+  history: [Exposure],
+  days: Window,
+  hive: Name,
+  inspected: Map<(Name, Name), Day>,
+  inspector: Inspector,
+) -> Day? {
+  claim if result is some(found) {
+    days.holds(found) and not is_closed(rules, history, found, hive, inspected, inspector)
+  }
+
   claim every day: Day {
-    if days.holds(day) and not is_closed(rules, history, day) {
+    if days.holds(day) and not is_closed(rules, history, day, hive, inspected, inspector) {
       result is some(found) and found <= day
     }
   }
 
-  bans = bans_from(days.first, rules, history)
-  open = first_gap(bans, days.first.number)
-  if open <= days.last.number { Day { number: open } } else { none }
-}
+  bans = bans_from(days.first, rules, history, hive, inspected, inspector)
+  var start: Int = days.first.number
+  loop {
+    invariant start >= days.first.number and every day: Day {
+      if days.first.number <= day.number < start {
+        is_closed(rules, history, day, hive, inspected, inspector)
+      }
+    }
 
-// Whether something that the hive has met by `day` keeps it out on that day.
-pub spec fn is_closed(rules: [Rule], history: [Exposure], day: Day) -> Bool {
-  any rule in rules {
-    any had in history { has_barred(rule, day, had) }
+    open = first_gap(bans, start)
+    if open > days.last.number { return none }
+
+    start = certificates_allow(open, rules, hive, inspected, inspector)
+    if start == open { return Day { number: open } }
   }
 }
 
-pub spec fn has_barred(rule: Rule, day: Day, had: Exposure) -> Bool {
-  had.first.number <= day.number and bars(rule, day, exposure.cut_off(had, day))
+// Whether the hive would be kept out on `day`, by something that it has met by then or for want of
+// a certificate.
+pub spec fn is_closed(
+  rules: [Rule],
+  history: [Exposure],
+  day: Day,
+  hive: Name,
+  inspected: Map<(Name, Name), Day>,
+  inspector: Inspector,
+) -> Bool {
+  lacks_certificate(rules, day.number, hive, inspected, inspector)
+    or is_kept_out(rules, history, day, hive, inspected, inspector)
+}
+
+pub spec fn lacks_certificate(
+  rules: [Rule],
+  day: Int,
+  hive: Name,
+  inspected: Map<(Name, Name), Day>,
+  inspector: Inspector,
+) -> Bool {
+  any rule in rules {
+    is_uncertified(rule, day, inspected.get((hive, rule.hazard)), inspector)
+  }
+}
+
+spec fn is_kept_out(
+  rules: [Rule],
+  history: [Exposure],
+  day: Day,
+  hive: Name,
+  inspected: Map<(Name, Name), Day>,
+  inspector: Inspector,
+) -> Bool {
+  any rule in rules {
+    any had in history {
+      has_barred(rule, day, had, inspected.get((hive, rule.hazard)), inspector)
+    }
+  }
+}
+
+pub spec fn has_barred(
+  rule: Rule,
+  day: Day,
+  had: Exposure,
+  inspected: Day?,
+  inspector: Inspector,
+) -> Bool {
+  had.first.number <= day.number
+    and bars(rule, day, exposure.cut_off(had, day), inspected, inspector)
+}
+
+// This is `day` if the hive can then have each certificate that's asked of every hive. Otherwise
+// it's the next day that's worth trying.
+fn certificates_allow(
+  day: Int,
+  rules: [Rule],
+  hive: Name,
+  inspected: Map<(Name, Name), Day>,
+  inspector: Inspector,
+) -> Int {
+  claim result >= day
+  claim (result > day) == lacks_certificate(rules, day, hive, inspected, inspector)
+  claim every passed in day..result { lacks_certificate(rules, passed, hive, inspected, inspector) }
+
+  for rule in rules {
+    if rule.needs != :certificate { continue }
+    latest = inspected.get((hive, rule.hazard))
+    certified = first_certified(day - Int(rule.look_back_days), latest, inspector)
+    if certified > day { return certified }
+  }
+
+  day
+}
+
+// The first day by which a hive can have a certificate that's dated `earliest` or later.
+fn first_certified(earliest: Int, inspected: Day?, inspector: Inspector) -> Int {
+  claim result >= earliest
+  claim every day: Int {
+    can_certify(earliest, day, inspected, inspector) == (result <= day)
+  }
+
+  arranged = inspector.first_from(earliest)
+  if inspected is some(date) and earliest <= date.number < arranged {
+    date.number
+  } else {
+    arranged
+  }
 }
 
 spec fn is_banned(bans: [Ban], day: Int) -> Bool {
@@ -195,22 +316,32 @@ fn first_gap(bans: [Ban], start: Int) -> Int {
 }
 
 // The bans that aren't over by `day`.
-fn bans_from(day: Day, rules: [Rule], history: [Exposure]) -> List<Ban> {
+fn bans_from(
+  day: Day,
+  rules: [Rule],
+  history: [Exposure],
+  hive: Name,
+  inspected: Map<(Name, Name), Day>,
+  inspector: Inspector,
+) -> List<Ban> {
   claim every later: Day {
-    later < day or is_banned(result, later.number) == is_closed(rules, history, later)
+    later < day
+      or is_banned(result, later.number)
+        == is_kept_out(rules, history, later, hive, inspected, inspector)
   }
 
   var bans = List<Ban>()
   for at, rule in rules {
+    latest = inspected.get((hive, rule.hazard))
     for nth, had in history {
       invariant every later: Day {
         later < day
           or is_banned(bans, later.number)
-            == (is_closed(rules[..at], history, later)
-              or any done in history[..nth] { has_barred(rule, later, done) })
+            == (is_kept_out(rules[..at], history, later, hive, inspected, inspector)
+              or any done in history[..nth] { has_barred(rule, later, done, latest, inspector) })
       }
 
-      ban = ban_for(rule, had)
+      ban = ban_for(rule, had, latest, inspector)
       if ban.last >= day.number and concerns(rule, had) { bans.push(ban) }
     }
   }
@@ -218,17 +349,16 @@ fn bans_from(day: Day, rules: [Rule], history: [Exposure]) -> List<Ban> {
   bans
 }
 
-// A ban ends with the look-back, or with the wait if that's sooner and a certificate will do.
-fn ban_for(rule: Rule, had: Exposure) -> Ban {
+// A ban ends with the look-back, or sooner if a certificate will do and one can follow the wait.
+fn ban_for(rule: Rule, had: Exposure, inspected: Day?, inspector: Inspector) -> Ban {
   claim every day: Day {
-    has_barred(rule, day, had)
+    has_barred(rule, day, had, inspected, inspector)
       == (concerns(rule, had) and result.first <= day.number <= result.last)
   }
 
   counted = had.contact.number + Int(rule.look_back_days)
-  waited = had.last.number + Int(rule.wait_days)
-  Ban {
-    first: had.first.number,
-    last: if rule.needs == :no_exposure { counted } else { min(counted, waited) },
-  }
+  if rule.needs == :no_exposure { return Ban { first: had.first.number, last: counted } }
+
+  certified = first_certified(had.last.number + Int(rule.wait_days) + 1, inspected, inspector)
+  Ban { first: had.first.number, last: min(counted, certified - 1) }
 }

@@ -3,13 +3,13 @@
 // also compare the library's own answers with each other.
 import random
 import ./apiary { Apiary }
-import ./calendar
+import ./calendar { Day, Weekday }
 import ./clearance
 import ./exposure { Exposure }
 import ./history { Histories }
 import ./planning
 import ./records { Certificate, Hive, Move, Name, Records, Region, Requirement, Route, Rule }
-import ./records { Stop, Swap, Zone }
+import ./records { DaysOff, Stop, Swap, Zone }
 import ./samples { day }
 
 const today = 10
@@ -91,7 +91,29 @@ fn some_world(edit rng: random.Rng) -> (Records, Route) {
   }
 
   if rng.below(3) > 0 { share_out(edit rng, edit route) }
+  if rng.below(3) > 0 { world.days_off = some_days_off(edit rng) }
   (world, route)
+}
+
+// Up to six weekdays are off, and some dates, often in a row.
+fn some_days_off(edit rng: random.Rng) -> DaysOff {
+  var weekdays = copy Weekday.all[..]
+  rng.shuffle(edit weekdays)
+  weekdays.truncate(rng.below(7))
+
+  var dates = List<Day>()
+  for _ in 0..rng.below(4) {
+    first = rng.below(26)
+    for number in first..=first + rng.below(5) { dates.push_unique(day(number)) }
+  }
+
+  rng.shuffle(edit dates)
+  DaysOff { weekdays, dates }
+}
+
+fn is_working_day(world: Records, date: Day) -> Bool {
+  not world.days_off.dates.has(date)
+    and not world.days_off.weekdays.has(Weekday.all[date.date().weekday() - 1])
 }
 
 // Has some of the stops take only part of the load.
@@ -284,13 +306,11 @@ fn Trip.enters(self, hive: Name, at: Int, booked: [Certificate]) -> Bool {
 }
 
 // Every inspection that could still be arranged.
-fn daily_inspections(load: [Name]) -> List<Certificate> {
-  List.filled_by(20, after => Certificate {
-    id: "daily",
-    hives: load,
-    hazards,
-    date: day(today + after),
-  })
+fn daily_inspections(world: Records, load: [Name]) -> List<Certificate> {
+  List
+    .filled_by(20, after => day(today + after))
+    .filter(date => is_working_day(world, date))
+    .map(date => Certificate { id: "daily", hives: load, hazards, date })
 }
 
 fn Trip.completes(self, hive: Name, booked: [Certificate]) -> Bool {
@@ -306,7 +326,7 @@ test "verdicts agree with a day-by-day model" (seed: u64) {
   (world, route) = some_world(edit rng)
   trip = Trip(world, route)
   result = clearance.decide(Apiary(world), route)
-  daily = daily_inspections(route.load)
+  daily = daily_inspections(world, route.load)
   free = route.load.filter(hive => trip.completes(hive, []))
   barred = route.load.filter(hive => not trip.completes(hive, daily))
   expect result.may_travel == free and result.must_stay == barred
@@ -320,14 +340,17 @@ test "verdicts agree with a day-by-day model" (seed: u64) {
   }
 }
 
-test "the inspections get their hives in on any of their days, and none is spare" (seed: u64) {
+test "the inspections get their hives in on any working day, and none is spare" (seed: u64) {
   var rng = random.new(seed)
   (world, route) = some_world(edit rng)
   trip = Trip(world, route)
   result = clearance.decide(Apiary(world), route)
   booked = result.inspections.map(visit => {
-    first = visit.window.first.number
-    date = day(first + rng.below(visit.window.last.number + 1 - first))
+    days = daily_inspections(world, [])
+      .map(paper => paper.date)
+      .filter(date => visit.window.first <= date <= visit.window.last)
+    expect days.first() == visit.window.first and days.last() == visit.window.last
+    date = days[rng.below(days.size)]
     Certificate { id: "booked", hives: visit.hives, hazards: [visit.hazard], date }
   })
 
@@ -377,7 +400,7 @@ test "each missed rule has a finding, with the last exposure and the days to ins
   var rng = random.new(seed)
   (world, route) = some_world(edit rng)
   trip = Trip(world, route)
-  daily = daily_inspections(route.load)
+  daily = daily_inspections(world, route.load)
   result = clearance.decide(Apiary(world), route)
   expect result.stops.map(stop => Stop { site: stop.site, arrive: stop.arrive, hives: stop.hives })
     == route.stops.map(stop => Stop {
@@ -424,7 +447,7 @@ fn narrowed(world: Records, route: Route) -> Route {
   for at, stop in route.stops {
     trip = Trip(world, planned)
     planned.stops[at].hives = route.load.filter(
-      hive => goes_to(stop, hive) and trip.enters(hive, at, daily_inspections([hive]))
+      hive => goes_to(stop, hive) and trip.enters(hive, at, daily_inspections(world, [hive]))
     )
   }
 
@@ -493,7 +516,7 @@ test "a planned route has no hive that must stay, and needs no more planning" (s
   answer = clearance.decide(apiary, planned)
   trip = Trip(world, planned)
   expect result.clearance == answer and answer.must_stay.is_empty()
-  expect planned.load.all(hive => trip.completes(hive, daily_inspections([hive])))
+  expect planned.load.all(hive => trip.completes(hive, daily_inspections(world, [hive])))
   expect planning.plan(apiary, planned) == planning.Plan { ..result, left_behind: [] }
 }
 
@@ -507,8 +530,8 @@ test "a hive could enter on the first day that `decide` would take it" (seed: u6
       .filter(stop => goes_to(stop, left.hive))
       .map(stop => Stop { ..stop, hives: none })
 
-    // In these worlds, a hive that's still refused on day 40 is in a zone that's never lifted.
-    days = List.filled_by(40 - left.arrive.number, after => day(left.arrive.number + 1 + after))
+    // In these worlds, a hive that's still refused on day 50 is in a zone that's never lifted.
+    days = List.filled_by(50 - left.arrive.number, after => day(left.arrive.number + 1 + after))
     expect left.could_enter == days.first_where(arrive => {
       waited = Route { load: [left.hive], stops: earlier + [Stop { site: left.site, arrive }] }
       clearance.decide(apiary, waited).must_stay.is_empty()

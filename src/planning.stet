@@ -9,7 +9,6 @@ import ./calendar { Day }
 import ./checkpoints { Checkpoint, Itineraries }
 import ./clearance { Clearance, Evidence, Finding }
 import ./entry { Window }
-import ./exposure { Exposure }
 import ./history { Histories }
 import ./records { Name, Route, Stop, is_attendance, stops_of }
 
@@ -52,17 +51,17 @@ pub fn plan(apiary: Apiary, route: Route) -> Plan fails Invalid {
   // stops that it really made. Each entry has the first day that would do. The planned route takes
   // the hive to all of its other stops.
   claim if succeeds {
-    histories = Evidence(apiary).histories
+    known = Evidence(apiary)
     remaining = result.route else Route { load: [], stops: [] }
-    lists_refusals(result.left_behind, apiary, histories, route)
-      and goes_as_far_as_it_can(remaining, apiary, histories, route)
+    lists_refusals(result.left_behind, apiary, known, route)
+      and goes_as_far_as_it_can(remaining, apiary, known, route)
   }
 
   apiary.check_route(route)
   evidence = Evidence(apiary)
   left_behind = find_left_behind(apiary, evidence, route)
   planned = without(route, left_behind)
-  proof what_remains_is_reachable(left_behind, apiary, evidence.histories, route)
+  proof what_remains_is_reachable(left_behind, apiary, evidence, route)
   if planned.stops.is_empty() { return Plan { left_behind, route: none, clearance: none } }
 
   itineraries = Itineraries(apiary, planned)
@@ -86,7 +85,7 @@ pub fn plan(apiary: Apiary, route: Route) -> Plan fails Invalid {
 
 fn find_left_behind(apiary: Apiary, evidence: Evidence, route: Route) -> List<LeftBehind> {
   proved require go_forward(route.stops, evidence.inspector.today)
-  claim lists_refusals(result, apiary, evidence.histories, route)
+  claim lists_refusals(result, apiary, evidence, route)
 
   homes = history.last_sites(apiary)
   attendance = route.attendance()
@@ -104,21 +103,28 @@ fn follow(
   stops: [Stop],
   makes: [Bool],
 ) -> List<LeftBehind> {
-  spec past = evidence.histories.past(hive)
   proved require is_attendance(makes, hive, stops)
   proved require go_forward(stops, evidence.inspector.today)
-  claim every left in result { left.hive == hive and is_refusal(left, apiary, past, stops) }
+  claim every left in result {
+    left.hive == hive and is_refusal(left, apiary, evidence, stops)
+  }
+
   claim every at in 0..stops.size {
-    not is_refused_at(apiary, past, hive, stops, at) or any left in result { left.position == at }
+    not is_refused_at(apiary, evidence, hive, stops, at)
+      or any left in result { left.position == at }
   }
 
   var last: Checkpoint? = none, left_behind = List<LeftBehind>()
   for position, stop in stops {
     // The hive stands at the last of the stops that it could reach.
-    invariant checkpoints.is_last_of(last, apiary, reachable(apiary, past, hive, stops[..position]))
+    invariant checkpoints.is_last_of(
+      last,
+      apiary,
+      reachable(apiary, evidence, hive, stops[..position]),
+    )
 
-    spec made = reachable(apiary, past, hive, stops[..position])
-    proof one_stop_further(apiary, past, hive, stops, position)
+    spec made = reachable(apiary, evidence, hive, stops[..position])
+    proof one_stop_further(apiary, evidence, hive, stops, position)
     if not makes[position] { continue }
 
     point = checkpoints.next(apiary, last, position, stop.site, stop.arrive)
@@ -131,7 +137,7 @@ fn follow(
       continue
     }
 
-    proof reachable_stops_are_by(apiary, past, hive, stops[..position], stop.arrive)
+    proof reachable_stops_are_by(apiary, evidence, hive, stops[..position], stop.arrive)
     could_enter = first_chance(apiary, evidence, hive, last, point)
     left_behind.push(LeftBehind {
       hive,
@@ -157,7 +163,7 @@ fn first_chance(
 ) -> Day? {
   claim every made: List<Stop> {
     if checkpoints.is_last_of(last, apiary, made) and are_by(made, refused.stop.arrive) {
-      is_first_chance(result, apiary, evidence.histories.past(hive), made, refused.stop)
+      is_first_chance(result, apiary, evidence, hive, made, refused.stop)
     }
   }
 
@@ -170,24 +176,33 @@ fn first_chance(
   }
 
   latest = checkpoints.next(apiary, last, refused.position, refused.stop.site, days.last)
-  chance = entry.first_open_day(latest.rules, evidence.history_at(hive, latest), days)
+  met = evidence.history_at(hive, latest)
+  chance =
+    entry.first_open_day(latest.rules, met, days, hive, evidence.inspected, evidence.inspector)
   spec past = evidence.histories.past(hive)
   prove every made: List<Stop> {
     if checkpoints.is_last_of(last, apiary, made) and are_by(made, arrive) {
-      is_first_chance(chance, apiary, past, made, refused.stop)
+      is_first_chance(chance, apiary, evidence, hive, made, refused.stop)
     }
   } by {
     checkpoints.next_comes_after(latest, apiary, last, made)
     prove every day: Day {
       if days.holds(day) {
-        entry.is_closed(latest.rules, latest.met(past), day)
-          == clearance.is_shut_out(apiary, past, made, Stop {
+        entry.is_closed(
+          latest.rules,
+          latest.met(past),
+          day,
+          hive,
+          evidence.inspected,
+          evidence.inspector,
+        )
+          == clearance.is_shut_out(apiary, evidence, hive, made, Stop {
             site: refused.stop.site,
             arrive: day,
           })
       }
     } by {
-      clearance.waiting_shows_each_day(apiary, past, made, latest, day)
+      clearance.waiting_shows_each_day(apiary, evidence, hive, made, latest, day)
     }
   }
 

@@ -1,4 +1,4 @@
-import ./records { Records, Rule, Zone }
+import ./records { Certificate, DaysOff, Records, Requirement, Rule, Zone }
 import ./samples { day, marsh_visit, quiet_records, swapped }
 
 // The North, which has the moor, takes no hive that has met rot within 60 days.
@@ -81,4 +81,41 @@ test "the search for a day stops at the end of the calendar" {
   expect chance_for_a(records, end - 1) == end
   records.zones[0].to = day(end - 60)
   expect chance_for_a(records, end - each(0, 1)) is none
+}
+
+// The moor asks this of rot. A met it at the marsh until day 95, and day 102 is a Monday.
+fn weekends_off(needs: Requirement, look_back_days: u32, wait_days: u32) -> Records {
+  var records = Records { ..quiet_records(), moves: marsh_visit("A", 70, 95) }
+  records.regions[1].rules = [Rule { hazard: "rot", needs, look_back_days, wait_days }]
+  records.days_off.weekdays = [:saturday, :sunday]
+  records
+}
+
+test "a hive whose wait ends at the weekend could enter on Monday, or once it's not counted" {
+  expect chance_for_a(weekends_off(:certificate_if_exposed, 60, 11), each(105, 107, 108)) == 109
+  expect chance_for_a(weekends_off(:certificate_if_exposed, 12, 11), 105) == 108
+}
+
+test "a hive could enter on a day off, if an earlier inspection would do" {
+  var records = weekends_off(:no_exposure, 12, 0)
+  expect chance_for_a(records, 105) == 108
+  records.regions[1].rules.push(Rule { hazard: "mites", needs: :certificate, look_back_days: 2 })
+  expect chance_for_a(records, 105) == 108
+  records.regions[1].rules[1].look_back_days = 1
+  expect chance_for_a(records, 105) == 109
+}
+
+test "a certificate on record can let a hive in before the inspector is back" {
+  var records = weekends_off(:no_exposure, 12, 0)
+  records.regions[1].rules.push(Rule { hazard: "mites", needs: :certificate, look_back_days: 9 })
+  records.days_off.dates = List.filled_by(30, after => day(100 + after))
+  expect chance_for_a(records, 105) == 130
+  records.certificates = [Certificate { id: "V", hives: ["A"], hazards: ["mites"], date: day(99) }]
+  expect chance_for_a(records, 105) == 108
+}
+
+test "there's no day to enter if the inspector is away for all of the 365" {
+  var records = weekends_off(:certificate, 5, 0)
+  records.days_off = DaysOff { dates: List.filled_by(375, after => day(100 + after)) }
+  expect chance_for_a(records, 110) == 475 and chance_for_a(records, 109) is none
 }

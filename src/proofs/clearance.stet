@@ -265,25 +265,27 @@ internal proof fn barred_means_shut_out(
 ) {
   require point.comes_after(apiary, made), evidence.inspector.today <= point.stop.arrive
   require evidence.histories.of(hive) is not none
-  claim is_barred(evidence, hive, point)
-    == is_shut_out(apiary, evidence.histories.past(hive), made, point.stop)
+  claim is_barred(evidence, hive, point) == is_shut_out(apiary, evidence, hive, made, point.stop)
 
   arrive = point.stop.arrive
+  inspector = evidence.inspector
 
   prove every rule in point.rules {
+    inspected = evidence.inspected.get((hive, rule.hazard))
     every had in point.picked_up {
-      if entry.bars(rule, arrive, had) {
+      if entry.bars(rule, arrive, had, inspected, inspector) {
         stood_in_zone(apiary, made, arrive, rule.hazard, had.last)
-          and is_too_recent(rule, arrive, had.last)
+          and is_too_recent(rule, arrive, had.last, inspected, inspector)
       }
     }
   }
 
   prove every rule in point.rules {
     every day: Day {
+      inspected = evidence.inspected.get((hive, rule.hazard))
       if stood_in_zone(apiary, made, arrive, rule.hazard, day)
-          and is_too_recent(rule, arrive, day) {
-        any had in point.picked_up { entry.bars(rule, arrive, had) }
+          and is_too_recent(rule, arrive, day, inspected, inspector) {
+        any had in point.picked_up { entry.bars(rule, arrive, had, inspected, inspector) }
       }
     }
   } by {
@@ -294,7 +296,8 @@ internal proof fn barred_means_shut_out(
 // What a hive would meet by waiting until `point` shows whether it's shut out on any earlier day.
 internal proof fn waiting_shows_each_day(
   apiary: Apiary,
-  past: [Exposure],
+  evidence: Evidence,
+  hive: Name,
   made: [Stop],
   point: Checkpoint,
   day: Day,
@@ -302,30 +305,66 @@ internal proof fn waiting_shows_each_day(
   require point.comes_after(apiary, made), day <= point.stop.arrive
   require every stop in made { stop.arrive <= day }
 
+  spec past = evidence.histories.past(hive)
+  spec inspector = evidence.inspector
   spec stop = Stop { site: point.stop.site, arrive: day }
-  claim entry.is_closed(point.rules, point.met(past), day) == is_shut_out(apiary, past, made, stop)
+  claim entry.is_closed(point.rules, point.met(past), day, hive, evidence.inspected, inspector)
+    == is_shut_out(apiary, evidence, hive, made, stop)
 
   set_out = checkpoints.set_out_on(made, stop)
   prove every rule in point.rules {
-    (any had in exposure.met_by(past, point.set_out) { entry.has_barred(rule, day, had) })
-      == any had in exposure.met_by(past, set_out) { entry.bars(rule, day, had) }
+    inspected = evidence.inspected.get((hive, rule.hazard))
+    (any had in exposure.met_by(past, point.set_out) {
+      entry.has_barred(rule, day, had, inspected, inspector)
+    })
+      == any had in exposure.met_by(past, set_out) {
+        entry.bars(rule, day, had, inspected, inspector)
+      }
   } by {
-    cutting_twice(past, rule, point.set_out, set_out, day)
+    cutting_twice(
+      past,
+      rule,
+      point.set_out,
+      set_out,
+      day,
+      evidence.inspected.get((hive, rule.hazard)),
+      inspector,
+    )
   }
 
   prove every rule in point.rules {
-    (any had in point.picked_up { entry.has_barred(rule, day, had) }) == any met: Day {
-      stood_in_zone(apiary, made, day, rule.hazard, met) and is_too_recent(rule, day, met)
-    }
+    inspected = evidence.inspected.get((hive, rule.hazard))
+    (any had in point.picked_up { entry.has_barred(rule, day, had, inspected, inspector) })
+      == any met: Day {
+        stood_in_zone(apiary, made, day, rule.hazard, met)
+          and is_too_recent(rule, day, met, inspected, inspector)
+      }
   } by {
-    stays_show_each_day(apiary, made, point, rule, day)
+    stays_show_each_day(
+      apiary,
+      made,
+      point,
+      rule,
+      day,
+      evidence.inspected.get((hive, rule.hazard)),
+      inspector,
+    )
   }
 }
 
-proof fn cutting_twice(past: [Exposure], rule: Rule, late: Day, early: Day, day: Day) {
+proof fn cutting_twice(
+  past: [Exposure],
+  rule: Rule,
+  late: Day,
+  early: Day,
+  day: Day,
+  inspected: Day?,
+  inspector: Inspector,
+) {
   require early.number == min(late.number, day.number)
-  claim (any had in exposure.met_by(past, late) { entry.has_barred(rule, day, had) })
-    == any had in exposure.met_by(past, early) { entry.bars(rule, day, had) }
+  claim (any had in exposure.met_by(past, late) {
+    entry.has_barred(rule, day, had, inspected, inspector)
+  }) == any had in exposure.met_by(past, early) { entry.bars(rule, day, had, inspected, inspector) }
 
   prove every had in past {
     exposure.cut_off(exposure.cut_off(had, late), day) == exposure.cut_off(had, early)
@@ -338,16 +377,21 @@ proof fn stays_show_each_day(
   point: Checkpoint,
   rule: Rule,
   day: Day,
+  inspected: Day?,
+  inspector: Inspector,
 ) {
   require point.comes_after(apiary, made), day <= point.stop.arrive
   require every stop in made { stop.arrive <= day }
-  claim (any had in point.picked_up { entry.has_barred(rule, day, had) }) == any met: Day {
-    stood_in_zone(apiary, made, day, rule.hazard, met) and is_too_recent(rule, day, met)
-  }
+  claim (any had in point.picked_up { entry.has_barred(rule, day, had, inspected, inspector) })
+    == any met: Day {
+      stood_in_zone(apiary, made, day, rule.hazard, met)
+        and is_too_recent(rule, day, met, inspected, inspector)
+    }
 
   prove every met: Day {
-    if stood_in_zone(apiary, made, day, rule.hazard, met) and is_too_recent(rule, day, met) {
-      any had in point.picked_up { entry.has_barred(rule, day, had) }
+    if stood_in_zone(apiary, made, day, rule.hazard, met)
+        and is_too_recent(rule, day, met, inspected, inspector) {
+      any had in point.picked_up { entry.has_barred(rule, day, had, inspected, inspector) }
     }
   } by {
     days_in_zones_are_picked_up(apiary, made, point, rule.hazard, met)

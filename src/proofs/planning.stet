@@ -1,14 +1,15 @@
 part of planning
 
-proof fn one_stop_further(apiary: Apiary, past: [Exposure], hive: Name, stops: [Stop], at: Int) {
+proof fn one_stop_further(apiary: Apiary, evidence: Evidence, hive: Name, stops: [Stop], at: Int) {
   require 0 <= at < stops.size
 
-  spec made = reachable(apiary, past, hive, stops[..at])
-  spec goes = stops[at].takes(hive) and not is_refused_at(apiary, past, hive, stops, at)
-  claim reachable(apiary, past, hive, stops[..at + 1])
+  spec made = reachable(apiary, evidence, hive, stops[..at])
+  spec goes = stops[at].takes(hive) and not is_refused_at(apiary, evidence, hive, stops, at)
+  claim reachable(apiary, evidence, hive, stops[..at + 1])
     == if goes { made + [stops[at].bare()] } else { made }
-  claim is_refused_at(apiary, past, hive, stops, at)
-    == (stops[at].takes(hive) and clearance.is_shut_out(apiary, past, made, stops[at].bare()))
+  claim is_refused_at(apiary, evidence, hive, stops, at)
+    == (stops[at].takes(hive)
+      and clearance.is_shut_out(apiary, evidence, hive, made, stops[at].bare()))
 }
 
 proof fn one_stop_kept(left_behind: [LeftBehind], hive: Name, stops: [Stop], at: Int) {
@@ -36,76 +37,68 @@ proof fn same_stops(hive: Name, one: [Stop], other: [Stop]) {
 proof fn kept_stops_are_reachable(
   left_behind: [LeftBehind],
   apiary: Apiary,
-  past: [Exposure],
+  evidence: Evidence,
   hive: Name,
   stops: [Stop],
   count: Int,
 ) {
   require 0 <= count <= stops.size
   require every at in 0..stops.size {
-    is_listed(left_behind, hive, at) == is_refused_at(apiary, past, hive, stops, at)
+    is_listed(left_behind, hive, at) == is_refused_at(apiary, evidence, hive, stops, at)
   }
 
   claim not_skipped(left_behind, hive, stops[..count])
-    == reachable(apiary, past, hive, stops[..count])
+    == reachable(apiary, evidence, hive, stops[..count])
 
   if count == 0 { return }
-  kept_stops_are_reachable(left_behind, apiary, past, hive, stops, count - 1)
+  kept_stops_are_reachable(left_behind, apiary, evidence, hive, stops, count - 1)
 }
 
 proof fn what_remains_is_reachable(
   left_behind: [LeftBehind],
   apiary: Apiary,
-  histories: Histories,
+  evidence: Evidence,
   route: Route,
 ) {
-  require lists_refusals(left_behind, apiary, histories, route)
+  require lists_refusals(left_behind, apiary, evidence, route)
   claim every hive in route.load {
-    not_skipped(left_behind, hive, route.stops)
-      == reachable(apiary, histories.past(hive), hive, route.stops)
+    not_skipped(left_behind, hive, route.stops) == reachable(apiary, evidence, hive, route.stops)
   } by {
-    kept_stops_are_reachable(
-      left_behind,
-      apiary,
-      histories.past(hive),
-      hive,
-      route.stops,
-      route.stops.size,
-    )
+    kept_stops_are_reachable(left_behind, apiary, evidence, hive, route.stops, route.stops.size)
   }
 }
 
 proof fn reachable_stops_are_by(
   apiary: Apiary,
-  past: [Exposure],
+  evidence: Evidence,
   hive: Name,
   stops: [Stop],
   day: Day,
 ) {
   require are_by(stops, day)
-  claim are_by(reachable(apiary, past, hive, stops), day)
+  claim are_by(reachable(apiary, evidence, hive, stops), day)
 
   if not stops.is_empty() {
-    reachable_stops_are_by(apiary, past, hive, stops[..stops.size - 1], day)
+    reachable_stops_are_by(apiary, evidence, hive, stops[..stops.size - 1], day)
   }
 }
 
 proof fn reachable_stops_are_open(
   apiary: Apiary,
-  past: [Exposure],
+  evidence: Evidence,
   hive: Name,
   stops: [Stop],
   today: Day,
 ) {
   require every stop in stops { today <= stop.arrive }
 
-  spec made = reachable(apiary, past, hive, stops)
+  spec made = reachable(apiary, evidence, hive, stops)
   claim every nth, stop in made {
-    today <= stop.arrive and not clearance.is_shut_out(apiary, past, made[..nth], stop)
+    today <= stop.arrive and not clearance.is_shut_out(apiary, evidence, hive, made[..nth], stop)
   }
 
   if stops.is_empty() { return }
-  reachable_stops_are_open(apiary, past, hive, stops[..stops.size - 1], today)
+  reachable_stops_are_open(apiary, evidence, hive, stops[..stops.size - 1], today)
 }
 
 // At each planned stop, the hive has made the same stops as when it was let in there.
@@ -117,17 +110,15 @@ proof fn nothing_bars_a_planned_hive(
   planned: [Stop],
   given: [Stop],
 ) {
-  spec past = evidence.histories.past(hive)
-
   require checkpoints.is_itinerary(points, apiary, hive, planned)
-  require stops_of(hive, planned) == reachable(apiary, past, hive, given)
+  require stops_of(hive, planned) == reachable(apiary, evidence, hive, given)
   require every stop in given { evidence.inspector.today <= stop.arrive }
 
   claim every point in points { not clearance.is_barred(evidence, hive, point) }
 
   if evidence.histories.of(hive) is none { return }
   made = stops_of(hive, planned)
-  reachable_stops_are_open(apiary, past, hive, given, evidence.inspector.today)
+  reachable_stops_are_open(apiary, evidence, hive, given, evidence.inspector.today)
 
   prove every nth, point in points { not clearance.is_barred(evidence, hive, point) } by {
     clearance.barred_means_shut_out(apiary, evidence, hive, made[..nth], point)

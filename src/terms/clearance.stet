@@ -152,21 +152,44 @@ spec fn heeds_earlier_stops(answer: Clearance, apiary: Apiary, hive: Name, made:
 }
 
 // Whether no inspection could get a hive into `stop` after it made just these stops, because of
-// what it met before it set out, or of a day that it stood in a zone since.
-internal spec fn is_shut_out(apiary: Apiary, past: [Exposure], made: [Stop], stop: Stop) -> Bool {
+// what it met before it set out, or of a day that it stood in a zone since, or because it can't
+// have a certificate that every hive needs.
+internal spec fn is_shut_out(
+  apiary: Apiary,
+  evidence: Evidence,
+  hive: Name,
+  made: [Stop],
+  stop: Stop,
+) -> Bool {
   opaque
-  at_home = exposure.met_by(past, checkpoints.set_out_on(made, stop))
+  at_home = exposure.met_by(evidence.histories.past(hive), checkpoints.set_out_on(made, stop))
+  inspector = evidence.inspector
   apiary.region_at(stop.site) is some(region) and any rule in region.rules {
-    (any had in at_home { entry.bars(rule, stop.arrive, had) }) or any day: Day {
-      stood_in_zone(apiary, made, stop.arrive, rule.hazard, day)
-        and is_too_recent(rule, stop.arrive, day)
-    }
+    inspected = evidence.inspected.get((hive, rule.hazard))
+    entry.is_uncertified(rule, stop.arrive.number, inspected, inspector)
+      or (any had in at_home { entry.bars(rule, stop.arrive, had, inspected, inspector) })
+      or any day: Day {
+        stood_in_zone(apiary, made, stop.arrive, rule.hazard, day)
+          and is_too_recent(rule, stop.arrive, day, inspected, inspector)
+      }
   }
 }
 
-spec fn is_too_recent(rule: Rule, arrive: Day, day: Day) -> Bool {
+spec fn is_too_recent(
+  rule: Rule,
+  arrive: Day,
+  day: Day,
+  inspected: Day?,
+  inspector: Inspector,
+) -> Bool {
   arrive.number <= day.number + rule.look_back_days
-    and (rule.needs == :no_exposure or arrive.number <= day.number + rule.wait_days)
+    and (rule.needs == :no_exposure
+      or not entry.can_certify(
+        day.number + rule.wait_days + 1,
+        arrive.number,
+        inspected,
+        inspector,
+      ))
 }
 
 spec fn holds_hive(answer: Clearance, hive: Name, hazard: Name, exposed: Day, arrive: Day) -> Bool {

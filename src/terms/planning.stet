@@ -2,18 +2,18 @@
 part of planning
 
 // The stops that a hive makes, if it goes to each of its own that doesn't shut it out.
-spec fn reachable(apiary: Apiary, past: [Exposure], hive: Name, stops: [Stop]) -> [Stop] {
+spec fn reachable(apiary: Apiary, evidence: Evidence, hive: Name, stops: [Stop]) -> [Stop] {
   claim result.size <= stops.size
 
   stop = stops.last() else return []
-  made = reachable(apiary, past, hive, stops[..stops.size - 1])
-  goes = stop.takes(hive) and not clearance.is_shut_out(apiary, past, made, stop.bare())
+  made = reachable(apiary, evidence, hive, stops[..stops.size - 1])
+  goes = stop.takes(hive) and not clearance.is_shut_out(apiary, evidence, hive, made, stop.bare())
   if goes { made + [stop.bare()] } else { made }
 }
 
 spec fn is_refused_at(
   apiary: Apiary,
-  past: [Exposure],
+  evidence: Evidence,
   hive: Name,
   stops: [Stop],
   at: Int,
@@ -23,22 +23,24 @@ spec fn is_refused_at(
     and stops[at].takes(hive)
     and clearance.is_shut_out(
       apiary,
-      past,
-      reachable(apiary, past, hive, stops[..at]),
+      evidence,
+      hive,
+      reachable(apiary, evidence, hive, stops[..at]),
       stops[at].bare(),
     )
 }
 
-spec fn is_refusal(left: LeftBehind, apiary: Apiary, past: [Exposure], stops: [Stop]) -> Bool {
+spec fn is_refusal(left: LeftBehind, apiary: Apiary, evidence: Evidence, stops: [Stop]) -> Bool {
   left.position < stops.size
-    and is_refused_at(apiary, past, left.hive, stops, left.position)
+    and is_refused_at(apiary, evidence, left.hive, stops, left.position)
     and left.site == stops[left.position].site
     and left.arrive == stops[left.position].arrive
     and is_first_chance(
       left.could_enter,
       apiary,
-      past,
-      reachable(apiary, past, left.hive, stops[..left.position]),
+      evidence,
+      left.hive,
+      reachable(apiary, evidence, left.hive, stops[..left.position]),
       stops[left.position].bare(),
     )
 }
@@ -48,21 +50,32 @@ spec fn is_refusal(left: LeftBehind, apiary: Apiary, past: [Exposure], stops: [S
 spec fn is_first_chance(
   chance: Day?,
   apiary: Apiary,
-  past: [Exposure],
+  evidence: Evidence,
+  hive: Name,
   made: [Stop],
   stop: Stop,
 ) -> Bool {
   opaque
-  (if chance is some(found) { would_do(found, apiary, past, made, stop) } else { true })
+  (if chance is some(found) { would_do(found, apiary, evidence, hive, made, stop) } else { true })
     and every day: Day {
-      not would_do(day, apiary, past, made, stop)
+      not would_do(day, apiary, evidence, hive, made, stop)
         or (chance is some(found) and found.number <= day.number)
     }
 }
 
-spec fn would_do(day: Day, apiary: Apiary, past: [Exposure], made: [Stop], stop: Stop) -> Bool {
+spec fn would_do(
+  day: Day,
+  apiary: Apiary,
+  evidence: Evidence,
+  hive: Name,
+  made: [Stop],
+  stop: Stop,
+) -> Bool {
   stop.arrive.number < day.number <= stop.arrive.number + 365
-    and not clearance.is_shut_out(apiary, past, made, Stop { site: stop.site, arrive: day })
+    and not clearance.is_shut_out(apiary, evidence, hive, made, Stop {
+      site: stop.site,
+      arrive: day,
+    })
 }
 
 spec fn are_by(stops: [Stop], day: Day) -> Bool {
@@ -83,15 +96,15 @@ spec fn is_listed(left_behind: [LeftBehind], hive: Name, at: Int) -> Bool {
 spec fn lists_refusals(
   left_behind: [LeftBehind],
   apiary: Apiary,
-  histories: Histories,
+  evidence: Evidence,
   route: Route,
 ) -> Bool {
   (every left in left_behind {
-    route.load.has(left.hive) and is_refusal(left, apiary, histories.past(left.hive), route.stops)
+    route.load.has(left.hive) and is_refusal(left, apiary, evidence, route.stops)
   })
     and every hive in route.load {
       every at in 0..route.stops.size {
-        not is_refused_at(apiary, histories.past(hive), hive, route.stops, at)
+        not is_refused_at(apiary, evidence, hive, route.stops, at)
           or is_listed(left_behind, hive, at)
       }
     }
@@ -101,11 +114,11 @@ spec fn lists_refusals(
 spec fn goes_as_far_as_it_can(
   planned: Route,
   apiary: Apiary,
-  histories: Histories,
+  evidence: Evidence,
   route: Route,
 ) -> Bool {
   (every hive in planned.load { route.load.has(hive) }) and every hive in route.load {
-    made = reachable(apiary, histories.past(hive), hive, route.stops)
+    made = reachable(apiary, evidence, hive, route.stops)
     planned.load.has(hive) == not made.is_empty()
       and (made.is_empty() or stops_of(hive, planned.stops) == made)
   }
