@@ -59,9 +59,10 @@ zones.append({"id": "isle", "hazard": "foulbrood", "sites": ["island"], "from": 
 hives.append({"id": "well", "site": sites[0], "since": date(0)})
 rng.shuffle(hives)
 
+records = {"as_of": date(today), "hazards": hazards, "regions": regions, "zones": zones,
+           "hives": hives, "moves": moves, "swaps": swaps, "certificates": certificates}
 with open("records.json", "w") as file:
-    json.dump({"as_of": date(today), "hazards": hazards, "regions": regions, "zones": zones,
-               "hives": hives, "moves": moves, "swaps": swaps, "certificates": certificates}, file)
+    json.dump(records, file)
 load = [hive["id"] for hive in hives]
 with open("route.json", "w") as file:
     stops = [{"site": sites[n], "arrive": date(today + 10 + 15 * n)} for n in range(12)]
@@ -92,3 +93,16 @@ result = json.loads(output)
 assert code == 1 and result["clearance"]["must_stay"] == []
 assert set(line) <= {left["hive"] for left in result["left_behind"] if left["site"] == sites[0]}
 assert "well" in result["route"]["load"]
+
+# With weekends and holidays off, every range begins and ends on a working day.
+holidays = [date(today + day) for day in rng.sample(range(200), 40)]
+with open("records.json", "w") as file:
+    json.dump({**records, "days_off": {"weekdays": ["saturday", "sunday"], "dates": holidays}}, file)
+
+code, output = run("plan", "records.json", "route.json", "--json")
+result = json.loads(output)["clearance"]
+windows = [visit["window"] for visit in result["inspections"]]
+windows += [finding["inspect"] for stop in result["stops"] for finding in stop["findings"]]
+ends = {end for window in windows for end in window.values()}
+assert code == 1 and result["must_stay"] == [] and ends
+assert all(datetime.date.fromisoformat(end).weekday() < 5 and end not in holidays for end in ends)

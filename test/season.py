@@ -15,7 +15,7 @@ def date(day):
     return str(datetime.date(2000, 1, 1) + datetime.timedelta(days=day))
 
 
-def plan(last_restricted_day):
+def plan(last_restricted_day, days_off=None):
     """The hives swap frames every week, and then wait in a zone that every stop looks back to."""
     yards = [f"yard{n}" for n in range(10)]
     sites = [f"site{n}" for n in range(12)]
@@ -34,6 +34,8 @@ def plan(last_restricted_day):
         "hives": [{"id": name, "site": yards[n % 10], "since": date(0)} for n, name in enumerate(names)],
         "swaps": [{"hives": names, "date": date(day)} for day in range(0, today, 7)],
     }
+    if days_off:
+        records["days_off"] = days_off
     stops = [{"site": site, "arrive": date(today + 10 + 15 * n)} for n, site in enumerate(sites)]
     for path, value in [("records.json", records), ("route.json", {"load": names, "stops": stops})]:
         with open(path, "w") as file:
@@ -60,3 +62,15 @@ result, stops = plan(today + 60)
 assert [left["could_enter"] for left in result["left_behind"]] == [date(today + 91)] * 6 * len(names)
 assert result["route"] == {"load": names, "stops": stops[6:]}
 assert result["clearance"]["travel_after_inspection"] == names
+
+# The inspector is away until after the last stop, and the hives need certificates.
+away = [date(day) for day in range(today, today + 300)]
+result, stops = plan(today + 60, {"dates": away})
+assert [left["could_enter"] for left in result["left_behind"]] == [date(today + 300)] * 12 * len(names)
+
+# One working day lies between two breaks of 500 years.
+away = [date(day) for day in range(today - 182_000, today + 182_000) if day != today + 20]
+result, stops = plan(today + 60, {"dates": away})
+assert result["route"] == {"load": names, "stops": stops[6:]}
+assert [visit["window"] for visit in result["clearance"]["inspections"]] == [
+    {"first": date(today + 20), "last": date(today + 20)}]
