@@ -12,7 +12,7 @@ import ./exposure { Exposure }
 import ./history { Histories }
 import ./inspections { Inspection, Need }
 import ./inspector { Inspector }
-import ./records { Certificate, Name, Route, Rule, Stop, stops_of }
+import ./records { Certificate, DaysOff, Name, Route, Rule, Stop, stops_of }
 
 pub type Verdict = clear | needs_inspection | refused
 
@@ -93,6 +93,9 @@ pub fn decide(apiary: Apiary, route: Route) -> Clearance fails Invalid {
 
   claim if succeeds and result.verdict == :clear { result.may_travel == route.load }
 
+  // Every range of days for an inspection begins and ends on a working day.
+  claim if succeeds { keeps_to_working_days(result, apiary.records.days_off) }
+
   // The answer is right for each hive's history up to its first stop, the certificates on record,
   // and what it picks up at its own stops.
   claim if succeeds {
@@ -168,6 +171,7 @@ internal fn judge(
 ) -> Clearance {
   claim sorts_load(result, evidence, route.load, itineraries)
   claim plans_visits(result, evidence, itineraries)
+  claim keeps_to_working_days(result, evidence.inspector.days_off)
   claim if result.verdict == :clear { result.may_travel == route.load }
   claim every hive in route.load {
     itineraries.of(hive).is_empty() or evidence.histories.of(hive) is not none
@@ -194,6 +198,7 @@ internal fn judge(
 
   clearance = sum_up(route.load, stops)
   proof findings_sort_load(clearance, found, evidence, route.load, itineraries)
+  proof visits_have_working_ends(clearance, evidence, itineraries)
   proof answering_findings_is_enough(clearance, evidence, itineraries)
   prove every at, findings in found {
     findings.is_empty() == lets_all_in(evidence, route.load, itineraries, at)
@@ -294,6 +299,7 @@ fn sum_up(load: [Name], take stops: List<StopResult>) -> Clearance {
 
   claim result.stops == old stops
   claim plans_for(result.inspections, result.travel_after_inspection, old stops)
+  claim every visit in result.inspections { has_ends_of_findings(visit.window, old stops) }
 
   held = hives_where(stops, _ => true)
   refused = hives_where(stops, finding => finding.inspect is none)

@@ -1,6 +1,8 @@
 // Tests one hive against one of a region's rules.
 pub module
 
+part proofs/entry
+
 import ./calendar { Day }
 import ./exposure { Exposure }
 import ./inspector { Inspector }
@@ -97,6 +99,19 @@ pub spec fn admits(rule: Rule, arrive: Day, history: [Exposure], inspected: Day?
     :no_exposure => not is_exposed
     :certificate_if_exposed => not is_exposed or is_certified
     :certificate => is_certified
+  }
+}
+
+// Whether the hive misses the rule, and would after any inspection that can be arranged.
+pub spec fn is_refused(
+  rule: Rule,
+  arrive: Day,
+  history: [Exposure],
+  inspected: Day?,
+  inspector: Inspector,
+) -> Bool {
+  not admits(rule, arrive, history, inspected) and every day: Day {
+    not (inspector.is_free(day.number) and admits(rule, arrive, history, day))
   }
 }
 

@@ -4,7 +4,7 @@ import json { Json }
 import ./calendar { Day }
 import ./records { Name, Zone }
 
-// One way in which a hazard may have reached a hive.
+// One way in which a hazard may have reached a hive. The contact is never after `last`.
 pub data Exposure {
   source: Source,
   first: Day,  // It could reach this hive on any day from `first` to `last`.
@@ -12,7 +12,7 @@ pub data Exposure {
   contact: Day,                  // The last day at the source, which a look-back is measured from.
   frames_from: Name? = none,     // The hive that carried it, if it came with a swap.
   inherited_from: Name? = none,  // The ancestor that it reached, before a split.
-}
+} where contact.number <= last.number
 
 pub type Source =
   | zone(ZoneHazard)

@@ -28,6 +28,12 @@ pub spec fn is_called_for(visit: Inspection, needs: [Need]) -> Bool {
   }
 }
 
+// Whether the window begins when some need's does, and ends when some need's does.
+pub spec fn has_ends_of(window: Window, needs: [Need]) -> Bool {
+  (any need in needs { need.window.first == window.first })
+    and any need in needs { need.window.last == window.last }
+}
+
 spec fn implies(strict: Need, need: Need) -> Bool {
   strict.hazard == need.hazard
     and strict.hive == need.hive
@@ -44,6 +50,9 @@ pub fn plan(needs: [Need]) -> List<Inspection> {
   // No hive is opened for nothing.
   claim every visit in result { is_called_for(visit, needs) }
 
+  // So if the needs begin and end on working days, the visits do.
+  claim every visit in result { has_ends_of(visit.window, needs) }
+
   share_visits(merge_for_each_hive(needs)).sorted_by(visit => visit.window.last)
 }
 
@@ -55,6 +64,8 @@ fn merge_for_each_hive(needs: [Need]) -> List<Need> {
   claim every strict in result {
     any need in needs { implies(strict, need) }
   }
+
+  claim every strict in result { has_ends_of(strict.window, needs) }
 
   var merged = List<Need>()
   for need in needs.sorted_by(need => (need.hive[..], need.hazard[..], need.window.last)) {
@@ -77,6 +88,7 @@ fn share_visits(needs: [Need]) -> List<Inspection> {
   }
 
   claim every visit in result { is_called_for(visit, needs) }
+  claim every visit in result { has_ends_of(visit.window, needs) }
 
   var visits = List<Inspection>()
   for need in needs.sorted_by(need => (need.hazard[..], need.window.last)) {

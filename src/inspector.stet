@@ -21,6 +21,11 @@ pub fn Inspector.new(today: Day, days_off: DaysOff) -> Inspector {
   require Weekday.all.any(weekday => not days_off.weekdays.has(weekday))
   claim result.today == today and result.days_off == days_off
 
+  // With no days off, any day from today on will do.
+  claim if days_off.weekdays.is_empty() and days_off.dates.is_empty() {
+    every day: Int { result.is_free(day) == (day >= today.number) }
+  }
+
   Inspector {
     today,
     days_off,

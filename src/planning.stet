@@ -47,6 +47,11 @@ pub fn plan(apiary: Apiary, route: Route) -> Plan fails Invalid {
     if clearance.decide(apiary, remaining) returns answer { result.clearance == answer }
   }
 
+  // Every range of days for an inspection begins and ends on a working day.
+  claim if succeeds and result.clearance is some(answer) {
+    clearance.keeps_to_working_days(answer, apiary.records.days_off)
+  }
+
   // A hive is left behind at just those of its stops where no inspection could get it in, after the
   // stops that it really made. Each entry has the first day that would do. The planned route takes
   // the hive to all of its other stops.

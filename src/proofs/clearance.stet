@@ -132,6 +132,20 @@ proof fn barred_hive_is_refused(
   }
 }
 
+proof fn visits_have_working_ends(answer: Clearance, evidence: Evidence, itineraries: Itineraries) {
+  require plans_for(answer.inspections, answer.travel_after_inspection, answer.stops)
+  require every visit in answer.inspections { has_ends_of_findings(visit.window, answer.stops) }
+  require every stop in answer.stops {
+    every finding in stop.findings {
+      any point in itineraries.of(finding.hive) { is_finding(finding, evidence, point) }
+    }
+  }
+
+  claim keeps_to_working_days(answer, evidence.inspector.days_off)
+
+  prove every visit in answer.inspections { visit.hives.has(visit.hives[0]) }
+}
+
 proof fn answering_findings_is_enough(
   answer: Clearance,
   evidence: Evidence,
@@ -144,6 +158,7 @@ proof fn answering_findings_is_enough(
     }
   }
 
+  require keeps_to_working_days(answer, evidence.inspector.days_off)
   require every hive in answer.travel_after_inspection {
     every point in itineraries.of(hive) {
       any stop in answer.stops { reports_misses(stop.findings, evidence, hive, point) }
@@ -269,6 +284,22 @@ internal proof fn barred_means_shut_out(
 
   arrive = point.stop.arrive
   inspector = evidence.inspector
+  met = point.met(evidence.histories.past(hive))
+
+  prove every rule in point.rules {
+    inspected = evidence.inspected.get((hive, rule.hazard))
+    entry.is_refused(rule, arrive, met, inspected, inspector)
+      == (entry.is_uncertified(rule, arrive.number, inspected, inspector)
+        or any had in met { entry.bars(rule, arrive, had, inspected, inspector) })
+  } by {
+    entry.refusal_has_a_cause(
+      rule,
+      arrive,
+      met,
+      evidence.inspected.get((hive, rule.hazard)),
+      inspector,
+    )
+  }
 
   prove every rule in point.rules {
     inspected = evidence.inspected.get((hive, rule.hazard))

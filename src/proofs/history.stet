@@ -96,6 +96,7 @@ spec fn Histories.adds_only_from(
     every got in @past(hive) {
       earlier.past(hive).has(got) or any from in carriers {
         from.hive != hive
+          and from.contact.number <= day.number
           and got == Exposure {
             source,
             first: day,

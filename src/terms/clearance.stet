@@ -107,6 +107,16 @@ spec fn plans_visits(answer: Clearance, evidence: Evidence, itineraries: Itinera
   }
 }
 
+// Whether each range of days in the answer begins and ends on a working day.
+internal spec fn keeps_to_working_days(answer: Clearance, days_off: DaysOff) -> Bool {
+  (every visit in answer.inspections { visit.window.has_working_ends(days_off) })
+    and every stop in answer.stops {
+      every finding in stop.findings {
+        if finding.inspect is some(window) { window.has_working_ends(days_off) }
+      }
+    }
+}
+
 // Whether each exposure that the stop counts was followed, after the wait, by a certificate.
 spec fn is_excused(
   certificates: [Certificate],
@@ -261,6 +271,15 @@ spec fn is_reported(
 spec fn answers(visit: Inspection, finding: Finding) -> Bool {
   finding.inspect is some(window)
     and inspections.meets(visit, Need { hive: finding.hive, hazard: finding.rule.hazard, window })
+}
+
+spec fn has_ends_of_findings(window: Window, stops: [StopResult]) -> Bool {
+  (any stop in stops {
+    any finding in stop.findings { finding.inspect is some(days) and days.first == window.first }
+  })
+    and any stop in stops {
+      any finding in stop.findings { finding.inspect is some(days) and days.last == window.last }
+    }
 }
 
 // Whether the visits answer every finding against these hives, and are for nothing else.
