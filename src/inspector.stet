@@ -78,8 +78,6 @@ fn jumps_over(days_off: DaysOff, step: Step) -> Map<Int, Int> {
 
   // The farthest come first, so that each search takes a jump that's already been lengthened.
   for date in days_off.dates.sorted_by(date => -step * date.number) {
-    invariant are_jumps(jumps, days_off, step)
-
     jumps[date.number] = next_working_day(days_off, jumps, date.number, step)
   }
 

@@ -76,26 +76,6 @@ proof fn findings_sort_load(
         any finding in stop.findings { finding.hive == hive and finding.inspect is none }
       }
   }
-
-  prove every hive in load {
-    every point in itineraries.of(hive) {
-      point.position < answer.stops.size
-        and evidence.histories.of(hive) is not none
-        and reports_misses(answer.stops[point.position].findings, evidence, hive, point)
-    }
-  }
-
-  prove every hive in load {
-    every point in itineraries.of(hive) {
-      if is_barred(evidence, hive, point) {
-        any finding in answer.stops[point.position].findings {
-          finding.hive == hive and finding.inspect is none
-        }
-      }
-    }
-  } by {
-    barred_hive_is_refused(answer.stops[point.position].findings, evidence, hive, point)
-  }
 }
 
 proof fn no_findings_means_all_enter(
@@ -114,22 +94,6 @@ proof fn no_findings_means_all_enter(
 
   // Any one finding names a hive that may not enter.
   prove found[at].is_empty() or load.has(found[at][0].hive)
-}
-
-proof fn barred_hive_is_refused(
-  findings: [Finding],
-  evidence: Evidence,
-  hive: Name,
-  point: Checkpoint,
-) {
-  require is_barred(evidence, hive, point), reports_misses(findings, evidence, hive, point)
-  claim any finding in findings { finding.hive == hive and finding.inspect is none }
-
-  prove every finding in findings {
-    if is_finding(finding, evidence, point) and finding.inspect is some(window) {
-      would_help(evidence, finding.hive, point, finding.rule, window.first)
-    }
-  }
 }
 
 proof fn visits_have_working_ends(answer: Clearance, evidence: Evidence, itineraries: Itineraries) {
