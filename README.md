@@ -53,6 +53,28 @@ can make any stop." The planned route has no stop without hives, and no hive wit
 
 `plan` exits as `check` would on the route that it was given, so with 1 if anything is left behind.
 
+## Days off
+The records may list the days on which no inspection can be arranged, for any region or hazard:
+
+    "days_off": { "weekdays": ["saturday", "sunday"], "dates": ["2027-05-31"] }
+
+Either list may be empty or left out. Weekdays are the seven English names, in full and in lower case.
+Dates may be in any order, before or after `as_of`, and on a weekday that's off anyway. Any other day
+is a working day. An unknown weekday, an impossible date, a repeat in either list, or all seven weekdays
+off is bad input.
+
+Each range of days for an inspection, in `check` and `plan`, begins on the first working day that would
+do and ends on the last. **Days off inside a range aren't listed,** so pick a working day from it. With
+weekends off, A2 can arrive at the apples on Sunday 2027-04-18:
+
+    For foulbrood, from 2027-04-12 to 2027-04-16: A2
+
+If no working day would do, the hive is refused: `check` says that it must stay, and `plan` leaves it
+behind. The day on which it could enter allows for days off too.
+
+A hive may still arrive on a day off, and days off count toward look-backs and waits. A certificate on
+record is good whatever day it's dated. `history` is the same with or without days off.
+
 ## The input
 Both files are JSON, as in [examples/](examples/). Dates are whole days, and a range includes both of
 its ends. A `?` marks what may be left out.
@@ -67,6 +89,7 @@ its ends. A `?` marks what may be left out.
 | `moves?` | `hives`, `site`, `date`. A hive stands there until its next move. |
 | `swaps?` | `hives`, `date`. Two or more hives shared frames or other equipment. |
 | `certificates?` | `id`, `hives`, `hazards`, `date`. The hives were found free of the hazards. |
+| `days_off?` | `weekdays?`, `dates?`. No inspection can be arranged on these days. |
 
 A route has a `load` of hives, and `stops`, each with a `site`, the day to `arrive` and `hives?`. Those
 are the hives of the load that go there, and without the list, all of them do. Any other hive stays
@@ -128,17 +151,21 @@ Of the decision (`decide`), on those histories:
   and the wait (4). None gets it past `no_exposure`.
 - If a hive stands in a zone at one of its stops, on a day that a rule at a later one counts, it may
   not travel as it is. If it may go at all, it's inspected after that day, and by that stop (5).
-- A hive that may travel after inspection has a visit for each rule that it misses. Passing on any day
-  of that visit's window meets the rule, and none of those days is before `as_of`. A visit lists no
-  other hive. A hive must stay just when it misses a rule that no inspection could meet (6).
+- A hive that may travel after inspection has a visit for each rule that it misses. Passing on any
+  working day of that visit's window meets the rule, and none of those days is before `as_of`. A visit
+  lists no other hive. A hive must stay just when it misses a rule that no inspection on a working day
+  could meet (6).
+- Every range of days for an inspection, in a visit or under a stop, begins and ends on a working day
+  (10). With no days off, an inspection can be arranged for any day from `as_of` on.
 
 Of the plan (`plan`), on the same histories:
 - The plan's clearance has no hive that must stay. If `decide` accepts the planned route, it gives that
-  same clearance (8).
+  same clearance (8). Its ranges begin and end on working days (10).
 - A hive is left behind at just those of its stops where no inspection could get it in, given the stops
   that it really made and the days that it waited. The planned route takes it to all of its other
   stops, with their sites and dates, and to no more (8, 9).
-- The day on which it could enter is the first such day of the 365, and is left out only if there's none.
+- The day on which it could enter is the first of the 365 on which it could get in, on its certificates
+  or with inspections on working days. It's left out only if there's none.
 
 Of the input (`Apiary`, `check_route`):
 - What's accepted names only declared hives, sites, regions and hazards, and the records have no
@@ -146,6 +173,7 @@ Of the input (`Apiary`, `check_route`):
   and no colony descends from itself. Each zone covers a site, and doesn't end before it starts. The
   stops go forward in time from `as_of` (7).
 - A stop's `hives` are all in the load, with at least one and no repeat, and each hive makes a stop.
+- No weekday or date is listed twice as a day off, and at most six weekdays are off.
 
 Only tested, against a slow day-by-day model on generated apiaries (src/model.tests):
 - That a new colony exposes its parent only if its frames can get back there. The proof lets a chain
@@ -158,6 +186,7 @@ Only tested, against a slow day-by-day model on generated apiaries (src/model.te
 - The order of a plan's entries, that none is repeated, and where each says that the hive waits.
 - That the planned route has no empty stop, keeps the load's order, and lists `hives` only where needed.
 - That no visit could be left out.
+- That the days of the week fall on the right dates, where the model uses the standard library's.
 - That valid input gets an answer. A program that refused everything would meet the claims.
 
 Only tested, against `decide` on the same apiaries:
@@ -166,10 +195,12 @@ Only tested, against `decide` on the same apiaries:
 
 Only tested, by examples:
 - Reading JSON and dates, refusing a load that lists a hive twice, and the messages.
-- The reports, the JSON output and the exit codes.
+- The reports, with the reason that they give for a refusal, the JSON output and the exit codes.
+- That records with no days off get the answers that they got before there was `days_off` (11).
 
-Checked at run time: each lookup of a hive or a site, that swaps are taken in order of date, and that
-`Histories.new` isn't given a day before `as_of`. If one failed, the program would stop with no verdict.
+Checked at run time: each lookup of a hive or a site, that swaps are taken in order of date, that no
+exposure's `contact` is after its `last`, that some weekday is a working day, and that `Histories.new`
+isn't given a day before `as_of`. If one failed, the program would stop with no verdict.
 
 The terms that the longer claims use are in src/terms/, and their lemmas are in src/proofs/.
 
