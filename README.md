@@ -132,31 +132,32 @@ answers.
 These are proved for every input that gets an answer. The numbers are those of the rules in NOTES.md.
 
 Of the histories (`Histories.new`):
-- **No exposure is lost (2).** A hive's history has every day that it stood in a zone, and the time
-  before its records or else all that its parent carried up to the split. On the day of each swap it
-  gets all that the other hives carried by then. The one exception is what came from the hive itself
-  on that same day.
-- **None is invented (2).** Each exposure is the hive's own, or its parent's cut off at the split, or
-  came from the carrier that it names. That carrier had it before its own swaps that day, and some hive
-  had it before any of them. A chain of that day's swaps and splits connects all three.
+- **No exposure is lost (2).** A hive's history has every day that it stood in a zone. A split colony
+  starts with all that its parent carried up to the split, and any other hive with the time before its
+  records. At a swap, a hive gets all that the others carried by then. The one exception is that a
+  hive needn't get back what it passed on that same day.
+- **None is invented (2).** Each exposure is the hive's own, or its parent's up to the split, or came
+  with frames. If it came with frames, the hive that it names did carry it, and some hive had it before
+  any of that day's swaps. That day's swaps and splits link both of them to the hive that got it.
 
 Of the decision (`decide`), on those histories:
-- A hive is tested at each stop that it makes, and at no other. There it has its history up to and
-  including the day of its own first stop, and each day that it stood in a zone at one of its earlier
-  stops, until it moved on. It picks up nothing else (9).
+- A hive is tested at each stop that it makes, and at no other. What counts is its history up to and
+  including the day of its first stop, and each day that it has since stood in a zone at an earlier
+  stop. It picks up nothing else (9).
 - A hive may travel just when it meets every rule at each of its stops, and the load clears just when
   all of its hives may travel (1). Each hive of the load is in just one of the three lists.
 - Where a rule asks for a certificate, only one that lists the hive and the hazard will do (3). A hive
   with an exposure that a rule counts travels only on such a certificate, dated after the exposure
-  and the wait (4). None gets it past `no_exposure`.
-- If a hive stands in a zone at one of its stops, on a day that a rule at a later one counts, it may
-  not travel as it is. If it may go at all, it's inspected after that day, and by that stop (5).
+  and the wait (4). No certificate gets it past `no_exposure`.
+- If a hive stands in a zone at one stop, and a rule at one of its later stops counts that day, it may
+  not travel as it is. It must stay, or be inspected after that day and in time for the later stop (5).
 - A hive that may travel after inspection has a visit for each rule that it misses. Passing on any
-  working day of that visit's window meets the rule, and none of those days is before `as_of`. A visit
-  lists no other hive. A hive must stay just when it misses a rule that no inspection on a working day
-  could meet (6).
+  working day in that visit's range meets the rule, and none of those days is before `as_of`. A visit
+  lists only hives that need it (6).
+- A hive must stay just when it misses a rule that no inspection on a working day could meet (6).
 - Every range of days for an inspection, in a visit or under a stop, begins and ends on a working day
-  (10). With no days off, an inspection can be arranged for any day from `as_of` on.
+  (10). That these are the first and last days that would do is only tested. With no days off, an
+  inspection can be arranged for any day from `as_of` on.
 
 Of the plan (`plan`), on the same histories:
 - The plan's clearance has no hive that must stay. If `decide` accepts the planned route, it gives that
@@ -164,22 +165,24 @@ Of the plan (`plan`), on the same histories:
 - A hive is left behind at just those of its stops where no inspection could get it in, given the stops
   that it really made and the days that it waited. The planned route takes it to all of its other
   stops, with their sites and dates, and to no more (8, 9).
-- The day on which it could enter is the first of the 365 on which it could get in, on its certificates
-  or with inspections on working days. It's left out only if there's none.
+- "Could enter on" gives the first of the next 365 days on which the hive could get in if it waited, on
+  its certificates or with inspections on working days. It's left out only if there's no such day.
 
-Of the input (`Apiary`, `check_route`):
+Of the checks on the input (`Apiary`, `check_route`). That `decide` and `plan` run these checks on their
+route is only tested.
 - What's accepted names only declared hives, sites, regions and hazards, and the records have no
   list of names with a repeat. Nothing happens to a hive after `as_of` or before its records begin,
-  and no colony descends from itself. Each zone covers a site, and doesn't end before it starts. The
-  stops go forward in time from `as_of` (7).
+  and no colony descends from itself. Each zone covers a site, and doesn't end before it starts. No
+  stop is dated before `as_of`, or before the stop ahead of it in the list (7).
 - A stop's `hives` are all in the load, with at least one and no repeat, and each hive makes a stop.
 - No weekday or date is listed twice as a day off, and at most six weekdays are off.
 
 Only tested, against a slow day-by-day model on generated apiaries (src/model.tests):
-- That a new colony exposes its parent only if its frames can get back there. The proof lets a chain
-  run up a split too. src/orders.tests also compares one day's work with every order of doing it.
-- That when both ends of one day's chain of swaps have met the same zone, each end gets the other's
-  exposure. The proof's exception would let one of the two go missing.
+- That a new colony exposes its parent only if its frames can get back there. The proof alone would
+  let an exposure pass from colony to parent on the day of the split. src/orders.tests also compares
+  one day's swaps and splits with every order of doing them.
+- That when the hives at both ends of one day's chain of swaps have met the same zone, each gets the
+  other's exposure. The exception under "No exposure is lost" would let one of the two go missing.
 - That a hive's moves on one day keep the order that they're listed in.
 - What the answer says under each stop: its hives, its verdict, and each finding's rule, days,
   exposure, carrier and ancestor.
@@ -209,5 +212,5 @@ and 700 MB (test/large.py). A history has an entry for each zone that each swap 
 and memory grow with swaps times zones (test/growth.py). Ten years of weekly swaps among 300 hives,
 with 100 zones between them, take about 10 seconds and 2 GB.
 
-A plan takes up to twice as long as a check. For 408 hives with two years of weekly swaps, over 12 stops
-that refuse them all, that's about 2 seconds (test/season.py).
+A plan can take a few times as long as a check. For 408 hives with two years of weekly swaps, over 12
+stops that refuse them all, it takes about 2 seconds (test/season.py).
