@@ -474,3 +474,26 @@ test "a refusal doesn't blame a wait that's over, or an exposure that there wasn
     expect run_command("check records route").stdout.contains("  A2: refused, as an inspection")
   })
 }
+
+test "a slip that would have no effect is refused by every command" with scenarios {
+  with_tool(() => {
+    (original, slip, problem) = each(
+      (`["C1"]`, "[]", "moves[1]: it lists too few hives"),
+      (`["A2", "B1"], "hazards"`, `[], "hazards"`, "certificates[0]: it lists too few hives"),
+      (`["foulbrood"]`, "[]", "certificates[0]: it lists no hazards"),
+      ("120", `120, "wait_days": 1`, "regions[3].rules[0]: a no_exposure rule can't have a wait"),
+    )
+    write_file("records", sample_records.replace(original, slip))
+    expect run_command(each("check records summer", "plan records summer", "history records A2"))
+      == refusal("records: {problem}")
+  })
+}
+
+test "a no_exposure rule may say that it has no wait" with scenarios {
+  with_tool(() => {
+    write_file("records", sample_records.replace("120", `120, "wait_days": 0`))
+    write_season("C1", ["heather 07-14"])
+    result = run_command("check records route")
+    expect result.exit_code == 0 and result.stdout.starts_with("The load clears.")
+  })
+}
