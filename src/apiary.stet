@@ -3,14 +3,15 @@
 pub module
 
 import ./calendar { Day, Weekday }
-import ./records { DaysOff, Hive, Name, Records, Region, Route, Zone }
+import ./records { DaysOff, Hive, Name, Records, Region, Route, Rule, Zone }
 
 pub type Apiary {
   pub readonly records: Records,
   pub readonly hives: Map<Name, Hive>,  // Each parent comes before the colonies split from it.
   region_by_site: Map<Name, Size>,      // Positions in `records.regions`.
 }
-  // Every name in the records is declared, and every date is possible.
+  // Every name in the records is declared, and every date is possible. Each event happens to some
+  // hive, each certificate is for some hazard, and each wait is for an inspection.
   claim makes_sense(@records, @hives)
 
   // No name is declared twice.
@@ -33,7 +34,7 @@ pub type Apiary {
 
 spec fn makes_sense(records: Records, hives: Map<Name, Hive>) -> Bool {
   (every region in records.regions {
-    every rule in region.rules { records.hazards.has(rule.hazard) }
+    every rule in region.rules { is_rule(records, rule) }
   })
     and (every zone in records.zones { is_zone(records, zone) })
     and (every hive in records.hives {
@@ -49,9 +50,15 @@ spec fn makes_sense(records: Records, hives: Map<Name, Hive>) -> Bool {
     })
     and every issued in records.certificates {
       is_event(records, hives, issued.hives, issued.date)
+        and not issued.hazards.is_empty()
         and issued.hazards.all_distinct(name => name)
         and every hazard in issued.hazards { records.hazards.has(hazard) }
     }
+}
+
+spec fn is_rule(records: Records, rule: Rule) -> Bool {
+  records.hazards.has(rule.hazard)
+    and (rule.wait_days == 0 or rule.needs is :certificate | :certificate_if_exposed)
 }
 
 spec fn is_zone(records: Records, zone: Zone) -> Bool {
@@ -80,6 +87,7 @@ spec fn is_site(records: Records, site: Name) -> Bool {
 
 spec fn is_event(records: Records, hives: Map<Name, Hive>, names: [Name], date: Day) -> Bool {
   date.number <= records.as_of.number
+    and not names.is_empty()
     and names.all_distinct(name => name)
     and every name in names { has_begun(hives, name, date) }
 }
