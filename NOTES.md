@@ -18,13 +18,15 @@
 5. What a hive meets at one stop counts against it at every later stop that it makes.
 6. If I arrange the inspections that I'm told to, and they pass, those hives may travel. A hive is
    told to stay only if no inspection could get it in.
-7. A misspelled name or an impossible date is refused, and never read as "no exposure".
+7. A misspelled name, an impossible date or a move with no hives is refused, and never read as "no
+   exposure".
 8. A planned route has no hive that must stay, and a hive is left behind only where no inspection
    could get it in.
 9. A hive is judged on where it really stands: every day that it waits counts, and no stop that it
    doesn't make.
 10. Every range of days that I'm given for an inspection begins and ends on a working day.
-11. Records with no days off get exactly the answers that they got before there was `days_off`.
+11. Records with no days off, if they're accepted, get the verdicts, dates, ranges and exit codes that
+    they got before there was `days_off`.
 
 ## Other rules
 ### Exposure

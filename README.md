@@ -91,6 +91,8 @@ its ends. A `?` marks what may be left out.
 | `certificates?` | `id`, `hives`, `hazards`, `date`. The hives were found free of the hazards. |
 | `days_off?` | `weekdays?`, `dates?`. No inspection can be arranged on these days. |
 
+A move with no hives, or a certificate with no hives or no hazards, is bad input.
+
 A route has a `load` of hives, and `stops`, each with a `site`, the day to `arrive` and `hives?`. Those
 are the hives of the load that go there, and without the list, all of them do. Any other hive stays
 where it is, and meets that site's zones up to and including the day that it next moves. Each hive is
@@ -101,7 +103,7 @@ ancestor or the frames that it got were in a zone for that hazard within the loo
 
 | `needs` | A hive may enter if |
 |-|-|
-| `no_exposure` | it isn't exposed. No certificate changes that. |
+| `no_exposure` | it isn't exposed. No certificate changes that, so a `wait_days` above 0 is bad input. |
 | `certificate_if_exposed` | it isn't exposed, or has a certificate from after the last exposure reached it, with `wait_days` whole days between. |
 | `certificate` | it has a certificate from within the look-back, which also follows any exposure in that way. |
 
@@ -174,6 +176,7 @@ route is only tested.
   list of names with a repeat. Nothing happens to a hive after `as_of` or before its records begin,
   and no colony descends from itself. Each zone covers a site, and doesn't end before it starts. No
   stop is dated before `as_of`, or before the stop ahead of it in the list (7).
+- Each move and certificate has a hive, and each certificate a hazard. No `no_exposure` rule has a wait.
 - A stop's `hives` are all in the load, with at least one and no repeat, and each hive makes a stop.
 - No weekday or date is listed twice as a day off, and at most six weekdays are off.
 
@@ -199,7 +202,7 @@ Only tested, against `decide` on the same apiaries:
 Only tested, by examples:
 - Reading JSON and dates, refusing a load that lists a hive twice, and the messages.
 - The reports, with the reason that they give for a refusal, the JSON output and the exit codes.
-- That records with no days off get the answers that they got before there was `days_off` (11).
+- That records with no days off get the verdicts, dates and ranges that they got before `days_off` (11).
 
 Checked at run time: each lookup of a hive or a site, that swaps are taken in order of date, that no
 exposure's `contact` is after its `last`, that some weekday is a working day, and that `Histories.new`

@@ -117,6 +117,8 @@ pub type Problem =
   | covers_nowhere
   | ends_before_it_starts
   | too_few_hives
+  | no_hazards
+  | wait_without_inspection
   | no_stops
   | not_in_load(Text)
   | makes_no_stop(Text)
@@ -137,6 +139,8 @@ pub Invalid is Shown {
       :covers_nowhere => "it covers no site"
       :ends_before_it_starts => "it ends before it starts"
       :too_few_hives => "it lists too few hives"
+      :no_hazards => "it lists no hazards"
+      :wait_without_inspection => "a no_exposure rule can't have a wait"
       :no_stops => "there are none"
       :not_in_load(name) => "{name} is not in the load"
       :makes_no_stop(name) => "{name} makes no stop"
@@ -334,7 +338,12 @@ fn Checker.check_records(self) {
   claim if succeeds { makes_sense(@records, @hives) }
 
   for at, region in @records.regions {
-    for rule in region.rules { @check_hazard("regions[{at}]", rule.hazard) }
+    for nth, rule in region.rules {
+      @check_hazard("regions[{at}]", rule.hazard)
+      if rule.needs == :no_exposure and rule.wait_days > 0 {
+        fail Invalid { place: "regions[{at}].rules[{nth}]", problem: :wait_without_inspection }
+      }
+    }
   }
 
   for at, zone in @records.zones { @check_zone("zones[{at}]", zone) }
@@ -358,6 +367,10 @@ fn Checker.check_records(self) {
   }
 
   for at, certificate in @records.certificates {
+    if certificate.hazards.is_empty() {
+      fail Invalid { place: "certificates[{at}]", problem: :no_hazards }
+    }
+
     check_unique("certificates[{at}]", certificate.hazards)
     for hazard in certificate.hazards { @check_hazard("certificates[{at}]", hazard) }
     @check_event("certificates[{at}]", certificate.hives, certificate.date)
@@ -395,6 +408,7 @@ fn Checker.has_site_in(self, regions: [Name]) -> Bool {
 fn Checker.check_event(self, place: Str, hives: [Name], date: Day) {
   claim if succeeds { is_event(@records, @hives, hives, date) }
 
+  if hives.is_empty() { fail Invalid { place, problem: :too_few_hives } }
   if date > @records.as_of { fail Invalid { place, problem: :in_the_future(date) } }
   check_unique(place, hives)
   for name in hives {

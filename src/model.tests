@@ -31,16 +31,20 @@ fn pick_day(edit rng: random.Rng, first: Int) -> Int {
   if first <= 7 and rng.below(3) == 0 { 7 } else { first + rng.below(today + 1 - first) }
 }
 
+fn some_rule(edit rng: random.Rng) -> Rule {
+  needs = Requirement.all[rng.below(3)]
+  Rule {
+    hazard: pick(edit rng, hazards),
+    needs,
+    look_back_days: u32(rng.below(16)),
+    wait_days: if needs == :no_exposure { 0 } else { u32(rng.below(3)) },
+  }
+}
+
 fn some_world(edit rng: random.Rng) -> (Records, Route) {
   var world = Records { as_of: day(today), hazards, regions: [], zones: [], hives: [] }
   for at in 0..2 {
-    rules = List.filled_by(rng.below(3), _ => Rule {
-      hazard: pick(edit rng, hazards),
-      needs: Requirement.all[rng.below(3)],
-      look_back_days: u32(rng.below(16)),
-      wait_days: u32(rng.below(3)),
-    })
-
+    rules = List.filled_by(rng.below(3), _ => some_rule(edit rng))
     world.regions.push(Region { id: "R{at}", sites: copy sites[2 * at..2 * at + 2], rules })
   }
 
