@@ -1,6 +1,6 @@
 import server/scenarios { CommandResult, run_command, write_file }
 import ./calendar { Day }
-import ./records { Certificate, DaysOff, Stop }
+import ./records { Certificate, DaysOff, Hive, Name, Stop, Swap }
 import ./samples { sample_records, sample_route }
 
 const summer_report: Str = embed "../examples/summer.txt"
@@ -16,6 +16,8 @@ fn write_route(hive: Str, stops: [(Str, Str)]) {
   write_file("route", `{"load":["` + hive + `"],"stops":[` + listed + "]}")
 }
 
+fn in_2027(month_and_day: Str) -> Day { Day.read("2027-{month_and_day}") else panic("it's a date") }
+
 // Each stop is a site, a month and day in 2027, and any hives, as in "apples 04-15 A1 A2".
 fn season(load: Str, stops: [Str]) -> Route {
   Route {
@@ -24,7 +26,7 @@ fn season(load: Str, stops: [Str]) -> Route {
       words = stop.words().list()
       Stop {
         site: words[0],
-        arrive: Day.read("2027-{words[1]}") else panic("it's a date"),
+        arrive: in_2027(words[1]),
         hives: if words.size == 2 { none } else { words[2..].map(name => name) },
       }
     }),
@@ -495,5 +497,60 @@ test "a no_exposure rule may say that it has no wait" with scenarios {
     write_season("C1", ["heather 07-14"])
     result = run_command("check records route")
     expect result.exit_code == 0 and result.stdout.starts_with("The load clears.")
+  })
+}
+
+// Writes the sample records with these hives added, and a swap on 03-30.
+fn write_late_swap(one: Name, other: Name, new_hives: [Hive] = []) {
+  var records = Records.parse(sample_records)
+  records.hives.extend(new_hives)
+  records.swaps.push(Swap { hives: [one, other], date: in_2027("03-30") })
+  write_file("records", json.encode(records))
+}
+
+// Expects `check` and `plan` to give this cause for refusing the hive at the heather on 05-01.
+fn expect_kept_out(hive: Str, cause: Str) {
+  write_season(hive, ["heather 05-01"])
+  refused = "refused for exposure to foulbrood within 120 days"
+  expect run_command("check records route").stdout.contains("  {hive}: {refused}\n    {cause}\n")
+  expect run_command("plan records route").stdout.contains("    {refused}\n      {cause}\n")
+}
+
+test "a no_exposure rule gives the exposure that keeps the hive out longest" with scenarios {
+  with_tool(() => {
+    write_late_swap("C1", "B1")
+    expect_kept_out("C1", "in zone FB-1 from 2027-02-01 to 2027-03-15")
+    expect run_command(each("check", "plan") + " records route --json").stdout
+      .contains(`"first":"2027-02-01","last":"2027-03-15","contact":"2027-03-15"}`)
+  })
+}
+
+test "any other rule gives the last exposure to reach the hive" with scenarios {
+  with_tool(() => {
+    write_late_swap("C1", "B1")
+    write_season("C1", ["apples 04-15"])
+    expect run_command(each("check", "plan") + " records route").stdout.ends_with(
+      "  C1: inspect for foulbrood from 2027-04-14 to 2027-04-15\n"
+        + "    frames from B1 on 2027-03-30, last in zone FB-1 on 2027-02-10\n"
+    )
+  })
+}
+
+test "the time before a partner's records may be what keeps a hive out longest" with scenarios {
+  with_tool(() => {
+    (since, cause) = each(
+      ("03-10", "in zone FB-1 from 2027-02-01 to 2027-03-15"),
+      ("03-20", "frames from N1 on 2027-03-30, last somewhere unrecorded on 2027-03-20"),
+    )
+    write_late_swap("C1", "N1", [Hive { id: "N1", site: "home", since: in_2027(since) }])
+    expect_kept_out("C1", cause)
+  })
+}
+
+test "of exposures that keep a hive out equally long, the last to reach it is given"
+    with scenarios {
+  with_tool(() => {
+    write_late_swap("B1", "B2")
+    expect_kept_out("B1", "frames from B2 on 2027-03-30, last in zone FB-1 on 2027-02-10")
   })
 }
