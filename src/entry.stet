@@ -130,6 +130,15 @@ pub fn shortfall(
     if counts(rule, arrive, had) and result is none { inspected is some(date) and date > had.last }
   }
 
+  // Under `no_exposure`, the rule is met just when the look-back has passed the exposure that's given.
+  claim if result is some(short) and rule.needs == :no_exposure {
+    short.exposure is some(had) and history.has(had) and every later: Day {
+      later < arrive
+        or admits(rule, later, history, inspected)
+          == (later.number > had.contact.number + rule.look_back_days)
+    }
+  }
+
   // The window's working days are just those, from today on, when an inspection would get the hive
   // in. It begins and ends with one.
   claim if result is some(short) {

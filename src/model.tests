@@ -400,7 +400,7 @@ test "a history that's cut off at a day is the one that's derived up to that day
   }
 }
 
-test "each missed rule has a finding, with the last exposure and the days to inspect" (seed: u64) {
+test "each missed rule has a finding, with the right exposure and the days to inspect" (seed: u64) {
   var rng = random.new(seed)
   (world, route) = some_world(edit rng)
   trip = Trip(world, route)
@@ -422,8 +422,11 @@ test "each missed rule has a finding, with the last exposure and the days to ins
 
     for finding in stop.findings {
       counted = trip.counted(finding.hive, at, finding.rule)
-      expect finding.exposure?.last.number == counted.map(taint => taint.reached).max()
-      if finding.exposure is some(had) { expect counted.has(as_taints(finding.hive, had)[0]) }
+      latest = counted.map(taint => taint.contact).max()
+      to_blame =
+        counted.filter(taint => finding.rule.needs != :no_exposure or taint.contact == latest)
+      expect finding.exposure?.last.number == to_blame.map(taint => taint.reached).max()
+      if finding.exposure is some(had) { expect to_blame.has(as_taints(finding.hive, had)[0]) }
 
       useful = daily.filter(paper => trip.meets(finding.hive, at, finding.rule, [paper]))
       expect finding.inspect?.first == useful.first()?.date
