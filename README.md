@@ -107,6 +107,10 @@ ancestor or the frames that it got were in a zone for that hazard within the loo
 | `certificate_if_exposed` | it isn't exposed, or has a certificate from after the last exposure reached it, with `wait_days` whole days between. |
 | `certificate` | it has a certificate from within the look-back, which also follows any exposure in that way. |
 
+A finding gives one exposure as its cause. Under `no_exposure` it's the one that keeps the hive out
+longest, whose last day in a zone, or somewhere unrecorded, is latest. Among equals, and under the other
+rules, it's the last to reach the hive.
+
 [NOTES.md](NOTES.md) has the finer rules.
 
 ## The library

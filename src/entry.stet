@@ -13,7 +13,7 @@ pub data Window { first: Day, last: Day }
 
 // Why a hive doesn't meet a rule, and what can be done about it.
 pub data Shortfall {
-  exposure: Exposure?,  // The last to reach the hive, or none if it only lacks a certificate.
+  exposure: Exposure?,  // What holds it back longest, or none if it only lacks a certificate.
   inspect: Window?,     // When an inspection would get it in, or none if it can't be let in.
 }
 
@@ -130,7 +130,7 @@ pub fn shortfall(
     if counts(rule, arrive, had) and result is none { inspected is some(date) and date > had.last }
   }
 
-  // Under `no_exposure`, the rule is met just when the look-back has passed the exposure that's given.
+  // A `no_exposure` rule is met just when its look-back has passed the exposure that's given.
   claim if result is some(short) and rule.needs == :no_exposure {
     short.exposure is some(had) and history.has(had) and every later: Day {
       later < arrive
@@ -154,9 +154,16 @@ pub fn shortfall(
     window.has_working_ends(inspector.days_off)
   }
 
-  exposure = history.filter(had => is_counted(rule, arrive, had)).max_by(had => had.last.number)
+  counted = history.filter(had => is_counted(rule, arrive, had))
+  if rule.needs == :no_exposure {
+    // The look-back runs from the contact, however late the frames came.
+    longest = try counted.max_by(had => (had.contact.number, had.last.number))
+    return Shortfall { exposure: longest, inspect: none }
+  }
+
+  // The wait runs from the day that the exposure last reached the hive.
+  exposure = counted.max_by(had => had.last.number)
   if exposure is none and rule.needs != :certificate { return none }
-  if rule.needs == :no_exposure { return Shortfall { exposure, inspect: none } }
 
   var earliest = arrive.number - Int(rule.look_back_days)
   if exposure is some(had) {
