@@ -554,3 +554,16 @@ test "of exposures that keep a hive out equally long, the last to reach it is gi
     expect_kept_out("B1", "frames from B2 on 2027-03-30, last in zone FB-1 on 2027-02-10")
   })
 }
+
+const too_soon: Str = "an inspection for foulbrood would come too soon after the exposure"
+const no_working_day: Str = "there's no working day for an inspection for foulbrood"
+
+test "the wait is blamed only if it lasts through the day of arrival" with scenarios {
+  with_tool(() => {
+    (arrive, why) = each(("04-11", too_soon), ("04-12", no_working_day), ("04-18", no_working_day))
+    write_days_off(weekends_and("04-12 04-13 04-14 04-15 04-16"))
+    write_season("A2", ["apples {arrive}"])
+    result = run_command(each("check", "plan") + " records route")
+    expect result.exit_code == 1 and result.stdout.contains(" refused, as {why}\n")
+  })
+}
