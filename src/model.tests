@@ -4,12 +4,13 @@
 import random
 import ./apiary { Apiary }
 import ./calendar { Day, Weekday }
-import ./clearance
+import ./clearance { Clearance, Finding, StopResult }
 import ./exposure { Exposure }
 import ./history { Histories }
-import ./planning
+import ./planning { LeftBehind, Plan }
 import ./records { Certificate, Hive, Move, Name, Records, Region, Requirement, Route, Rule }
 import ./records { DaysOff, Stop, Swap, Zone }
+import ./report
 import ./samples { day }
 
 const today = 10
@@ -524,7 +525,7 @@ test "a planned route has no hive that must stay, and needs no more planning" (s
   trip = Trip(world, planned)
   expect result.clearance == answer and answer.must_stay.is_empty()
   expect planned.load.all(hive => trip.completes(hive, daily_inspections(world, [hive])))
-  expect planning.plan(apiary, planned) == planning.Plan { ..result, left_behind: [] }
+  expect planning.plan(apiary, planned) == Plan { ..result, left_behind: [] }
 }
 
 test "a hive could enter on the first day that `decide` would take it" (seed: u64) {
@@ -543,5 +544,44 @@ test "a hive could enter on the first day that `decide` would take it" (seed: u6
       waited = Route { load: [left.hive], stops: earlier + [Stop { site: left.site, arrive }] }
       clearance.decide(apiary, waited).must_stay.is_empty()
     })
+  }
+}
+
+// Why the model refuses a hive at this stop, in the report's words.
+fn Trip.why_refused(self, at: Int, finding: Finding) -> Text {
+  rule = finding.rule
+  if rule.needs == :no_exposure { return "refused for exposure to {rule.hazard} within" }
+
+  date = @route.stops[at].arrive
+  on_arrival = Certificate { id: "exception", hives: [finding.hive], hazards, date }
+  if @meets(finding.hive, at, rule, [on_arrival]) {
+    "refused, as there's no working day for an inspection for {rule.hazard}\n"
+  } else {
+    "refused, as an inspection for {rule.hazard} would come too soon after the exposure\n"
+  }
+}
+
+test "each refusal is given its true reason" (seed: u64) {
+  var rng = random.new(seed)
+  (world, route) = some_world(edit rng)
+  apiary = Apiary(world)
+  trip = Trip(world, route)
+  result = clearance.decide(apiary, route)
+  for at, stop in result.stops {
+    for finding in stop.findings.filter(found => found.inspect is none) {
+      alone = Clearance { ..result, stops: [StopResult { ..stop, findings: [finding] }] }
+      expect report.of_clearance(alone).contains(trip.why_refused(at, finding))
+    }
+  }
+
+  made = narrowed(world, route).stops
+  for left in planning.plan(apiary, route).left_behind {
+    tried =
+      Trip(world, Route { ..route, stops: made[..left.position] + [route.stops[left.position]] })
+    for finding in left.findings {
+      entry = LeftBehind { ..left, findings: [finding] }
+      expect report.of_plan(Plan { left_behind: [entry], route: none, clearance: none })
+        .contains(tried.why_refused(left.position, finding))
+    }
   }
 }
