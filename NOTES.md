@@ -1,13 +1,7 @@
 # Notes
 
 ## Open questions
-1. What should happen if every day that would do for an inspection is a day off? The ticket on days off
-   doesn't say. By rules 6 and 8 no inspection could get the hive in, so it's refused: `check` says that
-   it must stay, and `plan` leaves it behind. Nothing supposes that the inspector will make an exception.
-2. May that refusal have words of its own? The ticket keeps the wording, so the report still says that
-   an inspection "would come too soon after the exposure" if the wait lasts to `as_of` or later. That
-   would be false of a hive with no exposure, or whose wait is already over. There it says "refused, as
-   there's no working day for an inspection for foulbrood". The JSON has no new field.
+None.
 
 ## Rules that must always hold
 1. A load clears only when every hive on it clears at every stop that it makes.
@@ -27,6 +21,7 @@
 10. Every range of days that I'm given for an inspection begins and ends on a working day.
 11. Records with no days off, if they're accepted, get the verdicts, dates, ranges and exit codes that
     they got before there was `days_off`.
+12. The reason that I'm given for a refusal is true.
 
 ## Other rules
 ### Exposure

@@ -70,7 +70,9 @@ weekends off, A2 can arrive at the apples on Sunday 2027-04-18:
     For foulbrood, from 2027-04-12 to 2027-04-16: A2
 
 If no working day would do, the hive is refused: `check` says that it must stay, and `plan` leaves it
-behind. The day on which it could enter allows for days off too.
+behind. The report says that "there's no working day for an inspection", so an exception from the
+inspector would help. It says that one "would come too soon after the exposure" only if that's so even on
+the day of arrival. The day on which the hive could enter allows for days off too.
 
 A hive may still arrive on a day off, and days off count toward look-backs and waits. A certificate on
 record is good whatever day it's dated. `history` is the same with or without days off.
@@ -193,6 +195,7 @@ Only tested, against a slow day-by-day model on generated apiaries (src/model.te
 - That a hive's moves on one day keep the order that they're listed in.
 - What the answer says under each stop: its hives, its verdict, and each finding's rule, days,
   exposure, carrier and ancestor.
+- That the reports give the true reason for each refusal (12).
 - The order of a plan's entries, that none is repeated, and where each says that the hive waits.
 - That the planned route has no empty stop, keeps the load's order, and lists `hives` only where needed.
 - That no visit could be left out.
@@ -205,7 +208,7 @@ Only tested, against `decide` on the same apiaries:
 
 Only tested, by examples:
 - Reading JSON and dates, refusing a load that lists a hive twice, and the messages.
-- The reports, with the reason that they give for a refusal, the JSON output and the exit codes.
+- The rest of the reports, the JSON output and the exit codes.
 - That records with no days off get the verdicts, dates and ranges that they got before `days_off` (11).
 
 Checked at run time: each lookup of a hive or a site, that swaps are taken in order of date, that no

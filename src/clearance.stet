@@ -43,7 +43,7 @@ pub data Finding {
   rule: Rule,
   exposure: Exposure?,
   inspect: Window?,
-  must_wait: Bool = false,  // Whether `as_of` is too soon after the exposure for an inspection.
+  must_wait: Bool = false,  // Whether even the day of arrival is too soon for an inspection.
 }
 
 pub Clearance is Json
@@ -257,8 +257,8 @@ internal fn test_hive(evidence: Evidence, hive: Name, point: Checkpoint) -> List
   point.rules.filter_map(rule => {
     inspected = evidence.inspected.get((hive, rule.hazard))
     short = try entry.shortfall(rule, point.stop.arrive, history, inspected, evidence.inspector)
-    must_wait = short.exposure is some(had)
-      and evidence.inspector.today.days_since(had.last) <= rule.wait_days
+    must_wait =
+      short.exposure is some(had) and point.stop.arrive.days_since(had.last) <= rule.wait_days
     Finding { hive, rule, exposure: short.exposure, inspect: short.inspect, must_wait }
   })
 }

@@ -452,9 +452,7 @@ test "a hive must stay if its wait ends too late for a working day" with scenari
     write_season("A2", ["apples 04-12"])
     report = run_command("check records route").stdout
     expect report.contains("Must stay: A2\n") and not report.contains("Inspections to arrange")
-    expect report.contains(
-      "  A2: refused, as an inspection for foulbrood would come too soon after the exposure\n"
-    )
+    expect report.contains("  A2: refused, as {no_working_day}\n")
   })
 }
 
