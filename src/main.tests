@@ -1,5 +1,7 @@
 import server/scenarios { CommandResult, run_command, write_file }
 import ./calendar { Day }
+import ./clearance { Clearance }
+import ./planning { Plan }
 import ./records { Certificate, DaysOff, Hive, Name, Stop, Swap }
 import ./samples { sample_records, sample_route }
 
@@ -344,10 +346,12 @@ test "--route goes only with plan, and not with --json" with scenarios {
   })
 }
 
-// Writes the sample records with this `days_off`.
-fn write_days_off(days_off: Str) {
-  write_file("records", sample_records.replace(`"as_of"`, `"days_off": ` + days_off + `, "as_of"`))
+// The sample records with this `days_off`.
+fn with_days_off(days_off: Str) -> Text {
+  sample_records.replace(`"as_of"`, `"days_off": ` + days_off + `, "as_of"`)
 }
+
+fn write_days_off(days_off: Str) { write_file("records", with_days_off(days_off)) }
 
 test "days off that make no sense are refused by every command" with scenarios {
   with_tool(() => {
@@ -553,15 +557,38 @@ test "of exposures that keep a hive out equally long, the last to reach it is gi
   })
 }
 
+fn week_off() -> Text { weekends_and("04-12 04-13 04-14 04-15 04-16") }
+
 const too_soon: Str = "an inspection for foulbrood would come too soon after the exposure"
 const no_working_day: Str = "there's no working day for an inspection for foulbrood"
 
 test "the wait is blamed only if it lasts through the day of arrival" with scenarios {
   with_tool(() => {
     (arrive, why) = each(("04-11", too_soon), ("04-12", no_working_day), ("04-18", no_working_day))
-    write_days_off(weekends_and("04-12 04-13 04-14 04-15 04-16"))
+    write_days_off(week_off())
     write_season("A2", ["apples {arrive}"])
     result = run_command(each("check", "plan") + " records route")
     expect result.exit_code == 1 and result.stdout.contains(" refused, as {why}\n")
   })
+}
+
+test "a saved answer is worded as the original is" {
+  arrive = each("04-10", "04-11", "04-12", "04-18")
+  records = if arrive == "04-10" { sample_records } else { with_days_off(week_off()) }
+  apiary = Apiary(Records.parse(records))
+  route = season("A2", ["apples {arrive}"])
+
+  result = clearance.decide(apiary, route)
+  expect report.of_clearance(json.decode_strict<Clearance>(json.encode(result)))
+    == report.of_clearance(result)
+
+  plan = planning.plan(apiary, route)
+  expect report.of_plan(json.decode_strict<Plan>(json.encode(plan))) == report.of_plan(plan)
+}
+
+test "a saved plan names a hive once in an entry, though two stops have one site and date" {
+  route = season("C1", ["heather 05-01", "heather 05-01"])
+  plan = planning.plan(Apiary(Records.parse(sample_records)), route)
+  expect report.of_plan(json.decode_strict<Plan>(json.encode(plan)))
+    .starts_with("Left behind\n  C1: can't enter heather on 2027-05-01\n")
 }
