@@ -49,6 +49,9 @@ pub data Finding {
 pub Clearance is Json
 pub Finding is Json { skip must_wait }
 
+// Saving an answer loses nothing.
+claim every answer: Clearance { json.try_decode<Clearance>(json.encode(answer)) == answer }
+
 // What the records say of the hives, whatever the route.
 internal data Evidence {
   histories: Histories,  // As if each hive stayed for good where its records leave it.

@@ -1,6 +1,7 @@
 // Compares the library with a slow model that lives through a small world one day at a time. The
 // model shares only the types of its input and output with the library. Some of the later tests
 // also compare the library's own answers with each other.
+import json
 import random
 import ./apiary { Apiary }
 import ./calendar { Day, Weekday }
@@ -583,5 +584,41 @@ test "each refusal is given its true reason" (seed: u64) {
       expect report.of_plan(Plan { left_behind: [entry], route: none, clearance: none })
         .contains(tried.why_refused(left.position, finding))
     }
+  }
+}
+
+// Each hive that the plan's report leaves behind, with the words of its entry.
+fn entries_of(plan: Plan) -> Set<(Text, Text)> {
+  var entries = List<Text>()
+  for line in report.of_plan(plan).lines()[1..] {
+    if line.is_empty() { break }
+    if not line.starts_with("    ") { entries.push("") }
+    entries[entries.size - 1].add("{line}\n")
+  }
+
+  var by_hive = Set<(Text, Text)>()
+  for entry in entries {
+    (hives, some(words)) = entry.cut(':') else panic("an entry begins with its hives")
+    for hive in hives.split(',') { by_hive.add((hive.trim(), words)) }
+  }
+
+  by_hive
+}
+
+test "an answer that's saved and read back says the same" (seed: u64) {
+  var rng = random.new(seed)
+  (world, route) = some_world(edit rng)
+  apiary = Apiary(world)
+  result = clearance.decide(apiary, route)
+  expect json.decode_strict<Clearance>(json.encode(result)) == result
+
+  plan = planning.plan(apiary, route)
+  saved = json.decode_strict<Plan>(json.encode(plan))
+  expect saved.route == plan.route and saved.clearance == plan.clearance
+  expect entries_of(saved) == entries_of(plan)
+
+  // The JSON tells stops apart only by site and date.
+  if Set.of(route.stops.map(stop => (stop.site, stop.arrive))).size == route.stops.size {
+    expect report.of_plan(saved) == report.of_plan(plan)
   }
 }
