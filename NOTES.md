@@ -1,7 +1,9 @@
 # Notes
 
 ## Open questions
-None.
+1. Should a saved plan tell apart two stops that have the same site and date? Its JSON has no field for
+   that, and the ticket adds none. So once it's read back, hives that those stops leave behind in the
+   same way share one entry in the text. Each hive's reasons and days are the same as before.
 
 ## Rules that must always hold
 1. A load clears only when every hive on it clears at every stop that it makes.
@@ -21,7 +23,7 @@ None.
 10. Every range of days that I'm given for an inspection begins and ends on a working day.
 11. Records with no days off, if they're accepted, get the verdicts, dates, ranges and exit codes that
     they got before there was `days_off`.
-12. The reason that I'm given for a refusal is true.
+12. The reason that I'm given for a refusal is true, also after the answer is saved and read back.
 
 ## Other rules
 ### Exposure

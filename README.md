@@ -136,6 +136,8 @@ It isn't laid out as a package, so another project can't `stet add` it. `plannin
 same arguments as `decide`, `history.Histories` gives each hive's exposures, and `report` words the
 answers.
 
+A `Clearance` or a `Plan` can be saved as JSON and read back, and `report` gives it the same reasons.
+
 ## What's proved, and what's tested
 These are proved for every input that gets an answer. The numbers are those of the rules in NOTES.md.
 
@@ -166,6 +168,14 @@ Of the decision (`decide`), on those histories:
 - Every range of days for an inspection, in a visit or under a stop, begins and ends on a working day
   (10). That these are the first and last days that would do is only tested. With no days off, an
   inspection can be arranged for any day from `as_of` on.
+- A clearance that's saved as JSON reads back as it was (12).
+
+Of each finding as it's made (`shortfall`, `test_hive`). That the answers pass it on unchanged, and
+that the reports word it so, is only tested.
+- Under `no_exposure`, the exposure that's given is one of the hive's. If it meets nothing more, the
+  hive meets the rule just when the look-back has passed that exposure.
+- Under the other rules, an inspection counts as too soon just when passing one on the day of arrival
+  wouldn't meet the rule (12).
 
 Of the plan (`plan`), on the same histories:
 - The plan's clearance has no hive that must stay. If `decide` accepts the planned route, it gives that
@@ -195,7 +205,7 @@ Only tested, against a slow day-by-day model on generated apiaries (src/model.te
 - That a hive's moves on one day keep the order that they're listed in.
 - What the answer says under each stop: its hives, its verdict, and each finding's rule, days,
   exposure, carrier and ancestor.
-- That the reports give the true reason for each refusal (12).
+- That the reports give the true reason for each refusal, and the same one for a saved plan (12).
 - The order of a plan's entries, that none is repeated, and where each says that the hive waits.
 - That the planned route has no empty stop, keeps the load's order, and lists `hives` only where needed.
 - That no visit could be left out.

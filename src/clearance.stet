@@ -38,19 +38,18 @@ pub data StopResult {
 }
 
 // A rule that a hive doesn't meet. `exposure` and `inspect` are those of an entry.Shortfall.
-pub data Finding {
-  hive: Name,
-  rule: Rule,
-  exposure: Exposure?,
-  inspect: Window?,
-  must_wait: Bool = false,  // Whether even the day of arrival is too soon for an inspection.
-}
+pub data Finding { hive: Name, rule: Rule, exposure: Exposure?, inspect: Window? }
 
 pub Clearance is Json
-pub Finding is Json { skip must_wait }
+pub Finding is Json
 
 // Saving an answer loses nothing.
 claim every answer: Clearance { json.try_decode<Clearance>(json.encode(answer)) == answer }
+
+// Whether even an inspection on the day of arrival would come too soon after the exposure.
+pub fn Finding.is_too_soon(self, arrive: Day) -> Bool {
+  @exposure is some(had) and arrive.days_since(had.last) <= @rule.wait_days
+}
 
 // What the records say of the hives, whatever the route.
 internal data Evidence {
@@ -256,13 +255,18 @@ internal fn test_hive(evidence: Evidence, hive: Name, point: Checkpoint) -> List
   claim reports_misses(result, evidence, hive, point) and evidence.histories.of(hive) is not none
   claim is_barred(evidence, hive, point) == any finding in result { finding.inspect is none }
 
+  // It's too soon just when passing an inspection on the day of arrival wouldn't meet the rule.
+  claim every finding in result {
+    finding.rule.needs == :no_exposure
+      or finding.is_too_soon(point.stop.arrive)
+        == not would_pass(evidence, hive, point, finding.rule, point.stop.arrive)
+  }
+
   history = evidence.history_at(hive, point)
   point.rules.filter_map(rule => {
     inspected = evidence.inspected.get((hive, rule.hazard))
     short = try entry.shortfall(rule, point.stop.arrive, history, inspected, evidence.inspector)
-    must_wait =
-      short.exposure is some(had) and point.stop.arrive.days_since(had.last) <= rule.wait_days
-    Finding { hive, rule, exposure: short.exposure, inspect: short.inspect, must_wait }
+    Finding { hive, rule, exposure: short.exposure, inspect: short.inspect }
   })
 }
 

@@ -139,6 +139,12 @@ pub fn shortfall(
     }
   }
 
+  // Under any other, only the wait after that exposure can spoil an inspection on arrival.
+  claim if result is some(short) and rule.needs != :no_exposure {
+    admits(rule, arrive, history, arrive)
+      == not (short.exposure is some(had) and arrive.number <= had.last.number + rule.wait_days)
+  }
+
   // The window's working days are just those, from today on, when an inspection would get the hive
   // in. It begins and ends with one.
   claim if result is some(short) {

@@ -1,6 +1,7 @@
 // Words the library's answers for a beekeeper.
 pub module
 
+import ./calendar { Day }
 import ./clearance { Clearance, Finding, StopResult, Verdict }
 import ./entry { Window }
 import ./exposure { Exposure }
@@ -32,13 +33,14 @@ pub fn of_plan(plan: Plan) -> Text {
   rest = plan.clearance.map(answer => of_clearance(answer)) else "No hive can make any stop.\n"
   if plan.left_behind.is_empty() { return "Left behind: (none)\n\n{rest}" }
 
-  // Hives that one stop leaves behind in the same way share an entry.
-  var hives_by_entry = Map<(Size, Text), List<Name>>()
+  // Hives that one stop leaves behind in the same way share an entry. A saved plan has no
+  // positions, so two of its stops count as one if they have the same site and date.
+  var hives_by_entry = Map<(Size, Text), Set<Name>>()
   for left in plan.left_behind {
-    hives_by_entry.get_or_insert((left.position, setback(left)), []).push(left.hive)
+    hives_by_entry.get_or_insert((left.position, setback(left)), Set()).add(left.hive)
   }
 
-  entries = hives_by_entry.map(((_, entry), hives) => "  {listed(hives)}: {entry}").join("")
+  entries = hives_by_entry.map(((_, entry), hives) => "  {listed(hives.keys())}: {entry}").join("")
   "Left behind\n{entries}\n{rest}"
 }
 
@@ -72,7 +74,7 @@ table label(verdict: Verdict) -> Str {
 fn findings_at(stop: StopResult) -> Text {
   var hives_by_reason = Map<Text, Set<Name>>()
   for finding in stop.findings {
-    hives_by_reason.get_or_insert(reason(finding), Set()).add(finding.hive)
+    hives_by_reason.get_or_insert(reason(finding, stop.arrive), Set()).add(finding.hive)
   }
 
   hives_by_reason.map((why, hives) => "  {listed(hives.keys())}: {why}\n").join("")
@@ -81,19 +83,20 @@ fn findings_at(stop: StopResult) -> Text {
 fn setback(left: LeftBehind) -> Text {
   chance = left.could_enter.map(day => "could enter on {day}")
     else "there's no day in the next {planning.search_days} on which it could enter"
-  refusals = Set.of(left.findings.map(finding => reason(finding).replace("\n", "\n  ")))
+  refusals =
+    Set.of(left.findings.map(finding => reason(finding, left.arrive).replace("\n", "\n  ")))
   "can't enter {left.site} on {left.arrive}\n"
     + refusals.map(why => "    {why}\n").join("")
     + "    waits at {left.waits_at}, and {chance}\n"
 }
 
-fn reason(finding: Finding) -> Text {
+fn reason(finding: Finding, arrive: Day) -> Text {
   rule = finding.rule
   outcome = if finding.inspect is some(window) {
     "inspect for {rule.hazard} {days(window)}"
   } else if rule.needs == :no_exposure {
     "refused for exposure to {rule.hazard} within {look_back(finding)}"
-  } else if finding.must_wait {
+  } else if finding.is_too_soon(arrive) {
     "refused, as an inspection for {rule.hazard} would come too soon after the exposure"
   } else {
     "refused, as there's no working day for an inspection for {rule.hazard}"

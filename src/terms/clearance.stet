@@ -14,6 +14,18 @@ spec fn misses(evidence: Evidence, hive: Name, point: Checkpoint, rule: Rule) ->
     and not entry.admits(rule, point.stop.arrive, point.met(past), inspected)
 }
 
+// Whether a certificate from `day` would meet the rule, even if it's a day off.
+spec fn would_pass(
+  evidence: Evidence,
+  hive: Name,
+  point: Checkpoint,
+  rule: Rule,
+  day: Day,
+) -> Bool {
+  evidence.histories.of(hive) is some(past)
+    and entry.admits(rule, point.stop.arrive, point.met(past), day)
+}
+
 // Whether an inspection can still be arranged for `day`, and passing it would meet the rule.
 spec fn would_help(
   evidence: Evidence,
@@ -22,9 +34,7 @@ spec fn would_help(
   rule: Rule,
   day: Day,
 ) -> Bool {
-  evidence.histories.of(hive) is some(past)
-    and evidence.inspector.is_free(day.number)
-    and entry.admits(rule, point.stop.arrive, point.met(past), day)
+  evidence.inspector.is_free(day.number) and would_pass(evidence, hive, point, rule, day)
 }
 
 internal spec fn is_barred(evidence: Evidence, hive: Name, point: Checkpoint) -> Bool {
