@@ -3,6 +3,7 @@ Left behind
     refused for exposure to foulbrood within 120 days
       in zone FB-1 from 2027-02-01 to 2027-03-15
     waits at clover, and could enter on 2027-07-14
+      inspect for hive-beetle from 2027-05-28 to 2027-07-14
 
 The load doesn't clear until it passes the inspections below.
 

@@ -2,7 +2,7 @@ import server/scenarios { CommandResult, run_command, write_file }
 import ./calendar { Day }
 import ./clearance { Clearance }
 import ./planning { Plan }
-import ./records { Certificate, DaysOff, Hive, Name, Stop, Swap }
+import ./records { Certificate, DaysOff, Hive, Name, Rule, Stop, Swap }
 import ./samples { sample_records, sample_route }
 
 const summer_report: Str = embed "../examples/summer.txt"
@@ -247,7 +247,10 @@ test "a hive waits at the stop where it was dropped off" with scenarios {
     write_season("A1 B1", ["apples 04-15", "clover 05-20 A1", "heather 07-01"])
     report = run_command("plan records route").stdout
     expect report.starts_with("Left behind\n  B1: can't enter heather on 2027-07-01\n")
-    expect report.contains("    waits at apples, and could enter on 2027-07-08\n\n")
+    expect report.contains(
+      "    waits at apples, and could enter on 2027-07-08\n"
+        + "      inspect for hive-beetle on 2027-07-08\n\n"
+    )
     expect report.contains("May travel: B1\n")
     expect_planned("A1 B1", ["apples 04-15", "clover 05-20 A1", "heather 07-01 A1"])
   })
@@ -292,6 +295,7 @@ test "a hive that's left behind is tried later with the history that it then has
           refused, as an inspection for foulbrood would come too soon after the exposure
             in zone FB-1 from 2027-02-01 to 2027-05-20
           waits at clover, and could enter on 2027-06-04
+            inspect for foulbrood on 2027-06-04
 
       The load doesn't clear until it passes the inspections below.
 
@@ -591,4 +595,52 @@ test "a saved plan names a hive once in an entry, though two stops have one site
   plan = planning.plan(Apiary(Records.parse(sample_records)), route)
   expect report.of_plan(json.decode_strict<Plan>(json.encode(plan)))
     .starts_with("Left behind\n  C1: can't enter heather on 2027-05-01\n")
+}
+
+fn expect_entry_to_end(ending: Str) {
+  result = run_command("plan records route")
+  expect result.exit_code == 1
+    and result.stdout.ends_with("{ending}\n\nNo hive can make any stop.\n")
+}
+
+test "an entry lists the inspections that its day calls for, if there are any" with scenarios {
+  with_tool(() => {
+    write_season("A2", ["apples 04-10"])
+    expect_entry_to_end("could enter on 2027-04-12\n      inspect for foulbrood on 2027-04-12")
+
+    write_season("C1", ["heather 07-01"])
+    expect_entry_to_end("could enter on 2027-07-14")
+    expect not run_command("plan records route --json").stdout.contains("to_arrange")
+
+    write_days_off(week_off())
+    write_season("A2", ["apples " + each("04-11", "04-12", "04-18")])
+    expect_entry_to_end("could enter on 2027-04-19\n      inspect for foulbrood on 2027-04-19")
+  })
+}
+
+test "an entry's inspections keep the rules' order, and repeat no line" with scenarios {
+  with_tool(() => {
+    var records = Records.parse(sample_records)
+    edit rules = records.regions[1].rules
+    rules.insert(0, Rule { hazard: "hive-beetle", needs: :certificate, look_back_days: 5 })
+    rules.push(Rule { ..rules[1], look_back_days: 90 })
+    write_file("records", json.encode(records))
+    write_season("A2", ["apples 04-10"])
+    expect_entry_to_end(
+      "could enter on 2027-04-12\n"
+        + "      inspect for hive-beetle from 2027-04-07 to 2027-04-12\n"
+        + "      inspect for foulbrood on 2027-04-12"
+    )
+  })
+}
+
+test "an entry's inspections in the JSON are check's findings for that day" with scenarios {
+  with_tool(() => {
+    write_season("C1", ["apples 04-15", "clover 05-20", "heather 07-14"])
+    checked = json.decode<Clearance>(run_command("check records route --json").stdout)
+    findings = checked.stops[2].findings
+    expect findings.size == 1
+    expect run_command("plan records summer --json").stdout
+      .contains(`"could_enter":"2027-07-14","to_arrange":` + json.encode(findings) + "}]")
+  })
 }
