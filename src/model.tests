@@ -548,13 +548,16 @@ test "a hive could enter on the first day that `decide` would take it" (seed: u6
   }
 }
 
+fn passed_on(hive: Name, hazard: Name, date: Day) -> Certificate {
+  Certificate { id: "booked", hives: [hive], hazards: [hazard], date }
+}
+
 // Why the model refuses a hive at this stop, in the report's words.
 fn Trip.why_refused(self, at: Int, finding: Finding) -> Text {
   rule = finding.rule
   if rule.needs == :no_exposure { return "refused for exposure to {rule.hazard} within" }
 
-  date = @route.stops[at].arrive
-  on_arrival = Certificate { id: "exception", hives: [finding.hive], hazards, date }
+  on_arrival = passed_on(finding.hive, rule.hazard, @route.stops[at].arrive)
   if @meets(finding.hive, at, rule, [on_arrival]) {
     "refused, as there's no working day for an inspection for {rule.hazard}\n"
   } else {
@@ -620,5 +623,47 @@ test "an answer that's saved and read back says the same" (seed: u64) {
   // The JSON tells stops apart only by site and date.
   if Set.of(route.stops.map(stop => (stop.site, stop.arrive))).size == route.stops.size {
     expect report.of_plan(saved) == report.of_plan(plan)
+  }
+}
+
+// The hazard and the working days of each inspection that the report lists under "waits at".
+fn told_to_arrange(world: Records, left: LeftBehind) -> List<(Name, List<Day>)> {
+  text = report.of_plan(Plan { left_behind: [left], route: none, clearance: none })
+  text.lines().filter_map(line => {
+    words = (try line.strip_prefix("      inspect for ")).words().list()
+    dates = words.filter_map(word => Day.read(word))
+    (words[0], working_days(world, dates[0], dates[dates.size - 1]))
+  })
+}
+
+fn working_days(world: Records, first: Day, last: Day) -> List<Day> {
+  List
+    .filled_by(last.days_since(first) + 1, after => day(first.number + after))
+    .filter(date => is_working_day(world, date))
+}
+
+test "a hive that waits gets in with its entry's inspections, and needs each" (seed: u64) {
+  var rng = random.new(seed)
+  (world, route) = some_world(edit rng)
+  made = narrowed(world, route).stops
+  for left in planning.plan(Apiary(world), route).left_behind {
+    told = told_to_arrange(world, left)
+    expect told.is_empty() or left.could_enter is not none
+
+    arrive = left.could_enter else continue
+    at = left.position
+    trip = Trip(world, Route { ..route, stops: made[..at] + [Stop { site: left.site, arrive }] })
+    passed = told.map(((hazard, days)) => passed_on(left.hive, hazard, days[rng.below(days.size)]))
+    expect trip.enters(left.hive, at, passed)
+
+    // Each is for a rule that the hive would miss, on just the days that would meet it.
+    missed = trip.rules(at).filter(rule => not trip.meets(left.hive, at, rule, []))
+    needed = missed.map(rule => {
+      days = working_days(world, day(today), arrive)
+        .filter(date => trip.meets(left.hive, at, rule, [passed_on(left.hive, rule.hazard, date)]))
+      (rule.hazard, days)
+    })
+
+    expect told == Set.of(needed).keys()
   }
 }
