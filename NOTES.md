@@ -4,6 +4,10 @@
 1. Should a saved plan tell apart two stops that have the same site and date? Its JSON has no field for
    that, and the ticket adds none. So once it's read back, hives that those stops leave behind in the
    same way share one entry in the text. Each hive's reasons and days are the same as before.
+2. Is an inspection in an entry needless if another would also meet its rule? That can happen if a region
+   has two rules for one hazard, or if an inspection for an earlier stop would do. The ticket asks for just
+   those that `check` would give, so each is listed. Rule 13 is taken to mean that each is for a rule that
+   the hive would miss on the certificates that it has.
 
 ## Rules that must always hold
 1. A load clears only when every hive on it clears at every stop that it makes.
@@ -24,6 +28,8 @@
 11. Records with no days off, if they're accepted, get the verdicts, dates, ranges and exit codes that
     they got before there was `days_off`.
 12. The reason that I'm given for a refusal is true, also after the answer is saved and read back.
+13. If a hive waits as the plan says, and passes the inspections in its entry, it may enter on the day
+    given. None of them is needless.
 
 ## Other rules
 ### Exposure
@@ -64,13 +70,14 @@
 
 ### Plans
 - A hive that's left behind is tried only at the later stops that the given route has for it.
-- An entry gives only the rules that refuse the hive, and not those that an inspection would meet.
+- An entry's reasons are only the rules that refuse the hive, and not those that an inspection would
+  meet on the stop's own date.
 - The day on which a hive could enter is the first, and a later one may not do, since a zone may begin
   where it waits. It takes no account of the hive's later stops, and is never after 9999-12-31.
 - That day may be a day off, if the hive needs no inspection by then, or one on an earlier working day
   would do.
-- In the text, hives share an entry only at the same stop. `check`'s report numbers the stops of the
-  planned route, and not those of the given one.
+- In the text, hives share an entry only at the same stop, and if they need the same inspections.
+  `check`'s report numbers the stops of the planned route, and not those of the given one.
 
 ### Input
 - Moves, splits, swaps and certificates can't be dated after `as_of`, or before the records of their

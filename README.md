@@ -39,15 +39,19 @@ The second command above prints [examples/summer-plan.txt](examples/summer-plan.
         refused for exposure to foulbrood within 120 days
           in zone FB-1 from 2027-02-01 to 2027-03-15
         waits at clover, and could enter on 2027-07-14
+          inspect for hive-beetle from 2027-05-28 to 2027-07-14
 
 That day is the first of the 365 after the stop on which the hive could get in, with an inspection if
-need be, if it waited there until then. Next comes `check`'s report on the planned route, or "No hive
-can make any stop." The planned route has no stop without hives, and no hive without stops. A stop has
-`hives` only if it takes less than the whole planned load.
+need be, if it waited there until then. Under it are those inspections, as `check` would give them for
+that stop on that day. They aren't among the "Inspections to arrange", which are for the planned route.
+
+Next comes `check`'s report on the planned route, or "No hive can make any stop." The planned route has
+no stop without hives, and no hive without stops. A stop has `hives` only if it takes less than the whole
+planned load.
 
 - `--json` prints `left_behind`, `route` and `clearance`, which is `check`'s answer for that route. Each
-  entry has `hive`, `site`, `arrive`, `waits_at`, `findings` and `could_enter`. What doesn't exist is
-  left out.
+  entry has `hive`, `site`, `arrive`, `waits_at`, `findings`, `could_enter` and `to_arrange`, which has
+  the findings for that day. What doesn't exist is left out, and so is an empty `to_arrange`.
 - `--route` prints only the planned route, ready to be saved and checked, or nothing if there's none.
   It can't be given with `--json`.
 

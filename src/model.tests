@@ -545,6 +545,12 @@ test "a hive could enter on the first day that `decide` would take it" (seed: u6
       waited = Route { load: [left.hive], stops: earlier + [Stop { site: left.site, arrive }] }
       clearance.decide(apiary, waited).must_stay.is_empty()
     })
+
+    // It's asked for what `decide` would ask of it on that day.
+    arrive = left.could_enter else continue
+    waited = Route { load: [left.hive], stops: earlier + [Stop { site: left.site, arrive }] }
+    findings = clearance.decide(apiary, waited).stops[earlier.size].findings
+    expect left.to_arrange == if findings.is_empty() { none } else { findings }
   }
 }
 

@@ -28,8 +28,9 @@ pub data LeftBehind {
   site: Name,
   arrive: Day,
   waits_at: Name,
-  findings: List<Finding>,  // Only those that no inspection could help with.
-  could_enter: Day?,        // If it waited there until then, and was inspected if need be.
+  findings: List<Finding>,     // Only those that no inspection could help with.
+  could_enter: Day?,           // If it waited there until then, and was inspected if need be.
+  to_arrange: List<Finding>?,  // The inspections that it needs for that day, if there are any.
 }
 
 pub Plan is Json
@@ -144,6 +145,7 @@ fn follow(
 
     proof reachable_stops_are_by(apiary, evidence, hive, stops[..position], stop.arrive)
     could_enter = first_chance(apiary, evidence, hive, last, point)
+    to_arrange = inspections_for(apiary, evidence, hive, last, point, could_enter)
     left_behind.push(LeftBehind {
       hive,
       position,
@@ -152,6 +154,7 @@ fn follow(
       waits_at: last?.stop.site else home,
       findings: refusals,
       could_enter,
+      to_arrange,
     })
   }
 
@@ -212,6 +215,20 @@ fn first_chance(
   }
 
   chance
+}
+
+// What the hive would be asked for at `refused`, if it waited at `last` and came on that day.
+fn inspections_for(
+  apiary: Apiary,
+  evidence: Evidence,
+  hive: Name,
+  last: read Checkpoint?,
+  refused: Checkpoint,
+  chance: Day?,
+) -> List<Finding>? {
+  point = checkpoints.next(apiary, last, refused.position, refused.stop.site, try chance)
+  findings = clearance.test_hive(evidence, hive, point)
+  if findings.is_empty() { none } else { findings }
 }
 
 // What remains of the route, which may be nothing.

@@ -81,18 +81,28 @@ fn findings_at(stop: StopResult) -> Text {
 }
 
 fn setback(left: LeftBehind) -> Text {
-  chance = left.could_enter.map(day => "could enter on {day}")
-    else "there's no day in the next {planning.search_days} on which it could enter"
   refusals =
     Set.of(left.findings.map(finding => reason(finding, left.arrive).replace("\n", "\n  ")))
   "can't enter {left.site} on {left.arrive}\n"
     + refusals.map(why => "    {why}\n").join("")
-    + "    waits at {left.waits_at}, and {chance}\n"
+    + "    waits at {left.waits_at}, and {chance(left)}"
+}
+
+fn chance(left: LeftBehind) -> Text {
+  day = left.could_enter
+    else return "there's no day in the next {planning.search_days} on which it could enter\n"
+  needed = Set.of((left.to_arrange else []).map(finding => outcome(finding, day)))
+  "could enter on {day}\n" + needed.map(line => "      {line}\n").join("")
 }
 
 fn reason(finding: Finding, arrive: Day) -> Text {
+  cause = finding.exposure.map(had => story(had)) else "no certificate within {look_back(finding)}"
+  "{outcome(finding, arrive)}\n    {cause}"
+}
+
+fn outcome(finding: Finding, arrive: Day) -> Text {
   rule = finding.rule
-  outcome = if finding.inspect is some(window) {
+  if finding.inspect is some(window) {
     "inspect for {rule.hazard} {days(window)}"
   } else if rule.needs == :no_exposure {
     "refused for exposure to {rule.hazard} within {look_back(finding)}"
@@ -101,9 +111,6 @@ fn reason(finding: Finding, arrive: Day) -> Text {
   } else {
     "refused, as there's no working day for an inspection for {rule.hazard}"
   }
-
-  cause = finding.exposure.map(had => story(had)) else "no certificate within {look_back(finding)}"
-  "{outcome}\n    {cause}"
 }
 
 fn look_back(finding: Finding) -> Text { Int(finding.rule.look_back_days).with_noun("day", "days") }
