@@ -62,11 +62,15 @@ result, stops = plan(today + 60)
 assert [left["could_enter"] for left in result["left_behind"]] == [date(today + 91)] * 6 * len(names)
 assert result["route"] == {"load": names, "stops": stops[6:]}
 assert result["clearance"]["travel_after_inspection"] == names
+assert [[finding["inspect"] for finding in left["to_arrange"]] for left in result["left_behind"]] == [
+    [{"first": date(today + 1), "last": date(today + 91)}]] * 6 * len(names)
 
 # The inspector is away until after the last stop, and the hives need certificates.
 away = [date(day) for day in range(today, today + 300)]
 result, stops = plan(today + 60, {"dates": away})
 assert [left["could_enter"] for left in result["left_behind"]] == [date(today + 300)] * 12 * len(names)
+assert [[finding["inspect"] for finding in left["to_arrange"]] for left in result["left_behind"]] == [
+    [{"first": date(today + 300), "last": date(today + 300)}]] * 12 * len(names)
 
 # One working day lies between two breaks of 500 years.
 away = [date(day) for day in range(today - 182_000, today + 182_000) if day != today + 20]
