@@ -189,6 +189,8 @@ Of the plan (`plan`), on the same histories:
   stops, with their sites and dates, and to no more (8, 9).
 - "Could enter on" gives the first of the next 365 days on which the hive could get in if it waited, on
   its certificates or with inspections on working days. It's left out only if there's no such day.
+- The entry has an inspection for each rule that the hive would miss on that day, and for no other.
+  Passing on any working day in its range meets that rule (13).
 
 Of the checks on the input (`Apiary`, `check_route`). That `decide` and `plan` run these checks on their
 route is only tested.
@@ -210,6 +212,8 @@ Only tested, against a slow day-by-day model on generated apiaries (src/model.te
 - What the answer says under each stop: its hives, its verdict, and each finding's rule, days,
   exposure, carrier and ancestor.
 - That the reports give the true reason for each refusal, and the same one for a saved plan (12).
+- That a hive gets in if it passes all of the inspections that the text lists in its entry, and that they
+  keep the rules' order and repeat no line (13).
 - The order of a plan's entries, that none is repeated, and where each says that the hive waits.
 - That the planned route has no empty stop, keeps the load's order, and lists `hives` only where needed.
 - That no visit could be left out.
@@ -217,7 +221,8 @@ Only tested, against a slow day-by-day model on generated apiaries (src/model.te
 - That valid input gets an answer. A program that refused everything would meet the claims.
 
 Only tested, against `decide` on the same apiaries:
-- That an entry's refusals are those that `check` would give, and that `plan` exits as `check` would.
+- That an entry's refusals and inspections are those that `check` would give, and that `plan` exits as
+  `check` would.
 - That `decide` accepts a planned route, and that planning it again changes nothing.
 
 Only tested, by examples:
@@ -237,4 +242,4 @@ and memory grow with swaps times zones (test/growth.py). Ten years of weekly swa
 with 100 zones between them, take about 10 seconds and 2 GB.
 
 A plan can take a few times as long as a check. For 408 hives with two years of weekly swaps, over 12
-stops that refuse them all, it takes about 2 seconds (test/season.py).
+stops that refuse them all, it takes about 3 seconds (test/season.py).

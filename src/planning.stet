@@ -54,8 +54,8 @@ pub fn plan(apiary: Apiary, route: Route) -> Plan fails Invalid {
   }
 
   // A hive is left behind at just those of its stops where no inspection could get it in, after the
-  // stops that it really made. Each entry has the first day that would do. The planned route takes
-  // the hive to all of its other stops.
+  // stops that it really made. Each entry has the first day that would do, and just the inspections
+  // that the hive needs for it. The planned route takes the hive to all of its other stops.
   claim if succeeds {
     known = Evidence(apiary)
     remaining = result.route else Route { load: [], stops: [] }
@@ -226,8 +226,29 @@ fn inspections_for(
   refused: Checkpoint,
   chance: Day?,
 ) -> List<Finding>? {
+  proved require evidence.inspector.today <= refused.stop.arrive
+  claim every made: List<Stop> {
+    if checkpoints.is_last_of(last, apiary, made)
+        and is_first_chance(chance, apiary, evidence, hive, made, refused.stop) {
+      is_all_it_needs(result, chance, apiary, evidence, hive, made, refused.stop.site)
+    }
+  }
+
   point = checkpoints.next(apiary, last, refused.position, refused.stop.site, try chance)
   findings = clearance.test_hive(evidence, hive, point)
+
+  // Nothing shuts the hive out on that day, so each finding is one that an inspection would meet.
+  prove every made: List<Stop> {
+    if checkpoints.is_last_of(last, apiary, made)
+        and is_first_chance(chance, apiary, evidence, hive, made, refused.stop) {
+      point.comes_after(apiary, made)
+        and clearance.are_inspections_for(findings, evidence, hive, point)
+    }
+  } by {
+    checkpoints.next_comes_after(point, apiary, last, made)
+    clearance.barred_means_shut_out(apiary, evidence, hive, made, point)
+  }
+
   if findings.is_empty() { none } else { findings }
 }
 

@@ -249,6 +249,20 @@ spec fn reports_misses(
   }
 }
 
+// Whether there's an inspection for each rule that the hive misses, and for no other.
+internal spec fn are_inspections_for(
+  findings: [Finding],
+  evidence: Evidence,
+  hive: Name,
+  point: Checkpoint,
+) -> Bool {
+  evidence.histories.of(hive) is not none
+    and reports_misses(findings, evidence, hive, point)
+    and every finding in findings {
+      finding.hive == hive and finding.inspect is not none and is_finding(finding, evidence, point)
+    }
+}
+
 // Whether each finding is true of a hive of the load, and is listed under that stop.
 spec fn has_only_true_findings(
   by_stop: [List<Finding>],

@@ -43,6 +43,35 @@ spec fn is_refusal(left: LeftBehind, apiary: Apiary, evidence: Evidence, stops: 
       reachable(apiary, evidence, left.hive, stops[..left.position]),
       stops[left.position].bare(),
     )
+    and is_all_it_needs(
+      left.to_arrange,
+      left.could_enter,
+      apiary,
+      evidence,
+      left.hive,
+      reachable(apiary, evidence, left.hive, stops[..left.position]),
+      left.site,
+    )
+}
+
+// Whether these are the inspections that get a hive into `site`, if it makes just these stops and
+// comes on that day.
+spec fn is_all_it_needs(
+  to_arrange: List<Finding>?,
+  chance: Day?,
+  apiary: Apiary,
+  evidence: Evidence,
+  hive: Name,
+  made: [Stop],
+  site: Name,
+) -> Bool {
+  opaque
+  arrive = chance else return to_arrange is none
+  any point: Checkpoint {
+    point.stop == Stop { site, arrive }
+      and point.comes_after(apiary, made)
+      and clearance.are_inspections_for(to_arrange else [], evidence, hive, point)
+  }
 }
 
 // Whether `chance` is the first of the 365 days after the stop on which the hive isn't shut out
