@@ -1,35 +1,22 @@
 # Notes
 
-## Open questions
-1. Should a saved plan tell apart two stops that have the same site and date? Its JSON has no field for
-   that, and the ticket adds none. So once it's read back, hives that those stops leave behind in the
-   same way share one entry in the text. Each hive's reasons and days are the same as before.
-2. Is an inspection in an entry needless if another would also meet its rule? That can happen if a region
-   has two rules for one hazard, or if an inspection for an earlier stop would do. The ticket asks for just
-   those that `check` would give, so each is listed. Rule 13 is taken to mean that each is for a rule that
-   the hive would miss on the certificates that it has.
-
 ## Rules that must always hold
 1. A load clears only when every hive on it clears at every stop that it makes.
 2. No exposure is lost: a hive carries what it met where it stood, what came with swapped frames, and
    what its parent colony carried up to the split. And none is invented: it carries nothing else.
 3. A certificate helps only the hives that it lists, and only for the hazards that it names.
 4. A certificate never excuses an exposure on or after its date, if the rule's look-back counts it.
-5. What a hive meets at one stop counts against it at every later stop that it makes.
-6. If I arrange the inspections that I'm told to, and they pass, those hives may travel. A hive is
-   told to stay only if no inspection could get it in.
+5. A hive is judged on where it really stands. What it meets at a stop, and on every day that it waits,
+   counts against it at every later stop that it makes. A stop that it doesn't make never counts.
+6. If I arrange the inspections that I'm told to, and they pass, those hives may travel. A hive is told
+   to stay, or is left behind, only where no inspection could get it in. A planned route has no hive
+   that must stay.
 7. A misspelled name, an impossible date or a move with no hives is refused, and never read as "no
    exposure".
-8. A planned route has no hive that must stay, and a hive is left behind only where no inspection
-   could get it in.
-9. A hive is judged on where it really stands: every day that it waits counts, and no stop that it
-   doesn't make.
-10. Every range of days that I'm given for an inspection begins and ends on a working day.
-11. Records with no days off, if they're accepted, get the verdicts, dates, ranges and exit codes that
-    they got before there was `days_off`.
-12. The reason that I'm given for a refusal is true, also after the answer is saved and read back.
-13. If a hive waits as the plan says, and passes the inspections in its entry, it may enter on the day
-    given. None of them is needless.
+8. Every range of days that I'm given for an inspection begins and ends on a working day.
+9. The reason that I'm given for a refusal is true, also after the answer is saved and read back.
+10. If a hive waits as the plan says, and passes the inspections in its entry, it may enter on the day
+    given. Each of them is for a rule that it would miss on the certificates that it has.
 
 ## Other rules
 ### Exposure
@@ -78,6 +65,10 @@
   would do.
 - In the text, hives share an entry only at the same stop, and if they need the same inspections.
   `check`'s report numbers the stops of the planned route, and not those of the given one.
+- An entry lists the inspections that `check` would, even where one visit would do for two lines. That
+  can happen if a region has two rules for one hazard, or if an inspection for an earlier stop would do.
+- A saved plan needn't tell apart two stops with one site and date. Once it's read back, hives that
+  those stops leave behind in the same way share one entry.
 
 ### Input
 - Moves, splits, swaps and certificates can't be dated after `as_of`, or before the records of their

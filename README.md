@@ -157,7 +157,7 @@ Of the histories (`Histories.new`):
 Of the decision (`decide`), on those histories:
 - A hive is tested at each stop that it makes, and at no other. What counts is its history up to and
   including the day of its first stop, and each day that it has since stood in a zone at an earlier
-  stop. It picks up nothing else (9).
+  stop. It picks up nothing else (5).
 - A hive may travel just when it meets every rule at each of its stops, and the load clears just when
   all of its hives may travel (1). Each hive of the load is in just one of the three lists.
 - Where a rule asks for a certificate, only one that lists the hive and the hazard will do (3). A hive
@@ -170,27 +170,27 @@ Of the decision (`decide`), on those histories:
   lists only hives that need it (6).
 - A hive must stay just when it misses a rule that no inspection on a working day could meet (6).
 - Every range of days for an inspection, in a visit or under a stop, begins and ends on a working day
-  (10). That these are the first and last days that would do is only tested. With no days off, an
+  (8). That these are the first and last days that would do is only tested. With no days off, an
   inspection can be arranged for any day from `as_of` on.
-- A clearance that's saved as JSON reads back as it was (12).
+- A clearance that's saved as JSON reads back as it was (9).
 
 Of each finding as it's made (`shortfall`, `test_hive`). That the answers pass it on unchanged, and
 that the reports word it so, is only tested.
 - Under `no_exposure`, the exposure that's given is one of the hive's. If it meets nothing more, the
   hive meets the rule just when the look-back has passed that exposure.
 - Under the other rules, an inspection counts as too soon just when passing one on the day of arrival
-  wouldn't meet the rule (12).
+  wouldn't meet the rule (9).
 
 Of the plan (`plan`), on the same histories:
 - The plan's clearance has no hive that must stay. If `decide` accepts the planned route, it gives that
-  same clearance (8). Its ranges begin and end on working days (10).
+  same clearance (6). Its ranges begin and end on working days (8).
 - A hive is left behind at just those of its stops where no inspection could get it in, given the stops
   that it really made and the days that it waited. The planned route takes it to all of its other
-  stops, with their sites and dates, and to no more (8, 9).
+  stops, with their sites and dates, and to no more (5, 6).
 - "Could enter on" gives the first of the next 365 days on which the hive could get in if it waited, on
   its certificates or with inspections on working days. It's left out only if there's no such day.
 - The entry has an inspection for each rule that the hive would miss on that day, and for no other.
-  Passing on any working day in its range meets that rule (13).
+  Passing on any working day in its range meets that rule (10).
 
 Of the checks on the input (`Apiary`, `check_route`). That `decide` and `plan` run these checks on their
 route is only tested.
@@ -211,9 +211,9 @@ Only tested, against a slow day-by-day model on generated apiaries (src/model.te
 - That a hive's moves on one day keep the order that they're listed in.
 - What the answer says under each stop: its hives, its verdict, and each finding's rule, days,
   exposure, carrier and ancestor.
-- That the reports give the true reason for each refusal, and the same one for a saved plan (12).
+- That the reports give the true reason for each refusal, and the same one for a saved plan (9).
 - That a hive gets in if it passes all of the inspections that the text lists in its entry, and that they
-  keep the rules' order and repeat no line (13).
+  keep the rules' order and repeat no line (10).
 - The order of a plan's entries, that none is repeated, and where each says that the hive waits.
 - That the planned route has no empty stop, keeps the load's order, and lists `hives` only where needed.
 - That no visit could be left out.
@@ -228,7 +228,7 @@ Only tested, against `decide` on the same apiaries:
 Only tested, by examples:
 - Reading JSON and dates, refusing a load that lists a hive twice, and the messages.
 - The rest of the reports, the JSON output and the exit codes.
-- That records with no days off get the verdicts, dates and ranges that they got before `days_off` (11).
+- That records with no days off get the verdicts, dates and ranges that they got before `days_off`.
 
 Checked at run time: each lookup of a hive or a site, that swaps are taken in order of date, that no
 exposure's `contact` is after its `last`, that some weekday is a working day, and that `Histories.new`
