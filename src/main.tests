@@ -1,6 +1,8 @@
 import server/scenarios { CommandResult, run_command, write_file }
-import ./calendar { Day }
 import ./clearance { Clearance }
+import ./commands/helpers { bad_input, change_records, in_2027, leave_c1_at_mill_lane, route_of }
+import ./commands/helpers { take_week_off, weekends_and, with_tool, write_days_off }
+import ./commands/helpers { write_records_with, write_route }
 import ./planning { Plan }
 import ./records { Certificate, DaysOff, Hive, Name, Rule, Stop, Swap }
 import ./samples { sample_records, sample_route }
@@ -8,44 +10,10 @@ import ./samples { sample_records, sample_route }
 const summer_report: Str = embed "../examples/summer.txt"
 const summer_plan: Str = embed "../examples/summer-plan.txt"
 
-fn with_tool(scene: fn()) {
-  files = [("records", sample_records), ("summer", sample_route)]
-  scenarios.run(main, autostart: false, files: files.map(x => (x.0, x.1.bytes)), scene)
-}
+const weekends: Str = `{"weekdays": ["saturday", "sunday"]}`
 
-fn write_route(hive: Str, stops: [(Str, Str)]) {
-  listed = stops.map(((site, date)) => `{"site":"` + site + `","arrive":"` + date + `"}`).join(",")
-  write_file("route", `{"load":["` + hive + `"],"stops":[` + listed + "]}")
-}
-
-fn in_2027(month_and_day: Str) -> Day { Day.read("2027-{month_and_day}") else panic("it's a date") }
-
-// Each stop is a site, a month and day in 2027, and any hives, as in "apples 04-15 A1 A2".
-fn season(load: Str, stops: [Str]) -> Route {
-  Route {
-    load: load.words().map(name => name),
-    stops: stops.map(stop => {
-      words = stop.words().list()
-      Stop {
-        site: words[0],
-        arrive: in_2027(words[1]),
-        hives: if words.size == 2 { none } else { words[2..].map(name => name) },
-      }
-    }),
-  }
-}
-
-fn write_season(load: Str, stops: [Str]) { write_file("route", json.encode(season(load, stops))) }
-
-fn leave_c1_at_mill_lane() {
-  var records = Records.parse(sample_records)
-  records.moves.retain(move => move.hives != ["C1"])
-  write_file("records", json.encode(records))
-}
-
-fn refusal(message: Str) -> CommandResult {
-  CommandResult { exit_code: 2, stderr: "hive-clearance: {message}\n" }
-}
+const too_soon: Str = "an inspection for foulbrood would come too soon after the exposure"
+const no_working_day: Str = "there's no working day for an inspection for foulbrood"
 
 test "the sample route gives the sample report" with scenarios {
   with_tool(() => {
@@ -56,7 +24,7 @@ test "the sample route gives the sample report" with scenarios {
 
 test "only a load that clears exits with 0" with scenarios {
   with_tool(() => {
-    write_route("B1", [("cherries", "2027-04-15")])
+    write_route("B1", ["cherries 04-15"])
     report = """
       The load clears.
 
@@ -69,7 +37,7 @@ test "only a load that clears exits with 0" with scenarios {
       """
     expect run_command("check records route") == CommandResult { stdout: report }
 
-    write_route("B2", [("cherries", "2027-04-01")])
+    write_route("B2", ["cherries 04-01"])
     held = run_command("check records route")
     expect held.exit_code == 1 and held.stdout.starts_with("The load doesn't clear until it passes")
     expect held.stdout.contains("  For foulbrood, on 2027-04-01: B2\n")
@@ -78,13 +46,11 @@ test "only a load that clears exits with 0" with scenarios {
 
 test "a report says when there's no time to inspect, or no recent certificate" with scenarios {
   with_tool(() => {
-    write_route("A2", [("cherries", "2027-04-11")])
-    expect run_command("check records route").stdout.contains(
-      "  A2: refused, as an inspection for foulbrood would come too soon after the exposure\n"
-    )
+    write_route("A2", ["cherries 04-11"])
+    expect run_command("check records route").stdout.contains("  A2: refused, as {too_soon}\n")
 
-    write_file("records", sample_records.replace("certificate_if_exposed", "certificate"))
-    write_route("A1", [("cherries", "2027-04-11")])
+    write_records_with("certificate_if_exposed", "certificate")
+    write_route("A1", ["cherries 04-11"])
     expect run_command("check records route").stdout.ends_with(
       "  A1: inspect for foulbrood from 2027-04-01 to 2027-04-11\n    no certificate within 180 days\n"
     )
@@ -93,7 +59,7 @@ test "a report says when there's no time to inspect, or no recent certificate" w
 
 test "a clearance as JSON" with scenarios {
   with_tool(() => {
-    write_route("B2", [("cherries", "2027-04-15")])
+    write_route("B2", ["cherries 04-15"])
     expected = [
       `{"verdict":"needs_inspection","may_travel":[],"travel_after_inspection":["B2"],`,
       `"must_stay":[],"inspections":[{"hazard":"foulbrood","hives":["B2"],`,
@@ -127,25 +93,25 @@ test "a hive's history" with scenarios {
 
 test "bad input exits with 2, and gives no verdict" with scenarios {
   with_tool(() => {
-    expect run_command("check missing summer") == refusal("missing: no such file or folder")
-    expect run_command("history records Z9") == refusal("there is no hive Z9")
+    expect run_command("check missing summer") == bad_input("missing: no such file or folder")
+    expect run_command("history records Z9") == bad_input("there is no hive Z9")
     expect run_command("check records").exit_code == 2
 
-    write_route("Z9", [("cherries", "2027-04-15")])
-    expect run_command("check records route") == refusal("route: load: there is no hive Z9")
-    write_route("A1", [("cherries", "soon")])
+    write_route("Z9", ["cherries 04-15"])
+    expect run_command("check records route") == bad_input("route: load: there is no hive Z9")
+    write_file("route", sample_route.replace("2027-04-15", "soon"))
     expect run_command("check records route")
-      == refusal(`route: "stops[0].arrive": must be a date, such as 2027-03-01`)
+      == bad_input(`route: "stops[0].arrive": must be a date, such as 2027-03-01`)
 
-    write_file("records", sample_records.replace("2027-03-10", "2028-03-10"))
+    write_records_with("2027-03-10", "2028-03-10")
     expect run_command("check records summer")
-      == refusal("records: certificates[0]: 2028-03-10 is after as_of")
+      == bad_input("records: certificates[0]: 2028-03-10 is after as_of")
   })
 }
 
 test "a hive picks up nothing at a stop that it doesn't make" with scenarios {
   with_tool(() => {
-    write_season("A1 A2", ["apples 04-15 A2", "clover 05-20", "heather 07-01"])
+    write_route("A1 A2", ["apples 04-15 A2", "clover 05-20", "heather 07-01"])
     report = """
       The load doesn't clear until it passes the inspections below.
 
@@ -175,7 +141,7 @@ test "a hive picks up nothing at a stop that it doesn't make" with scenarios {
 
 test "a hive that's dropped off meets that site's zones until it's picked up" with scenarios {
   with_tool(() => {
-    write_season("A1 B1", ["apples 04-15", "clover 05-20 A1", "heather 07-01"])
+    write_route("A1 B1", ["apples 04-15", "clover 05-20 A1", "heather 07-01"])
     report = run_command("check records route").stdout
     expect report.contains("Must stay: B1\n")
     expect report.contains("  For hive-beetle, from 2027-05-28 to 2027-07-01: A1\n")
@@ -186,7 +152,7 @@ test "a hive that's dropped off meets that site's zones until it's picked up" wi
 test "a hive stands where its records leave it until its own first stop" with scenarios {
   with_tool(() => {
     leave_c1_at_mill_lane()
-    write_season("A1 C1", ["clover 04-05 A1", "clover 05-01 C1", "cherries 05-20"])
+    write_route("A1 C1", ["clover 04-05 A1", "clover 05-01 C1", "cherries 05-20"])
     report = run_command("check records route").stdout
     expect report.contains("May travel: A1\nMay travel after inspection: C1\n")
     expect report.contains("  For foulbrood, from 2027-05-16 to 2027-05-20: C1\n")
@@ -196,7 +162,7 @@ test "a hive stands where its records leave it until its own first stop" with sc
 
 test "a stop's hives are given in the load's order, even if they're all of it" with scenarios {
   with_tool(() => {
-    write_season("A2 A1", ["clover 05-20 A1 A2"])
+    write_route("A2 A1", ["clover 05-20 A1 A2"])
     expect run_command("check records route").stdout.ends_with(": clear\n  Hives: A2, A1\n")
     expect run_command("check records route --json").stdout
       .contains(`"arrive":"2027-05-20","hives":["A2","A1"],"verdict":"clear"`)
@@ -213,13 +179,13 @@ test "a stop's hives have to share out the load" with scenarios {
     )
     stop = `{"site":"clover","arrive":"2027-05-20","hives":[` + hives + "]}"
     write_file("route", `{"load":["A1","A2"],"stops":[` + stop + "]}")
-    expect run_command(each("check", "plan") + " records route") == refusal("route: {problem}")
+    expect run_command(each("check", "plan") + " records route") == bad_input("route: {problem}")
   })
 }
 
 fn expect_planned(load: Str, stops: [Str]) {
   expect run_command("plan records route --route")
-    == CommandResult { exit_code: 1, stdout: json.encode(season(load, stops)) + "\n" }
+    == CommandResult { exit_code: 1, stdout: json.encode(route_of(load, stops)) + "\n" }
 }
 
 test "the sample route gives the sample plan" with scenarios {
@@ -244,7 +210,7 @@ test "a planned route can be saved and checked, and comes back unchanged" with s
 
 test "a hive waits at the stop where it was dropped off" with scenarios {
   with_tool(() => {
-    write_season("A1 B1", ["apples 04-15", "clover 05-20 A1", "heather 07-01"])
+    write_route("A1 B1", ["apples 04-15", "clover 05-20 A1", "heather 07-01"])
     report = run_command("plan records route").stdout
     expect report.starts_with("Left behind\n  B1: can't enter heather on 2027-07-01\n")
     expect report.contains(
@@ -258,7 +224,7 @@ test "a hive waits at the stop where it was dropped off" with scenarios {
 
 test "a plan as JSON, which exits as the given route would" with scenarios {
   with_tool(() => {
-    write_season("A1 C1", ["heather 07-01", "heather 07-20"])
+    write_route("A1 C1", ["heather 07-01", "heather 07-20"])
     expected = [
       `{"left_behind":[{"hive":"C1","site":"heather","arrive":"2027-07-01","waits_at":"home",`,
       `"findings":[{"hive":"C1","rule":{"hazard":"foulbrood","needs":"no_exposure",`,
@@ -274,7 +240,7 @@ test "a plan as JSON, which exits as the given route would" with scenarios {
     expect run_command("plan records route --json")
       == CommandResult { exit_code: 1, stdout: expected.join("") + "\n" }
 
-    write_season("A1 C1", ["heather 07-20"])
+    write_route("A1 C1", ["heather 07-20"])
     later = run_command("plan records route")
     expect later.exit_code == 0
       and later.stdout.starts_with("Left behind: (none)\n\nThe load clears.")
@@ -284,7 +250,7 @@ test "a plan as JSON, which exits as the given route would" with scenarios {
 test "a hive that's left behind is tried later with the history that it then has" with scenarios {
   with_tool(() => {
     leave_c1_at_mill_lane()
-    write_season("A1 C1", ["cherries 04-15", "clover 05-20", "cherries 05-30", "cherries 06-04"])
+    write_route("A1 C1", ["cherries 04-15", "clover 05-20", "cherries 05-30", "cherries 06-04"])
     start = """
       Left behind
         C1: can't enter cherries on 2027-04-15
@@ -318,7 +284,7 @@ test "a hive that's left behind is tried later with the history that it then has
 test "a plan may have nothing left of its route" with scenarios {
   with_tool(() => {
     leave_c1_at_mill_lane()
-    write_season("C1", ["heather 07-01"])
+    write_route("C1", ["heather 07-01"])
     text = run_command("plan records route")
     expect text.exit_code == 1 and text.stdout.contains("waits at mill-lane, and there's no day")
     expect text.stdout.ends_with("\n\nNo hive can make any stop.\n")
@@ -332,11 +298,11 @@ test "a plan may have nothing left of its route" with scenarios {
 
 test "hives share an entry only if it's the same, at the same stop" with scenarios {
   with_tool(() => {
-    write_season("B1 C1 A1", ["apples 04-15", "heather 05-01", "heather 05-01 C1"])
+    write_route("B1 C1 A1", ["apples 04-15", "heather 05-01", "heather 05-01 C1"])
     lines = run_command("plan records route").stdout.lines().filter(line => line.contains("can't"))
     expect lines.map(line => line.cut(':').0) == ["  B1", "  C1", "  A1", "  C1"]
 
-    write_season("B2 A1 B1", ["apples 04-15", "heather 06-20"])
+    write_route("B2 A1 B1", ["apples 04-15", "heather 06-20"])
     expect run_command("plan records route").stdout
       .starts_with("Left behind\n  B2, A1, B1: can't enter heather on 2027-06-20\n")
   })
@@ -345,17 +311,10 @@ test "hives share an entry only if it's the same, at the same stop" with scenari
 test "--route goes only with plan, and not with --json" with scenarios {
   with_tool(() => {
     expect run_command("plan records summer --json --route")
-      == refusal("give --json or --route, but not both")
+      == bad_input("give --json or --route, but not both")
     expect run_command("check records summer --route").exit_code == 2
   })
 }
-
-// The sample records with this `days_off`.
-fn with_days_off(days_off: Str) -> Text {
-  sample_records.replace(`"as_of"`, `"days_off": ` + days_off + `, "as_of"`)
-}
-
-fn write_days_off(days_off: Str) { write_file("records", with_days_off(days_off)) }
 
 test "days off that make no sense are refused by every command" with scenarios {
   with_tool(() => {
@@ -373,15 +332,8 @@ test "days off that make no sense are refused by every command" with scenarios {
     )
     write_days_off(days_off)
     expect run_command(each("check records summer", "plan records summer", "history records A2"))
-      == refusal("records: {problem}")
+      == bad_input("records: {problem}")
   })
-}
-
-const weekends: Str = `{"weekdays": ["saturday", "sunday"]}`
-
-fn weekends_and(dates: Str) -> Text {
-  listed = dates.words().map(date => json.quote("2027-{date}")).join(",")
-  `{"weekdays": ["saturday", "sunday"], "dates": [` + listed + "]}"
 }
 
 test "days off change nothing unless a range begins or ends on one" with scenarios {
@@ -408,7 +360,7 @@ test "every range begins after the holidays and the weekend between them" with s
 test "a hive may arrive on a day off, and is inspected by the last working day" with scenarios {
   with_tool(() => {
     write_days_off(weekends)
-    write_season("A2", ["apples 04-18"])
+    write_route("A2", ["apples 04-18"])
     report = """
       The load doesn't clear until it passes the inspections below.
 
@@ -431,11 +383,11 @@ test "a hive may arrive on a day off, and is inspected by the last working day" 
 test "days off may leave one day, or put off the first" with scenarios {
   with_tool(() => {
     write_days_off(`{"weekdays": ["tuesday", "thursday"], "dates": ["2027-04-12"]}`)
-    write_season("A2", ["apples 04-15"])
+    write_route("A2", ["apples 04-15"])
     expect run_command("check records route").stdout.contains("For foulbrood, on 2027-04-14: A2\n")
 
     write_days_off(weekends_and("04-01 04-02 04-03 01-01"))
-    write_season("B2", ["apples 04-15"])
+    write_route("B2", ["apples 04-15"])
     expect run_command("check records route").stdout
       .contains("For foulbrood, from 2027-04-05 to 2027-04-15: B2\n")
   })
@@ -443,12 +395,10 @@ test "days off may leave one day, or put off the first" with scenarios {
 
 test "a certificate on record is good though it's dated on a day off" with scenarios {
   with_tool(() => {
-    var records = Records.parse(sample_records)
-    date = Day.read("2027-03-28") else panic("it's a date")
-    records.days_off.weekdays = [:saturday, :sunday]
-    records.certificates.push(Certificate { id: "V", hives: ["B2"], hazards: ["foulbrood"], date })
-    write_file("records", json.encode(records))
-    write_season("B2", ["apples 04-18"])
+    write_days_off(weekends)
+    issued = Certificate { id: "V", hives: ["B2"], hazards: ["foulbrood"], date: in_2027("03-28") }
+    change_records(records => records.certificates.push(issued))
+    write_route("B2", ["apples 04-18"])
     result = run_command("check records route")
     expect result.exit_code == 0 and result.stdout.starts_with("The load clears.")
   })
@@ -457,7 +407,7 @@ test "a certificate on record is good though it's dated on a day off" with scena
 test "a hive must stay if its wait ends too late for a working day" with scenarios {
   with_tool(() => {
     write_days_off(weekends_and("04-12"))
-    write_season("A2", ["apples 04-12"])
+    write_route("A2", ["apples 04-12"])
     report = run_command("check records route").stdout
     expect report.contains("Must stay: A2\n") and not report.contains("Inspections to arrange")
     expect report.contains("  A2: refused, as {no_working_day}\n")
@@ -466,19 +416,19 @@ test "a hive must stay if its wait ends too late for a working day" with scenari
 
 test "a refusal doesn't blame a wait that's over, or an exposure that there wasn't" with scenarios {
   with_tool(() => {
-    var records = Records.parse(sample_records)
-    records.days_off = DaysOff { weekdays: [:thursday] }
-    records.regions[1].rules[0].needs = :certificate
-    records.regions[1].rules[0].wait_days = 3
-    write_file("records", json.encode(records))
-    write_season("A1 A2", ["apples 04-01"])
-    refused = "refused, as there's no working day for an inspection for foulbrood\n"
+    change_records(records => {
+      records.days_off = DaysOff { weekdays: [:thursday] }
+      records.regions[1].rules[0].needs = :certificate
+      records.regions[1].rules[0].wait_days = 3
+    })
+
+    write_route("A1 A2", ["apples 04-01"])
+    refused = "refused, as {no_working_day}\n"
     report = run_command("check records route").stdout
     expect report.contains("  A1: {refused}    no certificate within 180 days\n")
     expect report.contains("  A2: {refused}    frames from B1 on 2027-03-28")
 
-    records.regions[1].rules[0].wait_days = 4
-    write_file("records", json.encode(records))
+    change_records(records => records.regions[1].rules[0].wait_days = 4)
     expect run_command("check records route").stdout.contains("  A2: refused, as an inspection")
   })
 }
@@ -491,32 +441,31 @@ test "a slip that would have no effect is refused by every command" with scenari
       (`["foulbrood"]`, "[]", "certificates[0]: it lists no hazards"),
       ("120", `120, "wait_days": 1`, "regions[3].rules[0]: a no_exposure rule can't have a wait"),
     )
-    write_file("records", sample_records.replace(original, slip))
+    write_records_with(original, slip)
     expect run_command(each("check records summer", "plan records summer", "history records A2"))
-      == refusal("records: {problem}")
+      == bad_input("records: {problem}")
   })
 }
 
 test "a no_exposure rule may say that it has no wait" with scenarios {
   with_tool(() => {
-    write_file("records", sample_records.replace("120", `120, "wait_days": 0`))
-    write_season("C1", ["heather 07-14"])
+    write_records_with("120", `120, "wait_days": 0`)
+    write_route("C1", ["heather 07-14"])
     result = run_command("check records route")
     expect result.exit_code == 0 and result.stdout.starts_with("The load clears.")
   })
 }
 
-// Writes the sample records with these hives added, and a swap on 03-30.
-fn write_late_swap(one: Name, other: Name, new_hives: [Hive] = []) {
-  var records = Records.parse(sample_records)
-  records.hives.extend(new_hives)
-  records.swaps.push(Swap { hives: [one, other], date: in_2027("03-30") })
-  write_file("records", json.encode(records))
+fn add_late_swap(one: Name, other: Name) {
+  change_records(records => records.swaps.push(Swap {
+    hives: [one, other],
+    date: in_2027("03-30"),
+  }))
 }
 
 // Expects `check` and `plan` to give this cause for refusing the hive at the heather on 05-01.
 fn expect_kept_out(hive: Str, cause: Str) {
-  write_season(hive, ["heather 05-01"])
+  write_route(hive, ["heather 05-01"])
   refused = "refused for exposure to foulbrood within 120 days"
   expect run_command("check records route").stdout.contains("  {hive}: {refused}\n    {cause}\n")
   expect run_command("plan records route").stdout.contains("    {refused}\n      {cause}\n")
@@ -524,7 +473,7 @@ fn expect_kept_out(hive: Str, cause: Str) {
 
 test "a no_exposure rule gives the exposure that keeps the hive out longest" with scenarios {
   with_tool(() => {
-    write_late_swap("C1", "B1")
+    add_late_swap("C1", "B1")
     expect_kept_out("C1", "in zone FB-1 from 2027-02-01 to 2027-03-15")
     expect run_command(each("check", "plan") + " records route --json").stdout
       .contains(`"first":"2027-02-01","last":"2027-03-15","contact":"2027-03-15"}`)
@@ -533,8 +482,8 @@ test "a no_exposure rule gives the exposure that keeps the hive out longest" wit
 
 test "any other rule gives the last exposure to reach the hive" with scenarios {
   with_tool(() => {
-    write_late_swap("C1", "B1")
-    write_season("C1", ["apples 04-15"])
+    add_late_swap("C1", "B1")
+    write_route("C1", ["apples 04-15"])
     expect run_command(each("check", "plan") + " records route").stdout.ends_with(
       "  C1: inspect for foulbrood from 2027-04-14 to 2027-04-15\n"
         + "    frames from B1 on 2027-03-30, last in zone FB-1 on 2027-02-10\n"
@@ -548,7 +497,9 @@ test "the time before a partner's records may be what keeps a hive out longest" 
       ("03-10", "in zone FB-1 from 2027-02-01 to 2027-03-15"),
       ("03-20", "frames from N1 on 2027-03-30, last somewhere unrecorded on 2027-03-20"),
     )
-    write_late_swap("C1", "N1", [Hive { id: "N1", site: "home", since: in_2027(since) }])
+    bought = Hive { id: "N1", site: "home", since: in_2027(since) }
+    change_records(records => records.hives.push(bought))
+    add_late_swap("C1", "N1")
     expect_kept_out("C1", cause)
   })
 }
@@ -556,45 +507,44 @@ test "the time before a partner's records may be what keeps a hive out longest" 
 test "of exposures that keep a hive out equally long, the last to reach it is given"
     with scenarios {
   with_tool(() => {
-    write_late_swap("B1", "B2")
+    add_late_swap("B1", "B2")
     expect_kept_out("B1", "frames from B2 on 2027-03-30, last in zone FB-1 on 2027-02-10")
   })
 }
 
-fn week_off() -> Text { weekends_and("04-12 04-13 04-14 04-15 04-16") }
-
-const too_soon: Str = "an inspection for foulbrood would come too soon after the exposure"
-const no_working_day: Str = "there's no working day for an inspection for foulbrood"
-
 test "the wait is blamed only if it lasts through the day of arrival" with scenarios {
   with_tool(() => {
     (arrive, why) = each(("04-11", too_soon), ("04-12", no_working_day), ("04-18", no_working_day))
-    write_days_off(week_off())
-    write_season("A2", ["apples {arrive}"])
+    take_week_off()
+    write_route("A2", ["apples {arrive}"])
     result = run_command(each("check", "plan") + " records route")
     expect result.exit_code == 1 and result.stdout.contains(" refused, as {why}\n")
   })
 }
 
-test "a saved answer is worded as the original is" {
-  arrive = each("04-10", "04-11", "04-12", "04-18")
-  records = if arrive == "04-10" { sample_records } else { with_days_off(week_off()) }
-  apiary = Apiary(Records.parse(records))
-  route = season("A2", ["apples {arrive}"])
-
-  result = clearance.decide(apiary, route)
-  expect report.of_clearance(json.decode_strict<Clearance>(json.encode(result)))
-    == report.of_clearance(result)
-
-  plan = planning.plan(apiary, route)
-  expect report.of_plan(json.decode_strict<Plan>(json.encode(plan))) == report.of_plan(plan)
+// The report of a plan that the command printed as JSON.
+fn saved_plan_report() -> Text {
+  report.of_plan(json.decode_strict<Plan>(run_command("plan records route --json").stdout))
 }
 
-test "a saved plan names a hive once in an entry, though two stops have one site and date" {
-  route = season("C1", ["heather 05-01", "heather 05-01"])
-  plan = planning.plan(Apiary(Records.parse(sample_records)), route)
-  expect report.of_plan(json.decode_strict<Plan>(json.encode(plan)))
-    .starts_with("Left behind\n  C1: can't enter heather on 2027-05-01\n")
+test "a saved answer is worded as the original is" with scenarios {
+  with_tool(() => {
+    arrive = each("04-10", "04-11", "04-12", "04-18")
+    if arrive != "04-10" { take_week_off() }
+    write_route("A2", ["apples {arrive}"])
+
+    saved = json.decode_strict<Clearance>(run_command("check records route --json").stdout)
+    expect report.of_clearance(saved) == run_command("check records route").stdout
+    expect saved_plan_report() == run_command("plan records route").stdout
+  })
+}
+
+test "a saved plan names a hive once in an entry, though two stops have one site and date"
+    with scenarios {
+  with_tool(() => {
+    write_route("C1", ["heather 05-01", "heather 05-01"])
+    expect saved_plan_report().starts_with("Left behind\n  C1: can't enter heather on 2027-05-01\n")
+  })
 }
 
 fn expect_entry_to_end(ending: Str) {
@@ -605,27 +555,28 @@ fn expect_entry_to_end(ending: Str) {
 
 test "an entry lists the inspections that its day calls for, if there are any" with scenarios {
   with_tool(() => {
-    write_season("A2", ["apples 04-10"])
+    write_route("A2", ["apples 04-10"])
     expect_entry_to_end("could enter on 2027-04-12\n      inspect for foulbrood on 2027-04-12")
 
-    write_season("C1", ["heather 07-01"])
+    write_route("C1", ["heather 07-01"])
     expect_entry_to_end("could enter on 2027-07-14")
     expect not run_command("plan records route --json").stdout.contains("to_arrange")
 
-    write_days_off(week_off())
-    write_season("A2", ["apples " + each("04-11", "04-12", "04-18")])
+    take_week_off()
+    write_route("A2", ["apples " + each("04-11", "04-12", "04-18")])
     expect_entry_to_end("could enter on 2027-04-19\n      inspect for foulbrood on 2027-04-19")
   })
 }
 
 test "an entry's inspections keep the rules' order, and repeat no line" with scenarios {
   with_tool(() => {
-    var records = Records.parse(sample_records)
-    edit rules = records.regions[1].rules
-    rules.insert(0, Rule { hazard: "hive-beetle", needs: :certificate, look_back_days: 5 })
-    rules.push(Rule { ..rules[1], look_back_days: 90 })
-    write_file("records", json.encode(records))
-    write_season("A2", ["apples 04-10"])
+    change_records(records => {
+      edit rules = records.regions[1].rules
+      rules.insert(0, Rule { hazard: "hive-beetle", needs: :certificate, look_back_days: 5 })
+      rules.push(Rule { ..rules[1], look_back_days: 90 })
+    })
+
+    write_route("A2", ["apples 04-10"])
     expect_entry_to_end(
       "could enter on 2027-04-12\n"
         + "      inspect for hive-beetle from 2027-04-07 to 2027-04-12\n"
@@ -636,7 +587,7 @@ test "an entry's inspections keep the rules' order, and repeat no line" with sce
 
 test "an entry's inspections in the JSON are check's findings for that day" with scenarios {
   with_tool(() => {
-    write_season("C1", ["apples 04-15", "clover 05-20", "heather 07-14"])
+    write_route("C1", ["apples 04-15", "clover 05-20", "heather 07-14"])
     checked = json.decode<Clearance>(run_command("check records route --json").stdout)
     findings = checked.stops[2].findings
     expect findings.size == 1
