@@ -1,20 +1,12 @@
-import ./records { Certificate, Move, Records, Requirement, Stop }
-import ./samples { day, marsh_visit, quiet_records, split, swapped }
-
-// The North, which has the moor, looks back 60 days for rot.
-fn north_needs(needs: Requirement, moves: [Move] = []) -> Records {
-  var records = Records { ..quiet_records(), moves }
-  records.regions[1].rules = [Rule { hazard: "rot", needs, look_back_days: 60 }]
-  records
-}
+import ./records { Certificate, Records, Stop }
+import ./samples { day, marsh_visit, north_needs, quiet_records, route_through, split, swapped }
 
 fn certified(hives: [Name], date: Int) -> Certificate {
   Certificate { id: "V{date}", hives, hazards: ["rot"], date: day(date) }
 }
 
 fn travel(records: Records, load: [Name], stops: [(Name, Int)]) -> Clearance {
-  route = Route { load, stops: stops.map(((site, date)) => Stop { site, arrive: day(date) }) }
-  decide(Apiary(records), route)
+  decide(Apiary(records), route_through(load, stops))
 }
 
 test "one hive holds up the whole load, which clears without it" {

@@ -1,34 +1,27 @@
 import ./records { Certificate, DaysOff, Records, Requirement, Rule, Zone }
-import ./samples { day, marsh_visit, quiet_records, swapped }
-
-// The North, which has the moor, takes no hive that has met rot within 60 days.
-fn strict_north() -> Records {
-  var records = quiet_records()
-  records.regions[1].rules = [Rule { hazard: "rot", needs: :no_exposure, look_back_days: 60 }]
-  records
-}
+import ./samples { day, marsh_visit, north_needs, quiet_records, route_through, swapped }
 
 fn plan_for(records: Records, load: [Name], stops: [(Name, Int)]) -> Plan {
-  route = Route { load, stops: stops.map(((site, date)) => Stop { site, arrive: day(date) }) }
-  plan(Apiary(records), route)
+  plan(Apiary(records), route_through(load, stops))
 }
 
 test "an earlier stop is never skipped to save a later one" {
-  result = plan_for(strict_north(), ["A"], [("marsh", 110), ("moor", 120), ("moor", 300)])
+  result =
+    plan_for(north_needs(:no_exposure), ["A"], [("marsh", 110), ("moor", 120), ("moor", 300)])
   expect result.route == Route { load: ["A"], stops: [Stop { site: "marsh", arrive: day(110) }] }
   expect result.left_behind.map(left => (left.position, left.waits_at[..]))
     == [(1, "marsh"), (2, "marsh")]
 }
 
 test "a hive with no stops leaves the load, and the others then make up all of it" {
-  records = Records { ..strict_north(), moves: marsh_visit("B", 70, 80) }
+  records = north_needs(:no_exposure, marsh_visit("B", 70, 80))
   expect plan_for(records, ["C", "B", "A"], [("moor", 110)]).route
     == Route { load: ["C", "A"], stops: [Stop { site: "moor", arrive: day(110) }] }
 }
 
 test "a hive waits at the last of its moves, by date and then as they're listed" {
   moves = marsh_visit("A", 90, 90) + marsh_visit("A", 70, 80)[..1]
-  result = plan_for(Records { ..strict_north(), moves }, ["A"], [("moor", 110)])
+  result = plan_for(north_needs(:no_exposure, moves), ["A"], [("moor", 110)])
   expect result.left_behind.map(left => left.waits_at) == ["home"]
   expect result.route is none and result.clearance is none
 }
@@ -44,7 +37,7 @@ fn chance_for_a(records: Records, arrive: Int) -> Int? {
 }
 
 test "the search for a day covers just the 365 after the stop" {
-  var records = Records { ..strict_north(), moves: marsh_visit("A", 70, 80) }
+  var records = north_needs(:no_exposure, marsh_visit("A", 70, 80))
   records.regions[1].rules[0].look_back_days = 30
   records.hives[0].since = day(-1000)
   expect chance_for_a(records, 110) == 111
@@ -56,7 +49,7 @@ test "the search for a day covers just the 365 after the stop" {
 }
 
 test "a zone that begins where a hive waits puts off its day, unless the day comes first" {
-  var records = Records { ..strict_north(), moves: marsh_visit("A", 70, 80) }
+  var records = north_needs(:no_exposure, marsh_visit("A", 70, 80))
   records.zones.push(Zone { id: "Y", hazard: "rot", sites: ["home"], from: day(142), to: day(150) })
   expect chance_for_a(records, 110) == 141
   records.zones[1].from = day(141)
@@ -64,7 +57,7 @@ test "a zone that begins where a hive waits puts off its day, unless the day com
 }
 
 test "where a certificate will do, the day follows the wait or the look-back" {
-  var records = Records { ..strict_north(), moves: marsh_visit("B", 40, 50) }
+  var records = north_needs(:no_exposure, marsh_visit("B", 40, 50))
   records.swaps = [swapped("A", "B", 99)]
   records.regions[1].rules[0].needs = each(:certificate, :certificate_if_exposed)
   records.regions[1].rules[0].wait_days = 5
@@ -75,7 +68,7 @@ test "where a certificate will do, the day follows the wait or the look-back" {
 
 test "the search for a day stops at the end of the calendar" {
   end = calendar.last_day.number
-  var records = strict_north()
+  var records = north_needs(:no_exposure)
   records.zones[0].sites = ["home"]
   records.zones[0].to = day(end - 61)
   expect chance_for_a(records, end - 1) == end

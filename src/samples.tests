@@ -1,6 +1,6 @@
 // Helpers that the tests share.
 import ./calendar { Day }
-import ./records { Hive, Move, Name, Records, Region, Swap, Zone }
+import ./records { Hive, Move, Name, Records, Region, Requirement, Route, Rule, Stop, Swap, Zone }
 
 pub const sample_records: Str = embed "../examples/records.json"
 pub const sample_route: Str = embed "../examples/summer.json"
@@ -19,6 +19,18 @@ pub fn quiet_records() -> Records {
     zones: [Zone { id: "Z", hazard: "rot", sites: ["marsh"], from: day(10) }],
     hives: ["A", "B", "C"].map(id => Hive { id, site: "home", since: day(0) }),
   }
+}
+
+// The North, which has the moor, looks back 60 days for rot.
+pub fn north_needs(needs: Requirement, moves: [Move] = []) -> Records {
+  var records = Records { ..quiet_records(), moves }
+  records.regions[1].rules = [Rule { hazard: "rot", needs, look_back_days: 60 }]
+  records
+}
+
+// The whole load makes each stop, which is a site and the number of a day.
+pub fn route_through(load: [Name], stops: [(Name, Int)]) -> Route {
+  Route { load, stops: stops.map(((site, date)) => Stop { site, arrive: day(date) }) }
 }
 
 // The moves that take a hive to the marsh and back.
