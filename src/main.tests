@@ -21,9 +21,23 @@ test "bad input exits with 2, and gives no verdict" with scenarios {
   })
 }
 
+test "check and plan report the same first fault" with scenarios {
+  with_tool(() => {
+    command = each("check", "plan")
+    write_route("", [])
+    expect run_command("{command} records route")
+      == bad_input("route: load: it lists too few hives")
+    expect run_command("{command} records missing") == bad_input("missing: no such file or folder")
+
+    write_records_with(`["A2", "B1"], "hazards": ["foulbrood"]`, `[], "hazards": []`)
+    expect run_command("{command} records " + each("route", "missing"))
+      == bad_input("records: certificates[0]: it lists no hazards")
+  })
+}
+
 test "--route goes only with plan, and not with --json" with scenarios {
   with_tool(() => {
-    expect run_command("plan records summer --json --route")
+    expect run_command("plan " + each("records summer", "missing absent") + " --json --route")
       == bad_input("give --json or --route, but not both")
     expect run_command("check records summer --route").exit_code == 2
   })

@@ -2,7 +2,7 @@
 import json
 import server/scenarios { CommandResult, run_command, write_file }
 import /src/clearance { Clearance }
-import /src/records { Rule }
+import /src/records { Hive, Rule }
 import ./helpers { change_records, leave_c1_at_mill_lane, route_of, take_week_off, with_tool }
 import ./helpers { write_route }
 
@@ -139,6 +139,31 @@ test "hives share an entry only if it's the same, at the same stop" with scenari
   })
 }
 
+test "hives share an entry only if they need the same inspections" with scenarios {
+  with_tool(() => {
+    change_records(records => {
+      records.hives.push(Hive { ..records.hives[4], id: "C2" })
+      records.moves[1].hives.push("C2")
+    })
+
+    setback = """
+      can't enter heather on 2027-07-01
+          refused for exposure to foulbrood within 120 days
+            in zone FB-1 from 2027-02-01 to 2027-03-15
+          waits at clover, and could enter on 2027-07-14
+
+      """
+    inspection = "      inspect for hive-beetle from 2027-05-28 to 2027-07-14\n"
+    write_route("C1 C2", ["apples 04-15 C1", "clover 05-20", "heather 07-01"])
+    expect run_command("plan records route").stdout
+      .starts_with("Left behind\n  C1: {setback}{inspection}  C2: {setback}\n")
+
+    write_route("C1 C2", ["apples 04-15", "clover 05-20", "heather 07-01"])
+    expect run_command("plan records route").stdout
+      .starts_with("Left behind\n  C1, C2: {setback}{inspection}\n")
+  })
+}
+
 test "an entry lists the inspections that its day calls for, if there are any" with scenarios {
   with_tool(() => {
     write_route("A2", ["apples 04-10"])
@@ -168,6 +193,23 @@ test "an entry's inspections keep the rules' order, and repeat no line" with sce
         + "      inspect for hive-beetle from 2027-04-07 to 2027-04-12\n"
         + "      inspect for foulbrood on 2027-04-12"
     )
+  })
+}
+
+test "an entry has a line for each rule, even where one visit would do for two" with scenarios {
+  with_tool(() => {
+    rule = Rule { hazard: "foulbrood", needs: :certificate, look_back_days: 5 }
+    change_records(records => records.regions[1].rules.push(rule))
+    write_route("A2", ["apples 04-10"])
+    expect_entry_to_end(
+      "could enter on 2027-04-12\n"
+        + "      inspect for foulbrood on 2027-04-12\n"
+        + "      inspect for foulbrood from 2027-04-07 to 2027-04-12"
+    )
+
+    write_route("A2", ["apples 04-12"])
+    expect run_command("check records route").stdout
+      .contains("Inspections to arrange\n  For foulbrood, on 2027-04-12: A2\n\n")
   })
 }
 

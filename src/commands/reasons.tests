@@ -1,9 +1,9 @@
 // The reason and the cause that a report gives for holding a hive back.
 import json
-import server/scenarios { run_command }
+import server/scenarios { CommandResult, run_command }
 import /src/clearance { Clearance }
 import /src/planning { Plan }
-import /src/records { DaysOff, Hive, Name, Swap }
+import /src/records { Certificate, DaysOff, Hive, Name, Rule, Swap }
 import /src/report
 import ./helpers { change_records, in_2027, take_week_off, weekends_and, with_tool, write_days_off }
 import ./helpers { write_records_with, write_route }
@@ -80,6 +80,63 @@ test "a refusal doesn't blame a wait that's over, or an exposure that there wasn
 
     change_records(records => records.regions[1].rules[0].wait_days = 4)
     expect run_command("check records route").stdout.contains("  A2: refused, as an inspection")
+  })
+}
+
+test "a weekend can leave no day for a certificate that every hive needs" with scenarios {
+  with_tool(() => {
+    write_days_off(weekends_and("05-31"))
+    rule = Rule { hazard: "foulbrood", needs: :certificate, look_back_days: 1 }
+    change_records(records => records.regions[2].rules.push(rule))
+    write_route("A1", ["clover 05-29"])
+    expect run_command("check records route").stdout.contains("For foulbrood, on 2027-05-28: A1\n")
+
+    write_route("A1", ["clover 05-30"])
+    report = """
+      Left behind
+        A1: can't enter clover on 2027-05-30
+          refused, as {no_working_day}
+            no certificate within 1 day
+          waits at home, and could enter on 2027-06-01
+            inspect for foulbrood on 2027-06-01
+
+      No hive can make any stop.
+
+      """
+    expect run_command("plan records route") == CommandResult { exit_code: 1, stdout: report }
+  })
+}
+
+test "a newly bought hive is refused for the time before its records, though it's certified"
+    with scenarios {
+  with_tool(() => {
+    change_records(records => {
+      hazards = records.hazards
+      records.hives.push(Hive { id: "N1", site: "home", since: in_2027("03-25") })
+      records.certificates.push(Certificate {
+        id: "V",
+        hives: ["N1"],
+        hazards,
+        date: in_2027("03-26"),
+      })
+    })
+
+    write_route("N1", ["heather 07-01"])
+    report = """
+      Left behind
+        N1: can't enter heather on 2027-07-01
+          refused for exposure to foulbrood within 120 days
+            somewhere unrecorded until 2027-03-25
+          waits at home, and could enter on 2027-07-24
+
+      No hive can make any stop.
+
+      """
+    expect run_command("plan records route") == CommandResult { exit_code: 1, stdout: report }
+
+    write_route("N1", ["heather 07-24"])
+    later = run_command("check records route")
+    expect later.exit_code == 0 and later.stdout.starts_with("The load clears.")
   })
 }
 
