@@ -1,14 +1,8 @@
 #!/usr/bin/env python3
 """Checks that the built program's work keeps in step with the size of its input."""
-import datetime
 import json
-import os
-import resource
-import subprocess
 
-
-def date(day):
-    return str(datetime.date(2000, 1, 1) + datetime.timedelta(days=day))
+from helpers import date, run, write_json
 
 
 def write_input(days, hives, zones):
@@ -27,20 +21,16 @@ def write_input(days, hives, zones):
         "swaps": [{"hives": names, "date": date(day)} for day in range(days)],
     }
     route = {"load": names, "stops": [{"site": "moor", "arrive": date(days + 10)}]}
-    for path, value in [("records.json", records), ("route.json", route)]:
-        with open(path, "w") as file:
-            json.dump(value, file)
+    write_json("records.json", records)
+    write_json("route.json", route)
     return names
 
 
 def seconds_to_check(**sizes):
-    """Counts processor time, which other work on the machine hardly changes."""
     names = write_input(**sizes)
-    before = resource.getrusage(resource.RUSAGE_CHILDREN).ru_utime
-    done = subprocess.run([os.environ["PROGRAM"], "check", "records.json", "route.json", "--json"],
-                          stdout=subprocess.PIPE)
-    assert done.returncode == 1 and json.loads(done.stdout)["travel_after_inspection"] == names
-    return resource.getrusage(resource.RUSAGE_CHILDREN).ru_utime - before
+    done = run("check", "records.json", "route.json", "--json")
+    assert done.code == 1 and json.loads(done.output)["travel_after_inspection"] == names
+    return done.seconds
 
 
 seconds = seconds_to_check(days=4 * 365, hives=40, zones=40)

@@ -2,24 +2,14 @@
 """Runs the built program on two years of a large commercial operation: large.py [HIVES]"""
 import datetime
 import json
-import os
 import random
-import subprocess
 import sys
+
+from helpers import date, run, write_json
 
 hive_count = int(sys.argv[1]) if len(sys.argv) > 1 else 10_000
 today = 730
 rng = random.Random(1)
-
-
-def date(day):
-    return str(datetime.date(2025, 4, 1) + datetime.timedelta(days=day))
-
-
-def run(*arguments):
-    done = subprocess.run([os.environ["PROGRAM"], *arguments], stdout=subprocess.PIPE, text=True)
-    return done.returncode, done.stdout
-
 
 hazards = ["foulbrood", "beetle", "mites"]
 sites = [f"site{n}" for n in range(200)]
@@ -61,48 +51,44 @@ rng.shuffle(hives)
 
 records = {"as_of": date(today), "hazards": hazards, "regions": regions, "zones": zones,
            "hives": hives, "moves": moves, "swaps": swaps, "certificates": certificates}
-with open("records.json", "w") as file:
-    json.dump(records, file)
+write_json("records.json", records)
 load = [hive["id"] for hive in hives]
-with open("route.json", "w") as file:
-    stops = [{"site": sites[n], "arrive": date(today + 10 + 15 * n)} for n in range(12)]
-    json.dump({"load": load, "stops": stops}, file)
+stops = [{"site": sites[n], "arrive": date(today + 10 + 15 * n)} for n in range(12)]
+write_json("route.json", {"load": load, "stops": stops})
 
-code, output = run("check", "records.json", "route.json", "--json")
-result = json.loads(output)
-assert code == 1 and result["verdict"] == "refused"
+done = run("check", "records.json", "route.json", "--json")
+result = json.loads(done.output)
+assert done.code == 1 and result["verdict"] == "refused"
 assert sorted(result["may_travel"] + result["travel_after_inspection"] + result["must_stay"]) == sorted(load)
 assert set(line) <= set(result["must_stay"])
 assert "well" in result["travel_after_inspection"]
 assert {visit["hazard"] for visit in result["inspections"] if "well" in visit["hives"]} == {"mites"}
 
-code, output = run("check", "records.json", "route.json")
-assert code == 1 and output.startswith("The load doesn't clear.\n")
+done = run("check", "records.json", "route.json")
+assert done.code == 1 and done.output.startswith("The load doesn't clear.\n")
 
-code, output = run("history", "records.json", line[-1])
-assert code == 0 and f"foulbrood: in zone isle on {date(today - 5)}, inherited from sick" in output
+done = run("history", "records.json", line[-1])
+assert done.code == 0 and f"foulbrood: in zone isle on {date(today - 5)}, inherited from sick" in done.output
 
 # Each hive goes to its own half of the stops, so that few of them share an itinerary.
 for stop in stops[1:]:
     stop["hives"] = rng.sample(load, len(load) // 2)
-with open("route.json", "w") as file:
-    json.dump({"load": load, "stops": stops}, file)
+write_json("route.json", {"load": load, "stops": stops})
 
-code, output = run("plan", "records.json", "route.json", "--json")
-result = json.loads(output)
-assert code == 1 and result["clearance"]["must_stay"] == []
+done = run("plan", "records.json", "route.json", "--json")
+result = json.loads(done.output)
+assert done.code == 1 and result["clearance"]["must_stay"] == []
 assert set(line) <= {left["hive"] for left in result["left_behind"] if left["site"] == sites[0]}
 assert "well" in result["route"]["load"]
 
 # With weekends and holidays off, every range begins and ends on a working day.
 holidays = [date(today + day) for day in rng.sample(range(200), 40)]
-with open("records.json", "w") as file:
-    json.dump({**records, "days_off": {"weekdays": ["saturday", "sunday"], "dates": holidays}}, file)
+write_json("records.json", {**records, "days_off": {"weekdays": ["saturday", "sunday"], "dates": holidays}})
 
-code, output = run("plan", "records.json", "route.json", "--json")
-result = json.loads(output)["clearance"]
+done = run("plan", "records.json", "route.json", "--json")
+result = json.loads(done.output)["clearance"]
 windows = [visit["window"] for visit in result["inspections"]]
 windows += [finding["inspect"] for stop in result["stops"] for finding in stop["findings"]]
 ends = {end for window in windows for end in window.values()}
-assert code == 1 and result["must_stay"] == [] and ends
+assert done.code == 1 and result["must_stay"] == [] and ends
 assert all(datetime.date.fromisoformat(end).weekday() < 5 and end not in holidays for end in ends)

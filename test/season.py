@@ -1,18 +1,12 @@
 #!/usr/bin/env python3
 """Plans a truck's season with the built program: season.py [WEEKS OF RECORDS]"""
-import datetime
 import json
-import os
-import resource
-import subprocess
 import sys
+
+from helpers import date, run, write_json
 
 today = 7 * (int(sys.argv[1]) if len(sys.argv) > 1 else 104)
 names = [f"H{n}" for n in range(408)]
-
-
-def date(day):
-    return str(datetime.date(2000, 1, 1) + datetime.timedelta(days=day))
 
 
 def plan(last_restricted_day, days_off=None):
@@ -37,17 +31,13 @@ def plan(last_restricted_day, days_off=None):
     if days_off:
         records["days_off"] = days_off
     stops = [{"site": site, "arrive": date(today + 10 + 15 * n)} for n, site in enumerate(sites)]
-    for path, value in [("records.json", records), ("route.json", {"load": names, "stops": stops})]:
-        with open(path, "w") as file:
-            json.dump(value, file)
+    write_json("records.json", records)
+    write_json("route.json", {"load": names, "stops": stops})
 
-    before = resource.getrusage(resource.RUSAGE_CHILDREN).ru_utime
-    done = subprocess.run([os.environ["PROGRAM"], "plan", "records.json", "route.json", "--json"],
-                          stdout=subprocess.PIPE)
-    seconds = resource.getrusage(resource.RUSAGE_CHILDREN).ru_utime - before
-    assert seconds < 15, f"the plan took {seconds:.0f} s"
-    assert done.returncode == 1
-    return json.loads(done.stdout), stops
+    done = run("plan", "records.json", "route.json", "--json")
+    assert done.seconds < 15, f"the plan took {done.seconds:.0f} s"
+    assert done.code == 1
+    return json.loads(done.output), stops
 
 
 # Every hive is refused everywhere, and only the last stop is within 365 days of a chance.
