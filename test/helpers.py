@@ -6,7 +6,7 @@ import os
 import resource
 import subprocess
 
-Run = collections.namedtuple("Run", ["code", "output", "seconds"])
+Run = collections.namedtuple("Run", ["code", "output", "errors", "seconds"])
 
 
 def date(day):
@@ -18,9 +18,9 @@ def write_json(path, value):
         json.dump(value, file)
 
 
-def run(*arguments):
+def run(*arguments, stdout=subprocess.PIPE, stderr=None):
     """Runs the built program. Counts processor time, which other work on the machine hardly changes."""
     before = resource.getrusage(resource.RUSAGE_CHILDREN).ru_utime
-    done = subprocess.run([os.environ["PROGRAM"], *arguments], stdout=subprocess.PIPE, text=True)
+    done = subprocess.run([os.environ["PROGRAM"], *arguments], stdout=stdout, stderr=stderr, text=True)
     seconds = resource.getrusage(resource.RUSAGE_CHILDREN).ru_utime - before
-    return Run(done.returncode, done.stdout, seconds)
+    return Run(done.returncode, done.stdout, done.stderr, seconds)
