@@ -7,7 +7,7 @@ import json { Json }
 import ./apiary { Apiary, Invalid }
 import ./calendar { Day }
 import ./checkpoints { Checkpoint, Itineraries }
-import ./entry { Window }
+import ./entry { LastInspections, Window }
 import ./exposure { Exposure }
 import ./history { Histories }
 import ./inspections { Inspection, Need }
@@ -54,19 +54,19 @@ pub fn Finding.is_too_soon(self, arrive: Day) -> Bool {
 // What the records say of the hives, whatever the route.
 internal data Evidence {
   histories: Histories,  // As if each hive stayed for good where its records leave it.
-  inspected: Map<(Name, Name), Day>,
+  last_inspections: LastInspections,
   inspector: Inspector,
 }
 
 internal fn Evidence.new(apiary: Apiary) -> Evidence {
   claim identical(result.histories, Histories(apiary, calendar.last_day))
-  claim identical(result.inspected, entry.last_inspections(apiary.records.certificates))
+  claim identical(result.last_inspections, entry.last_inspections(apiary.records.certificates))
   claim result.inspector.today == apiary.records.as_of
   claim result.inspector.days_off == apiary.records.days_off
 
   Evidence {
     histories: Histories(apiary, calendar.last_day),
-    inspected: entry.last_inspections(apiary.records.certificates),
+    last_inspections: entry.last_inspections(apiary.records.certificates),
     inspector: Inspector(apiary.records.as_of, apiary.records.days_off),
   }
 }
@@ -133,7 +133,7 @@ pub fn decide(apiary: Apiary, route: Route) -> Clearance fails Invalid {
     every stop in route.stops {
       if stop.takes(hive) and apiary.region_at(stop.site) is some(region) {
         every rule in region.rules {
-          rule.needs != :certificate or evidence.inspected.has((hive, rule.hazard))
+          rule.needs != :certificate or evidence.last_inspections.has((hive, rule.hazard))
         }
       }
     }
@@ -253,7 +253,8 @@ internal fn test_hive(evidence: Evidence, hive: Name, point: Checkpoint) -> List
   }
 
   claim reports_misses(result, evidence, hive, point) and evidence.histories.of(hive) is not none
-  claim is_barred(evidence, hive, point) == any finding in result { finding.inspect is none }
+  claim is_refused_at_checkpoint(evidence, hive, point)
+    == any finding in result { finding.inspect is none }
 
   // It's too soon just when passing an inspection on the day of arrival wouldn't meet the rule.
   claim every finding in result {
@@ -264,7 +265,7 @@ internal fn test_hive(evidence: Evidence, hive: Name, point: Checkpoint) -> List
 
   history = evidence.history_at(hive, point)
   point.rules.filter_map(rule => {
-    inspected = evidence.inspected.get((hive, rule.hazard))
+    inspected = evidence.last_inspections.get((hive, rule.hazard))
     short = try entry.shortfall(rule, point.stop.arrive, history, inspected, evidence.inspector)
     Finding { hive, rule, exposure: short.exposure, inspect: short.inspect }
   })

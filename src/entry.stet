@@ -1,4 +1,5 @@
-// Tests one hive against one of a region's rules.
+// Tests one hive against one of a region's rules. Here and in the modules that use this one, a hive
+// is "refused" if it misses a rule and no inspection that can be arranged would help.
 pub module
 
 part proofs/entry
@@ -26,7 +27,9 @@ pub spec fn Window.has_working_ends(self, days_off: DaysOff) -> Bool {
 }
 
 // The date of the latest certificate, by hive and hazard. An older one never does better.
-pub fn last_inspections(certificates: [Certificate]) -> Map<(Name, Name), Day> {
+pub type LastInspections = Map<(Name, Name), Day>
+
+pub fn last_inspections(certificates: [Certificate]) -> LastInspections {
   // A certificate covers exactly the hives and the hazards that it lists.
   claim every key, date in result {
     any issued in certificates {
@@ -42,7 +45,7 @@ pub fn last_inspections(certificates: [Certificate]) -> Map<(Name, Name), Day> {
     }
   }
 
-  var dates = Map<(Name, Name), Day>()
+  var dates = LastInspections()
   for issued in certificates {
     for hive in issued.hives {
       for hazard in issued.hazards {
@@ -66,8 +69,8 @@ pub spec fn can_certify(earliest: Int, latest: Int, inspected: Day?, inspector: 
     or any day in earliest..latest + 1 { inspector.is_free(day) }
 }
 
-// Whether the exposure keeps a hive out, whatever inspection is arranged.
-pub spec fn bars(
+// Whether this one exposure is enough for the rule to refuse a hive.
+pub spec fn is_refused_for_exposure(
   rule: Rule,
   arrive: Day,
   had: Exposure,
@@ -103,7 +106,7 @@ pub spec fn admits(rule: Rule, arrive: Day, history: [Exposure], inspected: Day?
 }
 
 // Whether the hive misses the rule, and would after any inspection that can be arranged.
-pub spec fn is_refused(
+pub spec fn is_refused_by_rule(
   rule: Rule,
   arrive: Day,
   history: [Exposure],
@@ -210,78 +213,86 @@ pub fn first_open_day(
   history: [Exposure],
   days: Window,
   hive: Name,
-  inspected: Map<(Name, Name), Day>,
+  last_inspections: LastInspections,
   inspector: Inspector,
 ) -> Day? {
   claim if result is some(found) {
-    days.holds(found) and not is_closed(rules, history, found, hive, inspected, inspector)
+    days.holds(found)
+      and not is_refused_on_day(rules, history, found, hive, last_inspections, inspector)
   }
 
   claim every day: Day {
-    if days.holds(day) and not is_closed(rules, history, day, hive, inspected, inspector) {
+    if days.holds(day)
+        and not is_refused_on_day(rules, history, day, hive, last_inspections, inspector) {
       result is some(found) and found <= day
     }
   }
 
-  bans = bans_from(days.first, rules, history, hive, inspected, inspector)
+  bans = bans_from(days.first, rules, history, hive, last_inspections, inspector)
   var start: Int = days.first.number
   loop {
     invariant start >= days.first.number and every day: Day {
       if days.first.number <= day.number < start {
-        is_closed(rules, history, day, hive, inspected, inspector)
+        is_refused_on_day(rules, history, day, hive, last_inspections, inspector)
       }
     }
 
     open = first_gap(bans, start)
     if open > days.last.number { return none }
 
-    start = certificates_allow(open, rules, hive, inspected, inspector)
+    start = next_day_to_try(open, rules, hive, last_inspections, inspector)
     if start == open { return Day { number: open } }
   }
 }
 
-// Whether the hive would be kept out on `day`, by something that it has met by then or for want of
+// Whether the hive would be refused on `day`, by something that it has met by then or for want of
 // a certificate.
-pub spec fn is_closed(
+pub spec fn is_refused_on_day(
   rules: [Rule],
   history: [Exposure],
   day: Day,
   hive: Name,
-  inspected: Map<(Name, Name), Day>,
+  last_inspections: LastInspections,
   inspector: Inspector,
 ) -> Bool {
-  lacks_certificate(rules, day.number, hive, inspected, inspector)
-    or is_kept_out(rules, history, day, hive, inspected, inspector)
+  lacks_certificate(rules, day.number, hive, last_inspections, inspector)
+    or is_refused_for_any_exposure(rules, history, day, hive, last_inspections, inspector)
 }
 
 pub spec fn lacks_certificate(
   rules: [Rule],
   day: Int,
   hive: Name,
-  inspected: Map<(Name, Name), Day>,
+  last_inspections: LastInspections,
   inspector: Inspector,
 ) -> Bool {
   any rule in rules {
-    is_uncertified(rule, day, inspected.get((hive, rule.hazard)), inspector)
+    is_uncertified(rule, day, last_inspections.get((hive, rule.hazard)), inspector)
   }
 }
 
-spec fn is_kept_out(
+spec fn is_refused_for_any_exposure(
   rules: [Rule],
   history: [Exposure],
   day: Day,
   hive: Name,
-  inspected: Map<(Name, Name), Day>,
+  last_inspections: LastInspections,
   inspector: Inspector,
 ) -> Bool {
   any rule in rules {
     any had in history {
-      has_barred(rule, day, had, inspected.get((hive, rule.hazard)), inspector)
+      is_refused_for_exposure_so_far(
+        rule,
+        day,
+        had,
+        last_inspections.get((hive, rule.hazard)),
+        inspector,
+      )
     }
   }
 }
 
-pub spec fn has_barred(
+pub spec fn is_refused_for_exposure_so_far(
   rule: Rule,
   day: Day,
   had: Exposure,
@@ -289,25 +300,27 @@ pub spec fn has_barred(
   inspector: Inspector,
 ) -> Bool {
   had.first.number <= day.number
-    and bars(rule, day, exposure.cut_off(had, day), inspected, inspector)
+    and is_refused_for_exposure(rule, day, exposure.cut_off(had, day), inspected, inspector)
 }
 
 // This is `day` if the hive can then have each certificate that's asked of every hive. Otherwise
 // it's the next day that's worth trying.
-fn certificates_allow(
+fn next_day_to_try(
   day: Int,
   rules: [Rule],
   hive: Name,
-  inspected: Map<(Name, Name), Day>,
+  last_inspections: LastInspections,
   inspector: Inspector,
 ) -> Int {
   claim result >= day
-  claim (result > day) == lacks_certificate(rules, day, hive, inspected, inspector)
-  claim every passed in day..result { lacks_certificate(rules, passed, hive, inspected, inspector) }
+  claim (result > day) == lacks_certificate(rules, day, hive, last_inspections, inspector)
+  claim every passed in day..result {
+    lacks_certificate(rules, passed, hive, last_inspections, inspector)
+  }
 
   for rule in rules {
     if rule.needs != :certificate { continue }
-    latest = inspected.get((hive, rule.hazard))
+    latest = last_inspections.get((hive, rule.hazard))
     certified = first_certified(day - Int(rule.look_back_days), latest, inspector)
     if certified > day { return certified }
   }
@@ -330,20 +343,20 @@ fn first_certified(earliest: Int, inspected: Day?, inspector: Inspector) -> Int 
   }
 }
 
-spec fn is_banned(bans: [Ban], day: Int) -> Bool {
+spec fn is_in_a_ban(bans: [Ban], day: Int) -> Bool {
   any ban in bans { ban.first <= day <= ban.last }
 }
 
 // The first day from `start` on that no ban covers.
 fn first_gap(bans: [Ban], start: Int) -> Int {
-  claim result >= start and not is_banned(bans, result)
-  claim every day in start..result { is_banned(bans, day) }
+  claim result >= start and not is_in_a_ban(bans, result)
+  claim every day in start..result { is_in_a_ban(bans, day) }
 
   var open = start
   in_order = bans.sorted_by(ban => ban.first)
   for at, ban in in_order {
     // The days passed over are all banned, and none of the bans so far covers `open`.
-    invariant open >= start and every day in start..open { is_banned(bans, day) }
+    invariant open >= start and every day in start..open { is_in_a_ban(bans, day) }
     invariant every done in in_order[..at] { done.last < open or done.first > open }
 
     if ban.first <= open { open = max(open, ban.last + 1) }
@@ -358,24 +371,33 @@ fn bans_from(
   rules: [Rule],
   history: [Exposure],
   hive: Name,
-  inspected: Map<(Name, Name), Day>,
+  last_inspections: LastInspections,
   inspector: Inspector,
 ) -> List<Ban> {
   claim every later: Day {
     later < day
-      or is_banned(result, later.number)
-        == is_kept_out(rules, history, later, hive, inspected, inspector)
+      or is_in_a_ban(result, later.number)
+        == is_refused_for_any_exposure(rules, history, later, hive, last_inspections, inspector)
   }
 
   var bans = List<Ban>()
   for at, rule in rules {
-    latest = inspected.get((hive, rule.hazard))
+    latest = last_inspections.get((hive, rule.hazard))
     for nth, had in history {
       invariant every later: Day {
         later < day
-          or is_banned(bans, later.number)
-            == (is_kept_out(rules[..at], history, later, hive, inspected, inspector)
-              or any done in history[..nth] { has_barred(rule, later, done, latest, inspector) })
+          or is_in_a_ban(bans, later.number)
+            == (is_refused_for_any_exposure(
+              rules[..at],
+              history,
+              later,
+              hive,
+              last_inspections,
+              inspector,
+            )
+              or any done in history[..nth] {
+                is_refused_for_exposure_so_far(rule, later, done, latest, inspector)
+              })
       }
 
       ban = ban_for(rule, had, latest, inspector)
@@ -389,7 +411,7 @@ fn bans_from(
 // A ban ends with the look-back, or sooner if a certificate will do and one can follow the wait.
 fn ban_for(rule: Rule, had: Exposure, inspected: Day?, inspector: Inspector) -> Ban {
   claim every day: Day {
-    has_barred(rule, day, had, inspected, inspector)
+    is_refused_for_exposure_so_far(rule, day, had, inspected, inspector)
       == (concerns(rule, had) and result.first <= day.number <= result.last)
   }
 

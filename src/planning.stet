@@ -73,9 +73,11 @@ pub fn plan(apiary: Apiary, route: Route) -> Plan fails Invalid {
   itineraries = Itineraries(apiary, planned)
   answer = clearance.judge(apiary, evidence, planned, itineraries)
   prove every hive in planned.load {
-    every point in itineraries.of(hive) { not clearance.is_barred(evidence, hive, point) }
+    every point in itineraries.of(hive) {
+      not clearance.is_refused_at_checkpoint(evidence, hive, point)
+    }
   } by {
-    nothing_bars_a_planned_hive(
+    no_planned_stop_refuses(
       itineraries.of(hive),
       apiary,
       evidence,
@@ -116,7 +118,7 @@ fn follow(
   }
 
   claim every at in 0..stops.size {
-    not is_refused_at(apiary, evidence, hive, stops, at)
+    not is_left_behind_at(apiary, evidence, hive, stops, at)
       or any left in result { left.position == at }
   }
 
@@ -136,8 +138,8 @@ fn follow(
     point = checkpoints.next(apiary, last, position, stop.site, stop.arrive)
     refusals = clearance.test_hive(evidence, hive, point).filter(finding => finding.inspect is none)
     proof checkpoints.next_comes_after(point, apiary, last, made)
-    proof clearance.barred_means_shut_out(apiary, evidence, hive, made, point)
-    prove refusals.is_empty() == not clearance.is_barred(evidence, hive, point)
+    proof clearance.refusals_agree(apiary, evidence, hive, made, point)
+    prove refusals.is_empty() == not clearance.is_refused_at_checkpoint(evidence, hive, point)
     if refusals.is_empty() {
       last = point
       continue
@@ -185,8 +187,9 @@ fn first_chance(
 
   latest = checkpoints.next(apiary, last, refused.position, refused.stop.site, days.last)
   met = evidence.history_at(hive, latest)
-  chance =
-    entry.first_open_day(latest.rules, met, days, hive, evidence.inspected, evidence.inspector)
+  chance = entry.first_open_day(
+    latest.rules, met, days, hive, evidence.last_inspections, evidence.inspector,
+  )
   spec past = evidence.histories.past(hive)
   prove every made: List<Stop> {
     if checkpoints.is_last_of(last, apiary, made) and are_by(made, arrive) {
@@ -196,15 +199,15 @@ fn first_chance(
     checkpoints.next_comes_after(latest, apiary, last, made)
     prove every day: Day {
       if days.holds(day) {
-        entry.is_closed(
+        entry.is_refused_on_day(
           latest.rules,
           latest.met(past),
           day,
           hive,
-          evidence.inspected,
+          evidence.last_inspections,
           evidence.inspector,
         )
-          == clearance.is_shut_out(apiary, evidence, hive, made, Stop {
+          == clearance.is_refused_after_stops(apiary, evidence, hive, made, Stop {
             site: refused.stop.site,
             arrive: day,
           })
@@ -237,7 +240,7 @@ fn inspections_for(
   point = checkpoints.next(apiary, last, refused.position, refused.stop.site, try chance)
   findings = clearance.test_hive(evidence, hive, point)
 
-  // Nothing shuts the hive out on that day, so each finding is one that an inspection would meet.
+  // Nothing refuses the hive on that day, so each finding is one that an inspection would meet.
   prove every made: List<Stop> {
     if checkpoints.is_last_of(last, apiary, made)
         and is_first_chance(chance, apiary, evidence, hive, made, refused.stop) {
@@ -246,7 +249,7 @@ fn inspections_for(
     }
   } by {
     checkpoints.next_comes_after(point, apiary, last, made)
-    clearance.barred_means_shut_out(apiary, evidence, hive, made, point)
+    clearance.refusals_agree(apiary, evidence, hive, made, point)
   }
 
   if findings.is_empty() { none } else { findings }

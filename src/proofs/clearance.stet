@@ -34,7 +34,7 @@ proof fn more_findings(
   }
 }
 
-// A hive has a finding just if it misses a rule, and one with no days just if it's barred.
+// A hive has a finding just if it misses a rule, and one with no days just if it's refused.
 proof fn findings_sort_load(
   answer: Clearance,
   found: [List<Finding>],
@@ -71,7 +71,7 @@ proof fn findings_sort_load(
   }
 
   claim every hive in load {
-    (any point in itineraries.of(hive) { is_barred(evidence, hive, point) })
+    (any point in itineraries.of(hive) { is_refused_at_checkpoint(evidence, hive, point) })
       == any stop in answer.stops {
         any finding in stop.findings { finding.hive == hive and finding.inspect is none }
       }
@@ -139,7 +139,7 @@ proof fn entry_needs_an_excuse(
   point: Checkpoint,
 ) {
   require may_enter(evidence, hive, point)
-  require every key, date in evidence.inspected {
+  require every key, date in evidence.last_inspections {
     any issued in certificates {
       issued.date == date and issued.hives.has(key.0) and issued.hazards.has(key.1)
     }
@@ -162,7 +162,7 @@ proof fn exposure_ahead_holds_hive(
   require sorts_load(answer, evidence, load, itineraries),
     plans_visits(answer, evidence, itineraries)
   require load.has(hive), itineraries.of(hive).has(point), point.rules.has(rule)
-  require every _, date in evidence.inspected { date <= day }
+  require every _, date in evidence.last_inspections { date <= day }
   require evidence.histories.of(hive) is not none
   require any had in point.picked_up {
     entry.counts(rule, point.stop.arrive, had) and had.last >= day
@@ -190,7 +190,7 @@ proof fn earlier_stops_are_heeded(
     plans_visits(answer, evidence, itineraries)
   require route.load.has(hive),
     checkpoints.is_itinerary(itineraries.of(hive), apiary, hive, route.stops)
-  require every _, date in evidence.inspected { date <= evidence.inspector.today }
+  require every _, date in evidence.last_inspections { date <= evidence.inspector.today }
   require every stop in route.stops { evidence.inspector.today <= stop.arrive }
   require itineraries.of(hive).is_empty() or evidence.histories.of(hive) is not none
   claim heeds_earlier_stops(answer, apiary, hive, stops_of(hive, route.stops))
@@ -234,8 +234,8 @@ proof fn days_in_zones_are_picked_up(
   }
 }
 
-// The findings at a checkpoint refuse a hive just when the stops that it made shut it out.
-internal proof fn barred_means_shut_out(
+// A hive is refused at a checkpoint just when it's refused after the stops that led there.
+internal proof fn refusals_agree(
   apiary: Apiary,
   evidence: Evidence,
   hive: Name,
@@ -244,31 +244,33 @@ internal proof fn barred_means_shut_out(
 ) {
   require point.comes_after(apiary, made), evidence.inspector.today <= point.stop.arrive
   require evidence.histories.of(hive) is not none
-  claim is_barred(evidence, hive, point) == is_shut_out(apiary, evidence, hive, made, point.stop)
+  claim is_refused_at_checkpoint(evidence, hive, point)
+    == is_refused_after_stops(apiary, evidence, hive, made, point.stop)
 
   arrive = point.stop.arrive
   inspector = evidence.inspector
   met = point.met(evidence.histories.past(hive))
 
   prove every rule in point.rules {
-    inspected = evidence.inspected.get((hive, rule.hazard))
-    entry.is_refused(rule, arrive, met, inspected, inspector)
-      == (entry.is_uncertified(rule, arrive.number, inspected, inspector)
-        or any had in met { entry.bars(rule, arrive, had, inspected, inspector) })
+    inspected = evidence.last_inspections.get((hive, rule.hazard))
+    entry.is_refused_by_rule(rule, arrive, met, inspected, inspector)
+      == (entry.is_uncertified(rule, arrive.number, inspected, inspector) or any had in met {
+        entry.is_refused_for_exposure(rule, arrive, had, inspected, inspector)
+      })
   } by {
     entry.refusal_has_a_cause(
       rule,
       arrive,
       met,
-      evidence.inspected.get((hive, rule.hazard)),
+      evidence.last_inspections.get((hive, rule.hazard)),
       inspector,
     )
   }
 
   prove every rule in point.rules {
-    inspected = evidence.inspected.get((hive, rule.hazard))
+    inspected = evidence.last_inspections.get((hive, rule.hazard))
     every had in point.picked_up {
-      if entry.bars(rule, arrive, had, inspected, inspector) {
+      if entry.is_refused_for_exposure(rule, arrive, had, inspected, inspector) {
         stood_in_zone(apiary, made, arrive, rule.hazard, had.last)
           and is_too_recent(rule, arrive, had.last, inspected, inspector)
       }
@@ -277,10 +279,12 @@ internal proof fn barred_means_shut_out(
 
   prove every rule in point.rules {
     every day: Day {
-      inspected = evidence.inspected.get((hive, rule.hazard))
+      inspected = evidence.last_inspections.get((hive, rule.hazard))
       if stood_in_zone(apiary, made, arrive, rule.hazard, day)
           and is_too_recent(rule, arrive, day, inspected, inspector) {
-        any had in point.picked_up { entry.bars(rule, arrive, had, inspected, inspector) }
+        any had in point.picked_up {
+          entry.is_refused_for_exposure(rule, arrive, had, inspected, inspector)
+        }
       }
     }
   } by {
@@ -288,7 +292,7 @@ internal proof fn barred_means_shut_out(
   }
 }
 
-// What a hive would meet by waiting until `point` shows whether it's shut out on any earlier day.
+// What a hive would meet by waiting until `point` shows whether it's refused on any earlier day.
 internal proof fn waiting_shows_each_day(
   apiary: Apiary,
   evidence: Evidence,
@@ -303,17 +307,23 @@ internal proof fn waiting_shows_each_day(
   spec past = evidence.histories.past(hive)
   spec inspector = evidence.inspector
   spec stop = Stop { site: point.stop.site, arrive: day }
-  claim entry.is_closed(point.rules, point.met(past), day, hive, evidence.inspected, inspector)
-    == is_shut_out(apiary, evidence, hive, made, stop)
+  claim entry.is_refused_on_day(
+    point.rules,
+    point.met(past),
+    day,
+    hive,
+    evidence.last_inspections,
+    inspector,
+  ) == is_refused_after_stops(apiary, evidence, hive, made, stop)
 
   set_out = checkpoints.set_out_on(made, stop)
   prove every rule in point.rules {
-    inspected = evidence.inspected.get((hive, rule.hazard))
+    inspected = evidence.last_inspections.get((hive, rule.hazard))
     (any had in exposure.met_by(past, point.set_out) {
-      entry.has_barred(rule, day, had, inspected, inspector)
+      entry.is_refused_for_exposure_so_far(rule, day, had, inspected, inspector)
     })
       == any had in exposure.met_by(past, set_out) {
-        entry.bars(rule, day, had, inspected, inspector)
+        entry.is_refused_for_exposure(rule, day, had, inspected, inspector)
       }
   } by {
     cutting_twice(
@@ -322,14 +332,16 @@ internal proof fn waiting_shows_each_day(
       point.set_out,
       set_out,
       day,
-      evidence.inspected.get((hive, rule.hazard)),
+      evidence.last_inspections.get((hive, rule.hazard)),
       inspector,
     )
   }
 
   prove every rule in point.rules {
-    inspected = evidence.inspected.get((hive, rule.hazard))
-    (any had in point.picked_up { entry.has_barred(rule, day, had, inspected, inspector) })
+    inspected = evidence.last_inspections.get((hive, rule.hazard))
+    (any had in point.picked_up {
+      entry.is_refused_for_exposure_so_far(rule, day, had, inspected, inspector)
+    })
       == any met: Day {
         stood_in_zone(apiary, made, day, rule.hazard, met)
           and is_too_recent(rule, day, met, inspected, inspector)
@@ -341,7 +353,7 @@ internal proof fn waiting_shows_each_day(
       point,
       rule,
       day,
-      evidence.inspected.get((hive, rule.hazard)),
+      evidence.last_inspections.get((hive, rule.hazard)),
       inspector,
     )
   }
@@ -358,8 +370,11 @@ proof fn cutting_twice(
 ) {
   require early.number == min(late.number, day.number)
   claim (any had in exposure.met_by(past, late) {
-    entry.has_barred(rule, day, had, inspected, inspector)
-  }) == any had in exposure.met_by(past, early) { entry.bars(rule, day, had, inspected, inspector) }
+    entry.is_refused_for_exposure_so_far(rule, day, had, inspected, inspector)
+  })
+    == any had in exposure.met_by(past, early) {
+      entry.is_refused_for_exposure(rule, day, had, inspected, inspector)
+    }
 
   prove every had in past {
     exposure.cut_off(exposure.cut_off(had, late), day) == exposure.cut_off(had, early)
@@ -377,7 +392,9 @@ proof fn stays_show_each_day(
 ) {
   require point.comes_after(apiary, made), day <= point.stop.arrive
   require every stop in made { stop.arrive <= day }
-  claim (any had in point.picked_up { entry.has_barred(rule, day, had, inspected, inspector) })
+  claim (any had in point.picked_up {
+    entry.is_refused_for_exposure_so_far(rule, day, had, inspected, inspector)
+  })
     == any met: Day {
       stood_in_zone(apiary, made, day, rule.hazard, met)
         and is_too_recent(rule, day, met, inspected, inspector)
@@ -386,7 +403,9 @@ proof fn stays_show_each_day(
   prove every met: Day {
     if stood_in_zone(apiary, made, day, rule.hazard, met)
         and is_too_recent(rule, day, met, inspected, inspector) {
-      any had in point.picked_up { entry.has_barred(rule, day, had, inspected, inspector) }
+      any had in point.picked_up {
+        entry.is_refused_for_exposure_so_far(rule, day, had, inspected, inspector)
+      }
     }
   } by {
     days_in_zones_are_picked_up(apiary, made, point, rule.hazard, met)

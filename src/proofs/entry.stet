@@ -8,9 +8,10 @@ pub proof fn refusal_has_a_cause(
   inspected: Day?,
   inspector: Inspector,
 ) {
-  claim is_refused(rule, arrive, history, inspected, inspector)
-    == (is_uncertified(rule, arrive.number, inspected, inspector)
-      or any had in history { bars(rule, arrive, had, inspected, inspector) })
+  claim is_refused_by_rule(rule, arrive, history, inspected, inspector)
+    == (is_uncertified(rule, arrive.number, inspected, inspector) or any had in history {
+      is_refused_for_exposure(rule, arrive, had, inspected, inspector)
+    })
 
   earliest = earliest_date(rule, arrive, history)
   prove every day in earliest..arrive.number + 1 {

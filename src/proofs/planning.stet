@@ -4,12 +4,12 @@ proof fn one_stop_further(apiary: Apiary, evidence: Evidence, hive: Name, stops:
   require 0 <= at < stops.size
 
   spec made = reachable(apiary, evidence, hive, stops[..at])
-  spec goes = stops[at].takes(hive) and not is_refused_at(apiary, evidence, hive, stops, at)
+  spec goes = stops[at].takes(hive) and not is_left_behind_at(apiary, evidence, hive, stops, at)
   claim reachable(apiary, evidence, hive, stops[..at + 1])
     == if goes { made + [stops[at].bare()] } else { made }
-  claim is_refused_at(apiary, evidence, hive, stops, at)
+  claim is_left_behind_at(apiary, evidence, hive, stops, at)
     == (stops[at].takes(hive)
-      and clearance.is_shut_out(apiary, evidence, hive, made, stops[at].bare()))
+      and clearance.is_refused_after_stops(apiary, evidence, hive, made, stops[at].bare()))
 }
 
 proof fn one_stop_kept(left_behind: [LeftBehind], hive: Name, stops: [Stop], at: Int) {
@@ -44,7 +44,7 @@ proof fn kept_stops_are_reachable(
 ) {
   require 0 <= count <= stops.size
   require every at in 0..stops.size {
-    is_listed(left_behind, hive, at) == is_refused_at(apiary, evidence, hive, stops, at)
+    is_listed(left_behind, hive, at) == is_left_behind_at(apiary, evidence, hive, stops, at)
   }
 
   claim not_skipped(left_behind, hive, stops[..count])
@@ -94,7 +94,8 @@ proof fn reachable_stops_are_open(
 
   spec made = reachable(apiary, evidence, hive, stops)
   claim every nth, stop in made {
-    today <= stop.arrive and not clearance.is_shut_out(apiary, evidence, hive, made[..nth], stop)
+    today <= stop.arrive
+      and not clearance.is_refused_after_stops(apiary, evidence, hive, made[..nth], stop)
   }
 
   if stops.is_empty() { return }
@@ -102,7 +103,7 @@ proof fn reachable_stops_are_open(
 }
 
 // At each planned stop, the hive has made the same stops as when it was let in there.
-proof fn nothing_bars_a_planned_hive(
+proof fn no_planned_stop_refuses(
   points: [Checkpoint],
   apiary: Apiary,
   evidence: Evidence,
@@ -114,13 +115,17 @@ proof fn nothing_bars_a_planned_hive(
   require stops_of(hive, planned) == reachable(apiary, evidence, hive, given)
   require every stop in given { evidence.inspector.today <= stop.arrive }
 
-  claim every point in points { not clearance.is_barred(evidence, hive, point) }
+  claim every point in points {
+    not clearance.is_refused_at_checkpoint(evidence, hive, point)
+  }
 
   if evidence.histories.of(hive) is none { return }
   made = stops_of(hive, planned)
   reachable_stops_are_open(apiary, evidence, hive, given, evidence.inspector.today)
 
-  prove every nth, point in points { not clearance.is_barred(evidence, hive, point) } by {
-    clearance.barred_means_shut_out(apiary, evidence, hive, made[..nth], point)
+  prove every nth, point in points {
+    not clearance.is_refused_at_checkpoint(evidence, hive, point)
+  } by {
+    clearance.refusals_agree(apiary, evidence, hive, made[..nth], point)
   }
 }

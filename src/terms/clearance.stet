@@ -3,13 +3,13 @@ part of clearance
 
 spec fn may_enter(evidence: Evidence, hive: Name, point: Checkpoint) -> Bool {
   evidence.histories.of(hive) is some(past) and every rule in point.rules {
-    inspected = evidence.inspected.get((hive, rule.hazard))
+    inspected = evidence.last_inspections.get((hive, rule.hazard))
     entry.admits(rule, point.stop.arrive, point.met(past), inspected)
   }
 }
 
 spec fn misses(evidence: Evidence, hive: Name, point: Checkpoint, rule: Rule) -> Bool {
-  inspected = evidence.inspected.get((hive, rule.hazard))
+  inspected = evidence.last_inspections.get((hive, rule.hazard))
   evidence.histories.of(hive) is some(past)
     and not entry.admits(rule, point.stop.arrive, point.met(past), inspected)
 }
@@ -37,7 +37,12 @@ spec fn would_help(
   evidence.inspector.is_free(day.number) and would_pass(evidence, hive, point, rule, day)
 }
 
-internal spec fn is_barred(evidence: Evidence, hive: Name, point: Checkpoint) -> Bool {
+// Whether the hive misses one of the checkpoint's rules, and no inspection would help.
+internal spec fn is_refused_at_checkpoint(
+  evidence: Evidence,
+  hive: Name,
+  point: Checkpoint,
+) -> Bool {
   any rule in point.rules {
     misses(evidence, hive, point, rule)
       and every day: Day { not would_help(evidence, hive, point, rule, day) }
@@ -63,7 +68,10 @@ internal spec fn sorts_load(
 ) -> Bool {
   (every hive: Name {
     is_free = every point in itineraries.of(hive) { may_enter(evidence, hive, point) }
-    is_refused = any point in itineraries.of(hive) { is_barred(evidence, hive, point) }
+    is_refused = any point in itineraries.of(hive) {
+      is_refused_at_checkpoint(evidence, hive, point)
+    }
+
     answer.may_travel.has(hive) == (load.has(hive) and is_free)
       and answer.must_stay.has(hive) == (load.has(hive) and is_refused)
       and answer.travel_after_inspection.has(hive)
@@ -173,8 +181,9 @@ spec fn heeds_earlier_stops(answer: Clearance, apiary: Apiary, hive: Name, made:
 
 // Whether no inspection could get a hive into `stop` after it made just these stops, because of
 // what it met before it set out, or of a day that it stood in a zone since, or because it can't
-// have a certificate that every hive needs.
-internal spec fn is_shut_out(
+// have a certificate that every hive needs. This is `is_refused_at_checkpoint`, but in terms of
+// the route itself, with no checkpoint.
+internal spec fn is_refused_after_stops(
   apiary: Apiary,
   evidence: Evidence,
   hive: Name,
@@ -185,9 +194,11 @@ internal spec fn is_shut_out(
   at_home = exposure.met_by(evidence.histories.past(hive), checkpoints.set_out_on(made, stop))
   inspector = evidence.inspector
   apiary.region_at(stop.site) is some(region) and any rule in region.rules {
-    inspected = evidence.inspected.get((hive, rule.hazard))
+    inspected = evidence.last_inspections.get((hive, rule.hazard))
     entry.is_uncertified(rule, stop.arrive.number, inspected, inspector)
-      or (any had in at_home { entry.bars(rule, stop.arrive, had, inspected, inspector) })
+      or (any had in at_home {
+        entry.is_refused_for_exposure(rule, stop.arrive, had, inspected, inspector)
+      })
       or any day: Day {
         stood_in_zone(apiary, made, stop.arrive, rule.hazard, day)
           and is_too_recent(rule, stop.arrive, day, inspected, inspector)

@@ -1,17 +1,18 @@
 // The terms that planning.stet's claims are stated in.
 part of planning
 
-// The stops that a hive makes, if it goes to each of its own that doesn't shut it out.
+// The stops that a hive makes, if it goes to each of its own that doesn't refuse it.
 spec fn reachable(apiary: Apiary, evidence: Evidence, hive: Name, stops: [Stop]) -> [Stop] {
   claim result.size <= stops.size
 
   stop = stops.last() else return []
   made = reachable(apiary, evidence, hive, stops[..stops.size - 1])
-  goes = stop.takes(hive) and not clearance.is_shut_out(apiary, evidence, hive, made, stop.bare())
+  goes = stop.takes(hive)
+    and not clearance.is_refused_after_stops(apiary, evidence, hive, made, stop.bare())
   if goes { made + [stop.bare()] } else { made }
 }
 
-spec fn is_refused_at(
+spec fn is_left_behind_at(
   apiary: Apiary,
   evidence: Evidence,
   hive: Name,
@@ -21,7 +22,7 @@ spec fn is_refused_at(
   opaque
   0 <= at < stops.size
     and stops[at].takes(hive)
-    and clearance.is_shut_out(
+    and clearance.is_refused_after_stops(
       apiary,
       evidence,
       hive,
@@ -32,7 +33,7 @@ spec fn is_refused_at(
 
 spec fn is_refusal(left: LeftBehind, apiary: Apiary, evidence: Evidence, stops: [Stop]) -> Bool {
   left.position < stops.size
-    and is_refused_at(apiary, evidence, left.hive, stops, left.position)
+    and is_left_behind_at(apiary, evidence, left.hive, stops, left.position)
     and left.site == stops[left.position].site
     and left.arrive == stops[left.position].arrive
     and is_first_chance(
@@ -74,8 +75,8 @@ spec fn is_all_it_needs(
   }
 }
 
-// Whether `chance` is the first of the 365 days after the stop on which the hive isn't shut out
-// there, or none if it's shut out on all of them.
+// Whether `chance` is the first of the 365 days after the stop on which the hive isn't refused
+// there, or none if it's refused on all of them.
 spec fn is_first_chance(
   chance: Day?,
   apiary: Apiary,
@@ -101,7 +102,7 @@ spec fn would_do(
   stop: Stop,
 ) -> Bool {
   stop.arrive.number < day.number <= stop.arrive.number + 365
-    and not clearance.is_shut_out(apiary, evidence, hive, made, Stop {
+    and not clearance.is_refused_after_stops(apiary, evidence, hive, made, Stop {
       site: stop.site,
       arrive: day,
     })
@@ -121,7 +122,7 @@ spec fn is_listed(left_behind: [LeftBehind], hive: Name, at: Int) -> Bool {
   any left in left_behind { left.hive == hive and left.position == at }
 }
 
-// Whether there's an entry for each hive and each stop that shuts it out, and for nothing else.
+// Whether there's an entry for each hive and each stop that refuses it, and for nothing else.
 spec fn lists_refusals(
   left_behind: [LeftBehind],
   apiary: Apiary,
@@ -133,7 +134,7 @@ spec fn lists_refusals(
   })
     and every hive in route.load {
       every at in 0..route.stops.size {
-        not is_refused_at(apiary, evidence, hive, route.stops, at)
+        not is_left_behind_at(apiary, evidence, hive, route.stops, at)
           or is_listed(left_behind, hive, at)
       }
     }
