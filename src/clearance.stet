@@ -12,6 +12,7 @@ import ./exposure { Exposure }
 import ./history { Histories }
 import ./inspections { Inspection, Need }
 import ./inspector { Inspector }
+import ./open_day { Applicant }
 import ./records { Certificate, DaysOff, Name, Route, Rule, Stop, stops_of }
 
 pub type Verdict = clear | needs_inspection | refused
@@ -75,6 +76,10 @@ internal fn Evidence.history_at(self, hive: Name, point: Checkpoint) -> List<Exp
   claim @histories.of(hive) is some(past) and result == point.met(past)
 
   point.history(@histories.of(hive) else panic("the load was checked"))
+}
+
+internal fn Evidence.applicant(self, hive: Name, point: Checkpoint) -> Applicant {
+  Applicant { hive, rules: point.rules, last_inspections: @last_inspections, inspector: @inspector }
 }
 
 pub fn decide(apiary: Apiary, route: Route) -> Clearance fails Invalid {

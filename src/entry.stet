@@ -195,229 +195,9 @@ fn is_counted(rule: Rule, arrive: Day, had: Exposure) -> Bool {
   arrive.days_since(had.contact) <= rule.look_back_days and concerns(rule, had)
 }
 
-fn concerns(rule: Rule, had: Exposure) -> Bool {
+internal fn concerns(rule: Rule, had: Exposure) -> Bool {
   match had.source {
     :zone(zone) => zone.hazard == rule.hazard
     :unrecorded => true
   }
-}
-
-// The numbers of the days on which no inspection could get a hive in. They may outrun the calendar.
-data Ban { first: Int, last: Int }
-
-// The first of the days on which a hive could meet all of the rules, on its certificates or on any
-// inspections that can be arranged. The history has to run to the last of those days, since a ban
-// may begin on any of them.
-pub fn first_open_day(
-  rules: [Rule],
-  history: [Exposure],
-  days: Window,
-  hive: Name,
-  last_inspections: LastInspections,
-  inspector: Inspector,
-) -> Day? {
-  claim if result is some(found) {
-    days.holds(found)
-      and not is_refused_on_day(rules, history, found, hive, last_inspections, inspector)
-  }
-
-  claim every day: Day {
-    if days.holds(day)
-        and not is_refused_on_day(rules, history, day, hive, last_inspections, inspector) {
-      result is some(found) and found <= day
-    }
-  }
-
-  bans = bans_from(days.first, rules, history, hive, last_inspections, inspector)
-  var start: Int = days.first.number
-  loop {
-    invariant start >= days.first.number and every day: Day {
-      if days.first.number <= day.number < start {
-        is_refused_on_day(rules, history, day, hive, last_inspections, inspector)
-      }
-    }
-
-    open = first_gap(bans, start)
-    if open > days.last.number { return none }
-
-    start = next_day_to_try(open, rules, hive, last_inspections, inspector)
-    if start == open { return Day { number: open } }
-  }
-}
-
-// Whether the hive would be refused on `day`, by something that it has met by then or for want of
-// a certificate.
-pub spec fn is_refused_on_day(
-  rules: [Rule],
-  history: [Exposure],
-  day: Day,
-  hive: Name,
-  last_inspections: LastInspections,
-  inspector: Inspector,
-) -> Bool {
-  lacks_certificate(rules, day.number, hive, last_inspections, inspector)
-    or is_refused_for_any_exposure(rules, history, day, hive, last_inspections, inspector)
-}
-
-pub spec fn lacks_certificate(
-  rules: [Rule],
-  day: Int,
-  hive: Name,
-  last_inspections: LastInspections,
-  inspector: Inspector,
-) -> Bool {
-  any rule in rules {
-    is_uncertified(rule, day, last_inspections.get((hive, rule.hazard)), inspector)
-  }
-}
-
-spec fn is_refused_for_any_exposure(
-  rules: [Rule],
-  history: [Exposure],
-  day: Day,
-  hive: Name,
-  last_inspections: LastInspections,
-  inspector: Inspector,
-) -> Bool {
-  any rule in rules {
-    any had in history {
-      is_refused_for_exposure_so_far(
-        rule,
-        day,
-        had,
-        last_inspections.get((hive, rule.hazard)),
-        inspector,
-      )
-    }
-  }
-}
-
-pub spec fn is_refused_for_exposure_so_far(
-  rule: Rule,
-  day: Day,
-  had: Exposure,
-  inspected: Day?,
-  inspector: Inspector,
-) -> Bool {
-  had.first.number <= day.number
-    and is_refused_for_exposure(rule, day, exposure.cut_off(had, day), inspected, inspector)
-}
-
-// This is `day` if the hive can then have each certificate that's asked of every hive. Otherwise
-// it's the next day that's worth trying.
-fn next_day_to_try(
-  day: Int,
-  rules: [Rule],
-  hive: Name,
-  last_inspections: LastInspections,
-  inspector: Inspector,
-) -> Int {
-  claim result >= day
-  claim (result > day) == lacks_certificate(rules, day, hive, last_inspections, inspector)
-  claim every passed in day..result {
-    lacks_certificate(rules, passed, hive, last_inspections, inspector)
-  }
-
-  for rule in rules {
-    if rule.needs != :certificate { continue }
-    latest = last_inspections.get((hive, rule.hazard))
-    certified = first_certified(day - Int(rule.look_back_days), latest, inspector)
-    if certified > day { return certified }
-  }
-
-  day
-}
-
-// The first day by which a hive can have a certificate that's dated `earliest` or later.
-fn first_certified(earliest: Int, inspected: Day?, inspector: Inspector) -> Int {
-  claim result >= earliest
-  claim every day: Int {
-    can_certify(earliest, day, inspected, inspector) == (result <= day)
-  }
-
-  arranged = inspector.first_from(earliest)
-  if inspected is some(date) and earliest <= date.number < arranged {
-    date.number
-  } else {
-    arranged
-  }
-}
-
-spec fn is_in_a_ban(bans: [Ban], day: Int) -> Bool {
-  any ban in bans { ban.first <= day <= ban.last }
-}
-
-// The first day from `start` on that no ban covers.
-fn first_gap(bans: [Ban], start: Int) -> Int {
-  claim result >= start and not is_in_a_ban(bans, result)
-  claim every day in start..result { is_in_a_ban(bans, day) }
-
-  var open = start
-  in_order = bans.sorted_by(ban => ban.first)
-  for at, ban in in_order {
-    // The days passed over are all banned, and none of the bans so far covers `open`.
-    invariant open >= start and every day in start..open { is_in_a_ban(bans, day) }
-    invariant every done in in_order[..at] { done.last < open or done.first > open }
-
-    if ban.first <= open { open = max(open, ban.last + 1) }
-  }
-
-  open
-}
-
-// The bans that aren't over by `day`.
-fn bans_from(
-  day: Day,
-  rules: [Rule],
-  history: [Exposure],
-  hive: Name,
-  last_inspections: LastInspections,
-  inspector: Inspector,
-) -> List<Ban> {
-  claim every later: Day {
-    later < day
-      or is_in_a_ban(result, later.number)
-        == is_refused_for_any_exposure(rules, history, later, hive, last_inspections, inspector)
-  }
-
-  var bans = List<Ban>()
-  for at, rule in rules {
-    latest = last_inspections.get((hive, rule.hazard))
-    for nth, had in history {
-      invariant every later: Day {
-        later < day
-          or is_in_a_ban(bans, later.number)
-            == (is_refused_for_any_exposure(
-              rules[..at],
-              history,
-              later,
-              hive,
-              last_inspections,
-              inspector,
-            )
-              or any done in history[..nth] {
-                is_refused_for_exposure_so_far(rule, later, done, latest, inspector)
-              })
-      }
-
-      ban = ban_for(rule, had, latest, inspector)
-      if ban.last >= day.number and concerns(rule, had) { bans.push(ban) }
-    }
-  }
-
-  bans
-}
-
-// A ban ends with the look-back, or sooner if a certificate will do and one can follow the wait.
-fn ban_for(rule: Rule, had: Exposure, inspected: Day?, inspector: Inspector) -> Ban {
-  claim every day: Day {
-    is_refused_for_exposure_so_far(rule, day, had, inspected, inspector)
-      == (concerns(rule, had) and result.first <= day.number <= result.last)
-  }
-
-  counted = had.contact.number + Int(rule.look_back_days)
-  if rule.needs == :no_exposure { return Ban { first: had.first.number, last: counted } }
-
-  certified = first_certified(had.last.number + Int(rule.wait_days) + 1, inspected, inspector)
-  Ban { first: had.first.number, last: min(counted, certified - 1) }
 }

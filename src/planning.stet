@@ -187,9 +187,7 @@ fn first_chance(
 
   latest = checkpoints.next(apiary, last, refused.position, refused.stop.site, days.last)
   met = evidence.history_at(hive, latest)
-  chance = entry.first_open_day(
-    latest.rules, met, days, hive, evidence.last_inspections, evidence.inspector,
-  )
+  chance = evidence.applicant(hive, latest).first_open_day(met, days)
   spec past = evidence.histories.past(hive)
   prove every made: List<Stop> {
     if checkpoints.is_last_of(last, apiary, made) and are_by(made, arrive) {
@@ -199,14 +197,7 @@ fn first_chance(
     checkpoints.next_comes_after(latest, apiary, last, made)
     prove every day: Day {
       if days.holds(day) {
-        entry.is_refused_on_day(
-          latest.rules,
-          latest.met(past),
-          day,
-          hive,
-          evidence.last_inspections,
-          evidence.inspector,
-        )
+        evidence.applicant(hive, latest).is_refused_on_day(latest.met(past), day)
           == clearance.is_refused_after_stops(apiary, evidence, hive, made, Stop {
             site: refused.stop.site,
             arrive: day,

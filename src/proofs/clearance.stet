@@ -307,20 +307,14 @@ internal proof fn waiting_shows_each_day(
   spec past = evidence.histories.past(hive)
   spec inspector = evidence.inspector
   spec stop = Stop { site: point.stop.site, arrive: day }
-  claim entry.is_refused_on_day(
-    point.rules,
-    point.met(past),
-    day,
-    hive,
-    evidence.last_inspections,
-    inspector,
-  ) == is_refused_after_stops(apiary, evidence, hive, made, stop)
+  claim evidence.applicant(hive, point).is_refused_on_day(point.met(past), day)
+    == is_refused_after_stops(apiary, evidence, hive, made, stop)
 
   set_out = checkpoints.set_out_on(made, stop)
   prove every rule in point.rules {
     inspected = evidence.last_inspections.get((hive, rule.hazard))
     (any had in exposure.met_by(past, point.set_out) {
-      entry.is_refused_for_exposure_so_far(rule, day, had, inspected, inspector)
+      open_day.is_refused_for_exposure_so_far(rule, day, had, inspected, inspector)
     })
       == any had in exposure.met_by(past, set_out) {
         entry.is_refused_for_exposure(rule, day, had, inspected, inspector)
@@ -340,7 +334,7 @@ internal proof fn waiting_shows_each_day(
   prove every rule in point.rules {
     inspected = evidence.last_inspections.get((hive, rule.hazard))
     (any had in point.picked_up {
-      entry.is_refused_for_exposure_so_far(rule, day, had, inspected, inspector)
+      open_day.is_refused_for_exposure_so_far(rule, day, had, inspected, inspector)
     })
       == any met: Day {
         stood_in_zone(apiary, made, day, rule.hazard, met)
@@ -370,7 +364,7 @@ proof fn cutting_twice(
 ) {
   require early.number == min(late.number, day.number)
   claim (any had in exposure.met_by(past, late) {
-    entry.is_refused_for_exposure_so_far(rule, day, had, inspected, inspector)
+    open_day.is_refused_for_exposure_so_far(rule, day, had, inspected, inspector)
   })
     == any had in exposure.met_by(past, early) {
       entry.is_refused_for_exposure(rule, day, had, inspected, inspector)
@@ -393,7 +387,7 @@ proof fn stays_show_each_day(
   require point.comes_after(apiary, made), day <= point.stop.arrive
   require every stop in made { stop.arrive <= day }
   claim (any had in point.picked_up {
-    entry.is_refused_for_exposure_so_far(rule, day, had, inspected, inspector)
+    open_day.is_refused_for_exposure_so_far(rule, day, had, inspected, inspector)
   })
     == any met: Day {
       stood_in_zone(apiary, made, day, rule.hazard, met)
@@ -404,7 +398,7 @@ proof fn stays_show_each_day(
     if stood_in_zone(apiary, made, day, rule.hazard, met)
         and is_too_recent(rule, day, met, inspected, inspector) {
       any had in point.picked_up {
-        entry.is_refused_for_exposure_so_far(rule, day, had, inspected, inspector)
+        open_day.is_refused_for_exposure_so_far(rule, day, had, inspected, inspector)
       }
     }
   } by {
