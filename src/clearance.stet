@@ -49,7 +49,7 @@ claim every answer: Clearance { json.try_decode<Clearance>(json.encode(answer)) 
 
 // Whether even an inspection on the day of arrival would come too soon after the exposure.
 pub fn Finding.is_too_soon(self, arrive: Day) -> Bool {
-  @exposure is some(had) and arrive.days_since(had.last) <= @rule.wait_days
+  @exposure is some(had) and arrive.number < entry.first_day_after_wait(@rule, had)
 }
 
 // What the records say of the hives, whatever the route.

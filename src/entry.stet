@@ -170,18 +170,22 @@ pub fn shortfall(
     return Shortfall { exposure: longest, inspect: none }
   }
 
-  // The wait runs from the day that the exposure last reached the hive.
+  // The last exposure to reach the hive is the one whose wait ends last.
   exposure = counted.max_by(had => had.last.number)
   if exposure is none and rule.needs != :certificate { return none }
 
   var earliest = arrive.number - Int(rule.look_back_days)
-  if exposure is some(had) {
-    earliest = max(earliest, had.last.number + Int(rule.wait_days) + 1)
-  }
+  if exposure is some(had) { earliest = max(earliest, first_day_after_wait(rule, had)) }
 
   if inspected is some(date) and earliest <= date.number <= arrive.number { return none }
 
   Shortfall { exposure, inspect: free_days(inspector, earliest, arrive) }
+}
+
+// The number of the first day on which an inspection could excuse the exposure. The wait runs from
+// the day that it last reached the hive, and may outrun the calendar.
+internal fn first_day_after_wait(rule: Rule, had: Exposure) -> Int {
+  had.last.number + Int(rule.wait_days) + 1
 }
 
 // From the first to the last of these days for which an inspection can be arranged, if any can.

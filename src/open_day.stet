@@ -127,7 +127,7 @@ fn ban_for(rule: Rule, had: Exposure, inspected: Day?, inspector: Inspector) -> 
   counted = had.contact.number + Int(rule.look_back_days)
   if rule.needs == :no_exposure { return Ban { first: had.first.number, last: counted } }
 
-  certified = first_certified(had.last.number + Int(rule.wait_days) + 1, inspected, inspector)
+  certified = first_certified(entry.first_day_after_wait(rule, had), inspected, inspector)
   Ban { first: had.first.number, last: min(counted, certified - 1) }
 }
 
