@@ -1,331 +1,20 @@
-// Compares the library with a slow model that lives through a small world one day at a time. The
-// model shares only the types of its input and output with the library. Some of the later tests
-// also compare the library's own answers with each other.
+// Compares the library with the slow model in model/, on drawn worlds. Some of the tests also
+// compare the library's own answers with each other.
 import json
 import random
 import ./apiary { Apiary }
-import ./calendar { Day, Weekday }
-import ./clearance { Clearance, Finding, StopResult }
-import ./exposure { Exposure }
+import ./calendar
+import ./clearance { Clearance, StopResult }
+import ./exposure
 import ./history { Histories }
+import ./model/day_by_day { Trip, as_taints, daily_inspections, narrowed, passed_on, region_with }
+import ./model/day_by_day { site_after, working_days }
+import ./model/reading { entries_of, told_to_arrange }
+import ./model/worlds { goes_to, some_world, today }
 import ./planning { LeftBehind, Plan }
-import ./records { Certificate, Hive, Move, Name, Records, Region, Requirement, Route, Rule }
-import ./records { DaysOff, Stop, Swap, Zone }
+import ./records { Certificate, Name, Route, Stop }
 import ./report
 import ./samples { day }
-
-const today = 10
-const sites: List<Name> = ["a", "b", "c", "d"]
-const hazards: List<Name> = ["rot", "mites"]
-
-fn pick(edit rng: random.Rng, names: [Name]) -> Name { names[rng.below(names.size)] }
-
-// Picks one or more of the names, in any order.
-fn pick_some(edit rng: random.Rng, names: [Name]) -> List<Name> {
-  var picked = copy names
-  rng.shuffle(edit picked)
-  picked.truncate(1 + rng.below(names.size))
-  picked
-}
-
-// Picks a day from `first` to today. Busy days are common, since they're the hard ones.
-fn pick_day(edit rng: random.Rng, first: Int) -> Int {
-  if first <= 7 and rng.below(3) == 0 { 7 } else { first + rng.below(today + 1 - first) }
-}
-
-fn some_rule(edit rng: random.Rng) -> Rule {
-  needs = Requirement.all[rng.below(3)]
-  Rule {
-    hazard: pick(edit rng, hazards),
-    needs,
-    look_back_days: u32(rng.below(16)),
-    wait_days: if needs == :no_exposure { 0 } else { u32(rng.below(3)) },
-  }
-}
-
-fn some_world(edit rng: random.Rng) -> (Records, Route) {
-  var world = Records { as_of: day(today), hazards, regions: [], zones: [], hives: [] }
-  for at in 0..2 {
-    rules = List.filled_by(rng.below(3), _ => some_rule(edit rng))
-    world.regions.push(Region { id: "R{at}", sites: copy sites[2 * at..2 * at + 2], rules })
-  }
-
-  for at in 0..rng.below(4) {
-    from = rng.below(16)
-    to = if rng.below(5) == 0 { none } else { day(from + rng.below(4)) }
-    var zone = Zone { id: "Z{at}", hazard: pick(edit rng, hazards), from: day(from), to }
-    if rng.below(4) == 0 { zone.regions = [pick(edit rng, ["R0", "R1"])] }
-    if zone.regions.is_empty() { zone.sites = [pick(edit rng, sites)] }
-    if rng.below(4) == 0 { zone.sites.push_unique(pick(edit rng, sites)) }
-    world.zones.push(zone)
-  }
-
-  for at in 0..6 {
-    var hive = Hive { id: "H{at}", site: pick(edit rng, sites), since: day(rng.below(3) - 2) }
-    if at >= 3 {
-      parent = world.hives[rng.below(at)]
-      hive.split_from = parent.id
-      hive.since = day(pick_day(edit rng, parent.since.number))
-    }
-
-    world.hives.push(hive)
-  }
-
-  for at in 0..rng.below(16) {
-    date = day(pick_day(edit rng, 0))
-    var hives = world.hives.filter(hive => hive.since <= date).map(hive => hive.id)
-    rng.shuffle(edit hives)
-    hives.truncate(if rng.below(4) == 0 { 3 } else { 2 })
-    match rng.below(3) {
-      0 => world.moves.push(Move { hives, site: pick(edit rng, sites), date })
-      1 => world.swaps.push(Swap { hives, date })
-      else => world.certificates.push(Certificate {
-        id: "V{at}",
-        hives,
-        hazards: pick_some(edit rng, hazards),
-        date,
-      })
-    }
-  }
-
-  rng.shuffle(edit world.hives)
-  var route = Route { load: world.hives.map(hive => hive.id), stops: [] }, arrive = today
-  if rng.below(2) == 0 { route.load = pick_some(edit rng, route.load) }
-  for _ in 0..=rng.below(4) {
-    arrive += rng.below(4)
-    route.stops.push(Stop { site: pick(edit rng, sites), arrive: day(arrive) })
-  }
-
-  if rng.below(3) > 0 { share_out(edit rng, edit route) }
-  if rng.below(3) > 0 { world.days_off = some_days_off(edit rng) }
-  (world, route)
-}
-
-// Up to six weekdays are off, and some dates, often in a row.
-fn some_days_off(edit rng: random.Rng) -> DaysOff {
-  var weekdays = copy Weekday.all[..]
-  rng.shuffle(edit weekdays)
-  weekdays.truncate(rng.below(7))
-
-  var dates = List<Day>()
-  for _ in 0..rng.below(4) {
-    first = rng.below(26)
-    for number in first..=first + rng.below(5) { dates.push_unique(day(number)) }
-  }
-
-  rng.shuffle(edit dates)
-  DaysOff { weekdays, dates }
-}
-
-fn is_working_day(world: Records, date: Day) -> Bool {
-  not world.days_off.dates.has(date)
-    and not world.days_off.weekdays.has(Weekday.all[date.date().weekday() - 1])
-}
-
-// Has some of the stops take only part of the load.
-fn share_out(edit rng: random.Rng, edit route: Route) {
-  for edit stop in route.stops {
-    if rng.below(3) > 0 { stop.hives = pick_some(edit rng, route.load) }
-  }
-
-  route.load.retain(hive => route.stops.any(stop => goes_to(stop, hive)))
-}
-
-fn goes_to(stop: Stop, hive: Name) -> Bool { stop.hives is none or (stop.hives else []).has(hive) }
-
-// A hive's exposure on one day.
-data Taint {
-  zone: Name? = none,    // With no zone, it's from before the records,
-  hazard: Name? = none,  // and to every hazard.
-  contact: Int,
-  reached: Int,
-  carrier: Name? = none,
-  ancestor: Name? = none,
-  path: List<Name>,  // The hives that it has been in today, ending with the one that has it.
-}
-
-fn Taint.hive(self) -> Name { @path[@path.size - 1] }
-
-// Spells out one of the library's exposures day by day.
-fn as_taints(hive: Name, had: Exposure) -> List<Taint> {
-  zone = if had.source is :zone(named) { some(named) } else { none }
-  List.filled_by(had.last.number + 1 - had.first.number, earlier => Taint {
-    zone: zone?.id,
-    hazard: zone?.hazard,
-    contact: had.contact.number - earlier,
-    reached: had.last.number - earlier,
-    carrier: had.frames_from,
-    ancestor: had.inherited_from,
-    path: [hive],
-  })
-}
-
-fn region_with(world: Records, site: Name) -> Region {
-  world.regions.first_where(region => region.sites.has(site)) else panic("each site has a region")
-}
-
-fn stand(edit taints: Set<Taint>, world: Records, hive: Name, site: Name, date: Int) {
-  for zone in world.zones {
-    is_here = zone.sites.has(site) or zone.regions.has(region_with(world, site).id)
-    if is_here and zone.from.number <= date <= (zone.to?.number else date) {
-      taints.add(Taint {
-        zone: zone.id,
-        hazard: zone.hazard,
-        contact: date,
-        reached: date,
-        path: [hive],
-      })
-    }
-  }
-}
-
-// Passes taints along the day's splits and swaps in every order.
-fn mingle(edit taints: Set<Taint>, world: Records, date: Int) {
-  var waiting = taints.keys()
-  while waiting.pop() is some(taint) {
-    var next = List<Taint>()
-    for hive in world.hives {
-      if hive.since.number != date or hive.split_from != taint.hive() { continue }
-      if taint.path.has(hive.id) { continue }
-
-      // What a colony inherits is its own, but a circle mustn't bring a hive's frames back to it.
-      is_own = taint.path.size == 1 or not is_on_circle(world, hive)
-      path: List<Name> = if is_own { [hive.id] } else { taint.path + [hive.id] }
-      next.push(Taint { ..taint, ancestor: taint.ancestor else taint.hive(), path })
-    }
-
-    for swap in world.swaps {
-      if swap.date.number != date or not swap.hives.has(taint.hive()) { continue }
-      for other in swap.hives {
-        if taint.path.has(other) { continue }
-        path = taint.path + [other]
-        next.push(Taint { ..taint, reached: date, carrier: path[0], ancestor: none, path })
-      }
-    }
-
-    for passed in next {
-      if taints.add(passed) { waiting.push(passed) }
-    }
-  }
-
-  taints = Set.of(taints.map(taint => Taint { ..taint, path: [taint.hive()] }))
-}
-
-// Whether a new colony's frames can get back to its parent on the day of the split.
-fn is_on_circle(world: Records, colony: Hive) -> Bool {
-  var reached = Set.of([colony.id])
-  for _ in world.hives {
-    for swap in world.swaps {
-      if swap.date == colony.since and swap.hives.any(hive => reached.has(hive)) {
-        reached.extend(swap.hives)
-      }
-    }
-
-    for hive in world.hives {
-      if hive.since == colony.since and hive.split_from is some(parent) and reached.has(parent) {
-        reached.add(hive.id)
-      }
-    }
-  }
-
-  colony.split_from is some(parent) and reached.has(parent)
-}
-
-// NOTES.md: the hives on such a circle count as having swapped with each other.
-fn with_implied_swaps(world: Records) -> Records {
-  implied = world.hives.filter_map(hive => {
-    if not is_on_circle(world, hive) { return none }
-    Swap { hives: [try hive.split_from, hive.id], date: hive.since }
-  })
-
-  Records { ..world, swaps: world.swaps + implied }
-}
-
-// Returns the taints that there are at the gate of each stop.
-fn live_through(world: Records, route: Route) -> List<List<Taint>> {
-  var taints = Set<Taint>(), site_of = Map<Name, Name>(), at_gates = List<List<Taint>>()
-  for date in -2..=route.stops[route.stops.size - 1].arrive.number {
-    for hive in world.hives {
-      if hive.since.number != date { continue }
-      site_of[hive.id] = hive.site
-      if hive.split_from is none {
-        taints.add(Taint { contact: date, reached: date, path: [hive.id] })
-      }
-    }
-
-    for hive, site in site_of { stand(edit taints, world, hive, site, date) }
-    for move in world.moves.filter(move => move.date.number == date) {
-      for hive in move.hives {
-        site_of[hive] = move.site
-        stand(edit taints, world, hive, move.site, date)
-      }
-    }
-
-    if date <= today { mingle(edit taints, world, date) }
-    for stop in route.stops.filter(stop => stop.arrive.number == date) {
-      at_gates.push(taints.keys())
-      for hive in stop.hives else route.load {
-        site_of[hive] = stop.site
-        stand(edit taints, world, hive, stop.site, date)
-      }
-    }
-  }
-
-  at_gates
-}
-
-data Trip { world: Records, route: Route, at_gates: List<List<Taint>> }
-
-fn Trip.new(world: Records, route: Route) -> Trip {
-  Trip { world, route, at_gates: live_through(with_implied_swaps(world), route) }
-}
-
-fn Trip.rules(self, at: Int) -> List<Rule> { region_with(@world, @route.stops[at].site).rules }
-
-fn Trip.counted(self, hive: Name, at: Int, rule: Rule) -> List<Taint> {
-  @at_gates[at].filter(
-    taint => taint.hive() == hive
-      and taint.contact >= @route.stops[at].arrive.number - Int(rule.look_back_days)
-      and (taint.hazard else rule.hazard) == rule.hazard
-  )
-}
-
-fn Trip.meets(self, hive: Name, at: Int, rule: Rule, booked: [Certificate]) -> Bool {
-  if not goes_to(@route.stops[at], hive) { return true }
-  arrive = @route.stops[at].arrive.number
-  taints = @counted(hive, at, rule)
-  is_certified = (@world.certificates + booked).any(
-    paper => paper.hives.has(hive)
-      and paper.hazards.has(rule.hazard)
-      and arrive - Int(rule.look_back_days) <= paper.date.number <= arrive
-      and taints.all(taint => paper.date.number - taint.reached > rule.wait_days)
-  )
-  match rule.needs {
-    :no_exposure => taints.is_empty()
-    :certificate_if_exposed => taints.is_empty() or is_certified
-    :certificate => is_certified
-  }
-}
-
-fn Trip.enters(self, hive: Name, at: Int, booked: [Certificate]) -> Bool {
-  @rules(at).all(rule => @meets(hive, at, rule, booked))
-}
-
-// Every inspection that could still be arranged.
-fn daily_inspections(world: Records, load: [Name]) -> List<Certificate> {
-  List
-    .filled_by(20, after => day(today + after))
-    .filter(date => is_working_day(world, date))
-    .map(date => Certificate { id: "daily", hives: load, hazards, date })
-}
-
-fn Trip.completes(self, hive: Name, booked: [Certificate]) -> Bool {
-  for at in 0..@route.stops.size {
-    if not @enters(hive, at, booked) { return false }
-  }
-
-  true
-}
 
 test "verdicts agree with a day-by-day model" (seed: u64) {
   var rng = random.new(seed)
@@ -450,31 +139,6 @@ test "a hive's findings are those that it would get if it made its stops alone" 
   }
 }
 
-// The route as the model would plan it, with every stop kept and its hives listed.
-fn narrowed(world: Records, route: Route) -> Route {
-  var planned = copy route
-  for at, stop in route.stops {
-    trip = Trip(world, planned)
-    planned.stops[at].hives = route.load.filter(
-      hive => goes_to(stop, hive) and trip.enters(hive, at, daily_inspections(world, [hive]))
-    )
-  }
-
-  planned
-}
-
-// Where the hive stands after its moves, and those of these stops that it makes.
-fn site_after(world: Records, stops: [Stop], name: Name) -> Name {
-  var site = (world.hives.first_where(hive => hive.id == name) else panic("it's a hive")).site
-  for date in 0..=today {
-    for move in world.moves {
-      if move.date.number == date and move.hives.has(name) { site = move.site }
-    }
-  }
-
-  stops.last_where(stop => goes_to(stop, name))?.site else site
-}
-
 test "a plan leaves behind just what the model does, and says where and why" (seed: u64) {
   var rng = random.new(seed)
   (world, route) = some_world(edit rng)
@@ -554,23 +218,6 @@ test "a hive could enter on the first day that `decide` would take it" (seed: u6
   }
 }
 
-fn passed_on(hive: Name, hazard: Name, date: Day) -> Certificate {
-  Certificate { id: "booked", hives: [hive], hazards: [hazard], date }
-}
-
-// Why the model refuses a hive at this stop, in the report's words.
-fn Trip.why_refused(self, at: Int, finding: Finding) -> Text {
-  rule = finding.rule
-  if rule.needs == :no_exposure { return "refused for exposure to {rule.hazard} within" }
-
-  on_arrival = passed_on(finding.hive, rule.hazard, @route.stops[at].arrive)
-  if @meets(finding.hive, at, rule, [on_arrival]) {
-    "refused, as there's no working day for an inspection for {rule.hazard}\n"
-  } else {
-    "refused, as an inspection for {rule.hazard} would come too soon after the exposure\n"
-  }
-}
-
 test "each refusal is given its true reason" (seed: u64) {
   var rng = random.new(seed)
   (world, route) = some_world(edit rng)
@@ -596,24 +243,6 @@ test "each refusal is given its true reason" (seed: u64) {
   }
 }
 
-// Each hive that the plan's report leaves behind, with the words of its entry.
-fn entries_of(plan: Plan) -> Set<(Text, Text)> {
-  var entries = List<Text>()
-  for line in report.of_plan(plan).lines()[1..] {
-    if line.is_empty() { break }
-    if not line.starts_with("    ") { entries.push("") }
-    entries[entries.size - 1].add("{line}\n")
-  }
-
-  var by_hive = Set<(Text, Text)>()
-  for entry in entries {
-    (hives, some(words)) = entry.cut(':') else panic("an entry begins with its hives")
-    for hive in hives.split(',') { by_hive.add((hive.trim(), words)) }
-  }
-
-  by_hive
-}
-
 test "an answer that's saved and read back says the same" (seed: u64) {
   var rng = random.new(seed)
   (world, route) = some_world(edit rng)
@@ -630,22 +259,6 @@ test "an answer that's saved and read back says the same" (seed: u64) {
   if Set.of(route.stops.map(stop => (stop.site, stop.arrive))).size == route.stops.size {
     expect report.of_plan(saved) == report.of_plan(plan)
   }
-}
-
-// The hazard and the working days of each inspection that the report lists under "waits at".
-fn told_to_arrange(world: Records, left: LeftBehind) -> List<(Name, List<Day>)> {
-  text = report.of_plan(Plan { left_behind: [left], route: none, clearance: none })
-  text.lines().filter_map(line => {
-    words = (try line.strip_prefix("      inspect for ")).words().list()
-    dates = words.filter_map(word => Day.read(word))
-    (words[0], working_days(world, dates[0], dates[dates.size - 1]))
-  })
-}
-
-fn working_days(world: Records, first: Day, last: Day) -> List<Day> {
-  List
-    .filled_by(last.days_since(first) + 1, after => day(first.number + after))
-    .filter(date => is_working_day(world, date))
 }
 
 test "a hive that waits gets in with its entry's inspections, and needs each" (seed: u64) {
