@@ -3,12 +3,12 @@
 import json
 import random
 import ./apiary { Apiary }
-import ./calendar
-import ./clearance { Clearance, StopResult }
+import ./calendar { Day }
+import ./clearance { Clearance, Finding, StopResult }
 import ./exposure
 import ./history { Histories }
-import ./model/day_by_day { Trip, as_taints, daily_inspections, narrowed, passed_on, region_with }
-import ./model/day_by_day { site_after, working_days }
+import ./model/day_by_day { Trip, as_taints, narrowed, passed_on, region_with }
+import ./model/day_by_day { site_after }
 import ./model/reading { entries_of, told_to_arrange }
 import ./model/worlds { goes_to, some_world, today }
 import ./planning { LeftBehind, Plan }
@@ -16,12 +16,27 @@ import ./records { Certificate, Name, Route, Stop }
 import ./report
 import ./samples { day }
 
+// The route of just this hive, with those of the stops that it makes.
+fn alone(hive: Name, stops: [Stop]) -> Route {
+  own = stops.filter(stop => goes_to(stop, hive))
+  Route { load: [hive], stops: own.map(stop => Stop { ..stop, hives: none }) }
+}
+
+// The stops that this hive made before it was left behind, and then that one on `arrive`.
+fn attempt(left: LeftBehind, made: [Stop], arrive: Day) -> Route {
+  alone(left.hive, made[..left.position] + [Stop { site: left.site, arrive }])
+}
+
+fn findings_at_last_stop(apiary: Apiary, route: Route) -> List<Finding> {
+  clearance.decide(apiary, route).stops[route.stops.size - 1].findings
+}
+
 test "verdicts agree with a day-by-day model" (seed: u64) {
   var rng = random.new(seed)
   (world, route) = some_world(edit rng)
   trip = Trip(world, route)
   result = clearance.decide(Apiary(world), route)
-  daily = daily_inspections(world, route.load)
+  daily = trip.daily_inspections()
   free = route.load.filter(hive => trip.completes(hive, []))
   barred = route.load.filter(hive => not trip.completes(hive, daily))
   expect result.may_travel == free and result.must_stay == barred
@@ -41,9 +56,7 @@ test "the inspections get their hives in on any working day, and none is spare" 
   trip = Trip(world, route)
   result = clearance.decide(Apiary(world), route)
   booked = result.inspections.map(visit => {
-    days = daily_inspections(world, [])
-      .map(paper => paper.date)
-      .filter(date => visit.window.first <= date <= visit.window.last)
+    days = trip.inspection_days().filter(date => visit.window.first <= date <= visit.window.last)
     expect days.first() == visit.window.first and days.last() == visit.window.last
     date = days[rng.below(days.size)]
     Certificate { id: "booked", hives: visit.hives, hazards: [visit.hazard], date }
@@ -95,7 +108,7 @@ test "each missed rule has a finding, with the right exposure and the days to in
   var rng = random.new(seed)
   (world, route) = some_world(edit rng)
   trip = Trip(world, route)
-  daily = daily_inspections(world, route.load)
+  daily = trip.daily_inspections()
   result = clearance.decide(Apiary(world), route)
   expect result.stops.map(stop => Stop { site: stop.site, arrive: stop.arrive, hives: stop.hives })
     == route.stops.map(stop => Stop {
@@ -132,10 +145,9 @@ test "a hive's findings are those that it would get if it made its stops alone" 
   apiary = Apiary(world)
   result = clearance.decide(apiary, route)
   for hive in route.load {
-    own = route.stops.filter(stop => goes_to(stop, hive)).map(stop => Stop { ..stop, hives: none })
-    alone = clearance.decide(apiary, Route { load: [hive], stops: own })
+    own = clearance.decide(apiary, alone(hive, route.stops))
     expect result.stops.flat_map(stop => stop.findings).filter(finding => finding.hive == hive)
-      == alone.stops.flat_map(stop => stop.findings)
+      == own.stops.flat_map(stop => stop.findings)
   }
 }
 
@@ -158,11 +170,8 @@ test "a plan leaves behind just what the model does, and says where and why" (se
     expect left.site == stop.site and left.arrive == stop.arrive
     expect left.waits_at == site_after(world, made[..left.position], left.hive)
 
-    own = made[..left.position].filter(earlier => goes_to(earlier, left.hive)) + [stop]
-    tried = Route { load: [left.hive], stops: own.map(listed => Stop { ..listed, hives: none }) }
-    expect left.findings == clearance.decide(apiary, tried).stops
-      .last()?.findings
-      .filter(found => found.inspect is none)
+    findings = findings_at_last_stop(apiary, attempt(left, made, left.arrive))
+    expect left.findings == findings.filter(found => found.inspect is none)
   }
 
   load = route.load.filter(hive => made.any(stop => goes_to(stop, hive)))
@@ -189,7 +198,7 @@ test "a planned route has no hive that must stay, and needs no more planning" (s
   answer = clearance.decide(apiary, planned)
   trip = Trip(world, planned)
   expect result.clearance == answer and answer.must_stay.is_empty()
-  expect planned.load.all(hive => trip.completes(hive, daily_inspections(world, [hive])))
+  expect planned.load.all(hive => trip.completes(hive, trip.daily_inspections()))
   expect planning.plan(apiary, planned) == Plan { ..result, left_behind: [] }
 }
 
@@ -199,21 +208,15 @@ test "a hive could enter on the first day that `decide` would take it" (seed: u6
   apiary = Apiary(world)
   made = narrowed(world, route).stops
   for left in planning.plan(apiary, route).left_behind {
-    earlier = made[..left.position]
-      .filter(stop => goes_to(stop, left.hive))
-      .map(stop => Stop { ..stop, hives: none })
-
     // In these worlds, a hive that's still refused on day 50 is in a zone that's never lifted.
     days = List.filled_by(50 - left.arrive.number, after => day(left.arrive.number + 1 + after))
     expect left.could_enter == days.first_where(arrive => {
-      waited = Route { load: [left.hive], stops: earlier + [Stop { site: left.site, arrive }] }
-      clearance.decide(apiary, waited).must_stay.is_empty()
+      clearance.decide(apiary, attempt(left, made, arrive)).must_stay.is_empty()
     })
 
     // It's asked for what `decide` would ask of it on that day.
     arrive = left.could_enter else continue
-    waited = Route { load: [left.hive], stops: earlier + [Stop { site: left.site, arrive }] }
-    findings = clearance.decide(apiary, waited).stops[earlier.size].findings
+    findings = findings_at_last_stop(apiary, attempt(left, made, arrive))
     expect left.to_arrange == if findings.is_empty() { none } else { findings }
   }
 }
@@ -226,19 +229,18 @@ test "each refusal is given its true reason" (seed: u64) {
   result = clearance.decide(apiary, route)
   for at, stop in result.stops {
     for finding in stop.findings.filter(found => found.inspect is none) {
-      alone = Clearance { ..result, stops: [StopResult { ..stop, findings: [finding] }] }
-      expect report.of_clearance(alone).contains(trip.why_refused(at, finding))
+      single = Clearance { ..result, stops: [StopResult { ..stop, findings: [finding] }] }
+      expect report.of_clearance(single).contains(trip.why_refused(at, finding))
     }
   }
 
   made = narrowed(world, route).stops
   for left in planning.plan(apiary, route).left_behind {
-    tried =
-      Trip(world, Route { ..route, stops: made[..left.position] + [route.stops[left.position]] })
+    tried = Trip(world, attempt(left, made, left.arrive))
     for finding in left.findings {
       entry = LeftBehind { ..left, findings: [finding] }
       expect report.of_plan(Plan { left_behind: [entry], route: none, clearance: none })
-        .contains(tried.why_refused(left.position, finding))
+        .contains(tried.why_refused(tried.route.stops.size - 1, finding))
     }
   }
 }
@@ -270,15 +272,15 @@ test "a hive that waits gets in with its entry's inspections, and needs each" (s
     expect told.is_empty() or left.could_enter is not none
 
     arrive = left.could_enter else continue
-    at = left.position
-    trip = Trip(world, Route { ..route, stops: made[..at] + [Stop { site: left.site, arrive }] })
+    trip = Trip(world, attempt(left, made, arrive))
+    at = trip.route.stops.size - 1
     passed = told.map(((hazard, days)) => passed_on(left.hive, hazard, days[rng.below(days.size)]))
     expect trip.enters(left.hive, at, passed)
 
     // Each is for a rule that the hive would miss, on just the days that would meet it.
     missed = trip.rules(at).filter(rule => not trip.meets(left.hive, at, rule, []))
     needed = missed.map(rule => {
-      days = working_days(world, day(today), arrive)
+      days = trip.inspection_days()
         .filter(date => trip.meets(left.hive, at, rule, [passed_on(left.hive, rule.hazard, date)]))
       (rule.hazard, days)
     })

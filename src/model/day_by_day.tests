@@ -34,6 +34,17 @@ pub fn as_taints(hive: Name, had: Exposure) -> List<Taint> {
   })
 }
 
+fn is_working_day(world: Records, date: Day) -> Bool {
+  not world.days_off.dates.has(date)
+    and not world.days_off.weekdays.has(Weekday.all[date.date().weekday() - 1])
+}
+
+pub fn working_days(world: Records, first: Day, last: Day) -> List<Day> {
+  List
+    .filled_by(last.days_since(first) + 1, after => day(first.number + after))
+    .filter(date => is_working_day(world, date))
+}
+
 pub fn region_with(world: Records, site: Name) -> Region {
   world.regions.first_where(region => region.sites.has(site)) else panic("each site has a region")
 }
@@ -185,12 +196,14 @@ pub fn Trip.enters(self, hive: Name, at: Int, booked: [Certificate]) -> Bool {
   @rules(at).all(rule => @meets(hive, at, rule, booked))
 }
 
-// Every inspection that could still be arranged.
-pub fn daily_inspections(world: Records, load: [Name]) -> List<Certificate> {
-  List
-    .filled_by(20, after => day(today + after))
-    .filter(date => is_working_day(world, date))
-    .map(date => Certificate { id: "daily", hives: load, hazards, date })
+// The days on which an inspection could still be arranged, and be in time for some stop.
+pub fn Trip.inspection_days(self) -> List<Day> {
+  working_days(@world, day(today), @route.stops[@route.stops.size - 1].arrive)
+}
+
+// What the load would have if it passed an inspection on every one of those days.
+pub fn Trip.daily_inspections(self) -> List<Certificate> {
+  @inspection_days().map(date => Certificate { id: "daily", hives: @route.load, hazards, date })
 }
 
 pub fn Trip.completes(self, hive: Name, booked: [Certificate]) -> Bool {
@@ -207,7 +220,7 @@ pub fn narrowed(world: Records, route: Route) -> Route {
   for at, stop in route.stops {
     trip = Trip(world, planned)
     planned.stops[at].hives = route.load.filter(
-      hive => goes_to(stop, hive) and trip.enters(hive, at, daily_inspections(world, [hive]))
+      hive => goes_to(stop, hive) and trip.enters(hive, at, trip.daily_inspections())
     )
   }
 
@@ -241,15 +254,4 @@ pub fn Trip.why_refused(self, at: Int, finding: Finding) -> Text {
   } else {
     "refused, as an inspection for {rule.hazard} would come too soon after the exposure\n"
   }
-}
-
-fn is_working_day(world: Records, date: Day) -> Bool {
-  not world.days_off.dates.has(date)
-    and not world.days_off.weekdays.has(Weekday.all[date.date().weekday() - 1])
-}
-
-pub fn working_days(world: Records, first: Day, last: Day) -> List<Day> {
-  List
-    .filled_by(last.days_since(first) + 1, after => day(first.number + after))
-    .filter(date => is_working_day(world, date))
 }
