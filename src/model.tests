@@ -216,8 +216,7 @@ test "a hive could enter on the first day that `decide` would take it" (seed: u6
 
     // It's asked for what `decide` would ask of it on that day.
     arrive = left.could_enter else continue
-    findings = findings_at_last_stop(apiary, attempt(left, made, arrive))
-    expect left.to_arrange == if findings.is_empty() { none } else { findings }
+    expect left.to_arrange == findings_at_last_stop(apiary, attempt(left, made, arrive))
   }
 }
 

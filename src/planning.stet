@@ -28,13 +28,20 @@ pub data LeftBehind {
   site: Name,
   arrive: Day,
   waits_at: Name,
-  findings: List<Finding>,     // Only those that no inspection could help with.
-  could_enter: Day?,           // If it waited there until then, and was inspected if need be.
-  to_arrange: List<Finding>?,  // The inspections that it needs for that day, if there are any.
+  findings: List<Finding>,         // Only those that no inspection could help with.
+  could_enter: Day?,               // If it waited there until then, and was inspected if need be.
+  to_arrange: List<Finding> = [],  // The inspections that it needs for that day.
 }
 
 pub Plan is Json
-pub LeftBehind is Json { skip position }
+
+pub LeftBehind is Json {
+  skip position
+  omits_defaults = true
+}
+
+// What a refused hive can hope for if it waits. The fields are as in LeftBehind.
+data Prospect { could_enter: Day? = none, to_arrange: List<Finding> = [] }
 
 // Whether the route that was given clears as it is.
 pub fn Plan.was_clear(self) -> Bool { @left_behind.is_empty() and @clearance?.verdict == :clear }
@@ -66,7 +73,7 @@ pub fn plan(apiary: Apiary, route: Route) -> Plan fails Invalid {
   apiary.check_route(route)
   evidence = Evidence(apiary)
   left_behind = find_left_behind(apiary, evidence, route)
-  planned = without(route, left_behind)
+  planned = remaining_route(route, left_behind)
   proof what_remains_is_reachable(left_behind, apiary, evidence, route)
   if planned.stops.is_empty() { return Plan { left_behind, route: none, clearance: none } }
 
@@ -146,8 +153,7 @@ fn follow(
     }
 
     proof reachable_stops_are_by(apiary, evidence, hive, stops[..position], stop.arrive)
-    could_enter = first_chance(apiary, evidence, hive, last, point)
-    to_arrange = inspections_for(apiary, evidence, hive, last, point, could_enter)
+    prospect = prospect_of_waiting(apiary, evidence, hive, last, point)
     left_behind.push(LeftBehind {
       hive,
       position,
@@ -155,42 +161,39 @@ fn follow(
       arrive: stop.arrive,
       waits_at: last?.stop.site else home,
       findings: refusals,
-      could_enter,
-      to_arrange,
+      could_enter: prospect.could_enter,
+      to_arrange: prospect.to_arrange,
     })
   }
 
   left_behind
 }
 
-// The first day after `refused` on which the hive could get in there, if it waited at `last`.
-fn first_chance(
+// The first day after `refused` on which the hive could get in there, if it waited at `last`, and
+// what it would be asked for on that day.
+fn prospect_of_waiting(
   apiary: Apiary,
   evidence: Evidence,
   hive: Name,
   last: read Checkpoint?,
   refused: Checkpoint,
-) -> Day? {
+) -> Prospect {
+  proved require evidence.inspector.today <= refused.stop.arrive
   claim every made: List<Stop> {
     if checkpoints.is_last_of(last, apiary, made) and are_by(made, refused.stop.arrive) {
-      is_first_chance(result, apiary, evidence, hive, made, refused.stop)
+      is_first_chance(result.could_enter, apiary, evidence, hive, made, refused.stop)
+        and is_all_it_needs(
+          result.to_arrange, result.could_enter, apiary, evidence, hive, made, refused.stop.site,
+        )
     }
   }
 
-  arrive = refused.stop.arrive
-  if arrive == calendar.last_day { return none }
-
-  days = Window {
-    first: Day { number: arrive.number + 1 },
-    last: Day { number: min(arrive.number + search_days, calendar.last_day.number) },
-  }
-
+  days = days_to_search(refused.stop.arrive) else return Prospect {}
   latest = checkpoints.next(apiary, last, refused.position, refused.stop.site, days.last)
-  met = evidence.history_at(hive, latest)
-  chance = evidence.applicant(hive, latest).first_open_day(met, days)
+  chance = evidence.applicant(hive, latest).first_open_day(evidence.history_at(hive, latest), days)
   spec past = evidence.histories.past(hive)
   prove every made: List<Stop> {
-    if checkpoints.is_last_of(last, apiary, made) and are_by(made, arrive) {
+    if checkpoints.is_last_of(last, apiary, made) and are_by(made, refused.stop.arrive) {
       is_first_chance(chance, apiary, evidence, hive, made, refused.stop)
     }
   } by {
@@ -208,46 +211,36 @@ fn first_chance(
     }
   }
 
-  chance
-}
-
-// What the hive would be asked for at `refused`, if it waited at `last` and came on that day.
-fn inspections_for(
-  apiary: Apiary,
-  evidence: Evidence,
-  hive: Name,
-  last: read Checkpoint?,
-  refused: Checkpoint,
-  chance: Day?,
-) -> List<Finding>? {
-  proved require evidence.inspector.today <= refused.stop.arrive
-  claim every made: List<Stop> {
-    if checkpoints.is_last_of(last, apiary, made)
-        and is_first_chance(chance, apiary, evidence, hive, made, refused.stop) {
-      is_all_it_needs(result, chance, apiary, evidence, hive, made, refused.stop.site)
-    }
-  }
-
-  point = checkpoints.next(apiary, last, refused.position, refused.stop.site, try chance)
-  findings = clearance.test_hive(evidence, hive, point)
+  could_enter = chance else return Prospect {}
+  point = checkpoints.next(apiary, last, refused.position, refused.stop.site, could_enter)
+  to_arrange = clearance.test_hive(evidence, hive, point)
 
   // Nothing refuses the hive on that day, so each finding is one that an inspection would meet.
   prove every made: List<Stop> {
     if checkpoints.is_last_of(last, apiary, made)
         and is_first_chance(chance, apiary, evidence, hive, made, refused.stop) {
       point.comes_after(apiary, made)
-        and clearance.are_inspections_for(findings, evidence, hive, point)
+        and clearance.are_inspections_for(to_arrange, evidence, hive, point)
     }
   } by {
     checkpoints.next_comes_after(point, apiary, last, made)
     clearance.refusals_agree(apiary, evidence, hive, made, point)
   }
 
-  if findings.is_empty() { none } else { findings }
+  Prospect { could_enter, to_arrange }
 }
 
-// What remains of the route, which may be nothing.
-fn without(route: Route, left_behind: [LeftBehind]) -> Route {
+// The days after a stop, as far as the search and the calendar go.
+fn days_to_search(arrive: Day) -> Window? {
+  if arrive == calendar.last_day { return none }
+  Window {
+    first: Day { number: arrive.number + 1 },
+    last: Day { number: min(arrive.number + search_days, calendar.last_day.number) },
+  }
+}
+
+// The route with each hive taken out of the stops that leave it behind. Nothing may remain.
+fn remaining_route(route: Route, left_behind: [LeftBehind]) -> Route {
   claim every hive in result.load { route.load.has(hive) }
   claim every hive in route.load {
     kept = not_skipped(left_behind, hive, route.stops)

@@ -91,7 +91,7 @@ fn setback(left: LeftBehind) -> Text {
 fn chance(left: LeftBehind) -> Text {
   day = left.could_enter
     else return "there's no day in the next {planning.search_days} on which it could enter\n"
-  needed = Set.of((left.to_arrange else []).map(finding => outcome(finding, day)))
+  needed = Set.of(left.to_arrange.map(finding => outcome(finding, day)))
   "could enter on {day}\n" + needed.map(line => "      {line}\n").join("")
 }
 

@@ -58,7 +58,7 @@ spec fn is_refusal(left: LeftBehind, apiary: Apiary, evidence: Evidence, stops: 
 // Whether these are the inspections that get a hive into `site`, if it makes just these stops and
 // comes on that day.
 spec fn is_all_it_needs(
-  to_arrange: List<Finding>?,
+  to_arrange: [Finding],
   chance: Day?,
   apiary: Apiary,
   evidence: Evidence,
@@ -67,11 +67,11 @@ spec fn is_all_it_needs(
   site: Name,
 ) -> Bool {
   opaque
-  arrive = chance else return to_arrange is none
+  arrive = chance else return to_arrange.is_empty()
   any point: Checkpoint {
     point.stop == Stop { site, arrive }
       and point.comes_after(apiary, made)
-      and clearance.are_inspections_for(to_arrange else [], evidence, hive, point)
+      and clearance.are_inspections_for(to_arrange, evidence, hive, point)
   }
 }
 
