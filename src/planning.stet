@@ -24,7 +24,10 @@ pub data Plan {
 // A hive that one stop would refuse.
 pub data LeftBehind {
   hive: Name,
-  position: Size = 0,  // Among the given route's stops, two of which may have one site and date.
+
+  // Among the given route's stops, two of which may have one site and date. It isn't in the JSON,
+  // so in a plan that was saved and read back it's always 0, and tells no stops apart.
+  position: Size = 0,
   site: Name,
   arrive: Day,
   waits_at: Name,
@@ -35,6 +38,7 @@ pub data LeftBehind {
 
 pub Plan is Json
 
+// The JSON has no `position`, and no `to_arrange` if that's empty.
 pub LeftBehind is Json {
   skip position
   omits_defaults = true

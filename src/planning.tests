@@ -13,6 +13,14 @@ test "an earlier stop is never skipped to save a later one" {
     == [(1, "marsh"), (2, "marsh")]
 }
 
+test "a saved plan loses its positions, and nothing else" {
+  result = plan_for(north_needs(:no_exposure), ["A"], [("marsh", 110), ("moor", 120)])
+  [left] = result.left_behind else panic("A is refused")
+  expect left.position == 1
+  expect json.decode_strict<Plan>(json.encode(result))
+    == Plan { ..result, left_behind: [LeftBehind { ..left, position: 0 }] }
+}
+
 test "a hive with no stops leaves the load, and the others then make up all of it" {
   records = north_needs(:no_exposure, marsh_visit("B", 70, 80))
   expect plan_for(records, ["C", "B", "A"], [("moor", 110)]).route

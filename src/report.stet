@@ -33,8 +33,8 @@ pub fn of_plan(plan: Plan) -> Text {
   rest = plan.clearance.map(answer => of_clearance(answer)) else "No hive can make any stop.\n"
   if plan.left_behind.is_empty() { return "Left behind: (none)\n\n{rest}" }
 
-  // Hives that one stop leaves behind in the same way share an entry. A saved plan has no
-  // positions, so two of its stops count as one if they have the same site and date.
+  // Hives that one stop leaves behind in the same way share an entry. The text has the stop's site
+  // and date, so the position only matters between stops that have the same ones.
   var hives_by_entry = Map<(Size, Text), Set<Name>>()
   for left in plan.left_behind {
     hives_by_entry.get_or_insert((left.position, setback(left)), Set()).add(left.hive)
