@@ -3,10 +3,10 @@ import cli
 import io
 import json
 import system
-import ./apiary { Apiary }
-import ./clearance
+import ./apiary { Apiary, Invalid }
+import ./clearance { Clearance }
 import ./history { Histories }
-import ./planning
+import ./planning { Plan }
 import ./records { Records, Route }
 import ./report
 
@@ -30,6 +30,8 @@ data PlanOptions {
 Options is cli.Cli { command as "COMMAND" }
 PlanOptions is cli.Cli
 
+type PlanFormat = text | json | route
+
 data Answer { output: Text, exit_code: u8 = 0 }
 data BadInput { message: Text }
 
@@ -42,24 +44,23 @@ fn read_apiary(file: cli.File) -> Apiary {
   Apiary(Records.parse(contents)) catch e { fail BadInput { message: "records: {e}" } }
 }
 
-fn check_route(apiary: Apiary, file: cli.File, as_json: Bool) -> Answer {
-  contents = read_file(file)
-  result = clearance.decide(apiary, Route.parse(contents)) catch e {
-    fail BadInput { message: "route: {e}" }
-  }
+// Reads both files, and puts the route to the library. A fault in the records is reported first.
+fn ask_about_route<T: Owned>(
+  records_file: cli.File,
+  route_file: cli.File,
+  ask: fn(Apiary, Route) -> T fails Invalid,
+) -> T {
+  apiary = read_apiary(records_file)
+  contents = read_file(route_file)
+  ask(apiary, Route.parse(contents)) catch e { fail BadInput { message: "route: {e}" } }
+}
 
+fn show_clearance(result: Clearance, as_json: Bool) -> Answer {
   output = if as_json { json.encode(result) + "\n" } else { report.of_clearance(result) }
   Answer { output, exit_code: if result.verdict == :clear { 0 } else { 1 } }
 }
 
-type PlanFormat = text | json | route
-
-fn plan_route(apiary: Apiary, file: cli.File, format: PlanFormat) -> Answer {
-  contents = read_file(file)
-  plan = planning.plan(apiary, Route.parse(contents)) catch e {
-    fail BadInput { message: "route: {e}" }
-  }
-
+fn show_plan(plan: Plan, format: PlanFormat) -> Answer {
   output = match format {
     :text => report.of_plan(plan)
     :json => json.encode(plan) + "\n"
@@ -89,10 +90,12 @@ fn show_history(apiary: Apiary, name: Str, as_json: Bool) -> Answer {
 
 fn run(options: Options) -> Answer {
   match options.command {
-    :check(records_file, route) => check_route(read_apiary(records_file), route, options.json)
-    :plan(records_file, route, planned) => {
+    :check(records_file, route_file) => {
+      show_clearance(ask_about_route(records_file, route_file, clearance.decide), options.json)
+    }
+    :plan(records_file, route_file, planned) => {
       format = plan_format(options.json, planned.route)
-      plan_route(read_apiary(records_file), route, format)
+      show_plan(ask_about_route(records_file, route_file, planning.plan), format)
     }
     :history(records_file, hive) => show_history(read_apiary(records_file), hive, options.json)
   }
