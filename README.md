@@ -192,7 +192,7 @@ Of the plan (`plan`), on the same histories:
 - The entry has an inspection for each rule that the hive would miss on that day, and for no other.
   Passing on any working day in its range meets that rule (10).
 
-Of the checks on the input (`Apiary`, `check_route`). That `decide` and `plan` run these checks on their
+Of the checks on the input (`Apiary`, `validate_route`). That `decide` and `plan` run these checks on their
 route is only tested.
 - What's accepted names only declared hives, sites, regions and hazards, and the records have no
   list of names with a repeat. Nothing happens to a hive after `as_of` or before its records begin,

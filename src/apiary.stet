@@ -1,4 +1,4 @@
-// Checks that records and routes make sense. A name that matched nothing would read as "never
+// Validates records and routes. A name that matched nothing would read as "never
 // exposed", so every name has to be declared, and the rest of the library takes only an Apiary.
 pub module
 
@@ -155,17 +155,17 @@ pub Invalid is Shown {
 pub fn Apiary.new(take records: Records) -> Apiary fails Invalid {
   claim if succeeds { result.records == old records }
 
-  check_unique("hazards", records.hazards)
-  check_unique("regions", records.regions.map(region => region.id))
-  check_unique("regions", records.regions.flat_map(region => region.sites))
-  check_unique("zones", records.zones.map(zone => zone.id))
-  check_unique("hives", records.hives.map(hive => hive.id))
-  check_unique("certificates", records.certificates.map(certificate => certificate.id))
-  check_days_off(records.days_off)
+  validate_unique("hazards", records.hazards)
+  validate_unique("regions", records.regions.map(region => region.id))
+  validate_unique("regions", records.regions.flat_map(region => region.sites))
+  validate_unique("zones", records.zones.map(zone => zone.id))
+  validate_unique("hives", records.hives.map(hive => hive.id))
+  validate_unique("certificates", records.certificates.map(certificate => certificate.id))
+  validate_days_off(records.days_off)
 
   region_by_site = by_site(records.regions)
   hives = by_descent(records.hives)
-  Checker { records, hives, region_by_site }.check_records()
+  Validator { records, hives, region_by_site }.validate_records()
   Apiary { records, hives, region_by_site }
 }
 
@@ -173,14 +173,14 @@ pub fn Apiary.region_of(self, site: Name) -> read Region {
   claim @records.regions.has(result) and result.sites.has(site)
   claim @region_at(site) == result
 
-  @records.regions[@region_by_site.get(site) else panic("the site was checked")]
+  @records.regions[@region_by_site.get(site) else panic("the site was validated")]
 }
 
 pub spec fn Apiary.region_at(self, site: Name) -> Region? {
   @records.regions.get(try @region_by_site.get(site))
 }
 
-pub fn Apiary.check_route(self, route: Route) fails Invalid {
+pub fn Apiary.validate_route(self, route: Route) fails Invalid {
   claim if succeeds { not route.load.is_empty() and not route.stops.is_empty() }
 
   // Every hive and site is declared, and the stops go forward in time from `as_of`.
@@ -201,18 +201,18 @@ pub fn Apiary.check_route(self, route: Route) fails Invalid {
   // With nothing to test, a load would clear by default.
   if route.load.is_empty() { fail Invalid { place: "load", problem: :too_few_hives } }
   if route.stops.is_empty() { fail Invalid { place: "stops", problem: :no_stops } }
-  checker = Checker { records: @records, hives: @hives, region_by_site: @region_by_site }
-  checker.check_event("load", route.load, @records.as_of)
+  validator = Validator { records: @records, hives: @hives, region_by_site: @region_by_site }
+  validator.validate_event("load", route.load, @records.as_of)
 
   var earliest = @records.as_of
   for at, stop in route.stops {
     place = "stops[{at}]"
-    checker.check_site(place, stop.site)
+    validator.validate_site(place, stop.site)
     if stop.arrive < earliest { fail Invalid { place, problem: :arrives_before(earliest) } }
     earliest = stop.arrive
   }
 
-  check_shares(route)
+  validate_shares(route)
 }
 
 // A stop lists only hives of the load, at least one and none twice, and each hive makes some stop.
@@ -229,7 +229,7 @@ spec fn shares_out_load(route: Route) -> Bool {
     }
 }
 
-fn check_shares(route: Route) {
+fn validate_shares(route: Route) {
   claim succeeds == shares_out_load(route)
 
   load = Set.of(route.load)
@@ -242,7 +242,7 @@ fn check_shares(route: Route) {
     hives = stop.hives else continue
     place = "stops[{at}]"
     if hives.is_empty() { fail Invalid { place, problem: :too_few_hives } }
-    check_unique(place, hives)
+    validate_unique(place, hives)
     for hive in hives {
       if not load.has(hive) { fail Invalid { place, problem: :not_in_load(hive) } }
     }
@@ -257,11 +257,11 @@ fn check_shares(route: Route) {
   }
 }
 
-fn check_days_off(days_off: DaysOff) {
+fn validate_days_off(days_off: DaysOff) {
   claim succeeds == is_calendar(days_off)
 
-  check_unique("days_off.weekdays", days_off.weekdays)
-  check_unique("days_off.dates", days_off.dates)
+  validate_unique("days_off.weekdays", days_off.weekdays)
+  validate_unique("days_off.dates", days_off.dates)
   if days_off.weekdays.size >= Weekday.all.size {
     fail Invalid { place: "days_off.weekdays", problem: :no_working_day }
   }
@@ -327,35 +327,35 @@ fn by_descent(hives: [Hive]) -> Map<Name, Hive> {
 }
 
 // The parts of an Apiary, which may not make sense yet.
-type Checker {
+type Validator {
   records: read Records,
   hives: read Map<Name, Hive>,
   region_by_site: read Map<Name, Size>,
 }
   claim every site, _ in @region_by_site { is_site(@records, site) }
 
-fn Checker.check_records(self) {
+fn Validator.validate_records(self) {
   claim if succeeds { makes_sense(@records, @hives) }
 
   for at, region in @records.regions {
     for nth, rule in region.rules {
-      @check_hazard("regions[{at}]", rule.hazard)
+      @validate_hazard("regions[{at}]", rule.hazard)
       if rule.needs == :no_exposure and rule.wait_days > 0 {
         fail Invalid { place: "regions[{at}].rules[{nth}]", problem: :wait_without_inspection }
       }
     }
   }
 
-  for at, zone in @records.zones { @check_zone("zones[{at}]", zone) }
+  for at, zone in @records.zones { @validate_zone("zones[{at}]", zone) }
 
   for at, hive in @records.hives {
-    @check_site("hives[{at}]", hive.site)
-    @check_event("hives[{at}]", [hive.split_from else hive.id], hive.since)
+    @validate_site("hives[{at}]", hive.site)
+    @validate_event("hives[{at}]", [hive.split_from else hive.id], hive.since)
   }
 
   for at, move in @records.moves {
-    @check_site("moves[{at}]", move.site)
-    @check_event("moves[{at}]", move.hives, move.date)
+    @validate_site("moves[{at}]", move.site)
+    @validate_event("moves[{at}]", move.hives, move.date)
   }
 
   for at, swap in @records.swaps {
@@ -363,7 +363,7 @@ fn Checker.check_records(self) {
       fail Invalid { place: "swaps[{at}]", problem: :too_few_hives }
     }
 
-    @check_event("swaps[{at}]", swap.hives, swap.date)
+    @validate_event("swaps[{at}]", swap.hives, swap.date)
   }
 
   for at, certificate in @records.certificates {
@@ -371,19 +371,19 @@ fn Checker.check_records(self) {
       fail Invalid { place: "certificates[{at}]", problem: :no_hazards }
     }
 
-    check_unique("certificates[{at}]", certificate.hazards)
-    for hazard in certificate.hazards { @check_hazard("certificates[{at}]", hazard) }
-    @check_event("certificates[{at}]", certificate.hives, certificate.date)
+    validate_unique("certificates[{at}]", certificate.hazards)
+    for hazard in certificate.hazards { @validate_hazard("certificates[{at}]", hazard) }
+    @validate_event("certificates[{at}]", certificate.hives, certificate.date)
   }
 }
 
-fn Checker.check_zone(self, place: Str, zone: Zone) {
+fn Validator.validate_zone(self, place: Str, zone: Zone) {
   claim if succeeds { is_zone(@records, zone) }
 
-  @check_hazard(place, zone.hazard)
-  check_unique(place, zone.sites)
-  check_unique(place, zone.regions)
-  for site in zone.sites { @check_site(place, site) }
+  @validate_hazard(place, zone.hazard)
+  validate_unique(place, zone.sites)
+  validate_unique(place, zone.regions)
+  for site in zone.sites { @validate_site(place, site) }
   for name in zone.regions {
     if not @records.regions.any(region => region.id == name) {
       fail Invalid { place, problem: :unknown_region(name) }
@@ -399,33 +399,33 @@ fn Checker.check_zone(self, place: Str, zone: Zone) {
   }
 }
 
-fn Checker.has_site_in(self, regions: [Name]) -> Bool {
+fn Validator.has_site_in(self, regions: [Name]) -> Bool {
   @records.regions.any(region => regions.has(region.id) and not region.sites.is_empty())
 }
 
 // Checks something that happened to these hives. A certificate with a date in the future would
 // excuse every exposure until then.
-fn Checker.check_event(self, place: Str, hives: [Name], date: Day) {
+fn Validator.validate_event(self, place: Str, hives: [Name], date: Day) {
   claim if succeeds { is_event(@records, @hives, hives, date) }
 
   if hives.is_empty() { fail Invalid { place, problem: :too_few_hives } }
   if date > @records.as_of { fail Invalid { place, problem: :in_the_future(date) } }
-  check_unique(place, hives)
+  validate_unique(place, hives)
   for name in hives {
     hive = @hives.get(name) else fail Invalid { place, problem: :unknown_hive(name) }
     if date < hive.since { fail Invalid { place, problem: :before_hive_began(name) } }
   }
 }
 
-fn Checker.check_site(self, place: Str, site: Name) {
+fn Validator.validate_site(self, place: Str, site: Name) {
   if not @region_by_site.has(site) { fail Invalid { place, problem: :unknown_site(site) } }
 }
 
-fn Checker.check_hazard(self, place: Str, hazard: Name) {
+fn Validator.validate_hazard(self, place: Str, hazard: Name) {
   if not @records.hazards.has(hazard) { fail Invalid { place, problem: :unknown_hazard(hazard) } }
 }
 
-fn check_unique<T: Key + Copy + Owned + Shown>(place: Str, names: [T]) {
+fn validate_unique<T: Key + Copy + Owned + Shown>(place: Str, names: [T]) {
   claim succeeds == names.all_distinct(name => name)
 
   var seen = Set<T>()

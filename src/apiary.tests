@@ -10,7 +10,7 @@ fn records_complaint(original: Str, replacement: Str) -> Text {
 fn route_complaint(original: Str, replacement: Str) -> Text {
   apiary = Apiary(Records.parse(sample_records))
   route = Route.parse(sample_route.replace(original, replacement))
-  apiary.check_route(route) catch e { return e.text() }
+  apiary.validate_route(route) catch e { return e.text() }
   "accepted"
 }
 
@@ -79,7 +79,7 @@ test "a record that could have no effect is refused" {
   expect records_complaint(`, "B1"], "date"`, `], "date"`) == "swaps[0]: it lists too few hives"
   expect route_complaint(`"A1", "A2", "B1", "B2", "C1"`, "") == "load: it lists too few hives"
   expect Apiary(Records.parse(sample_records))
-    .check_route(Route { load: ["A1"], stops: [] }) fails Invalid { problem: :no_stops, .. }
+    .validate_route(Route { load: ["A1"], stops: [] }) fails Invalid { problem: :no_stops, .. }
 }
 
 test "a route goes forward in time from as_of" {

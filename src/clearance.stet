@@ -75,7 +75,7 @@ internal fn Evidence.new(apiary: Apiary) -> Evidence {
 internal fn Evidence.history_at(self, hive: Name, point: Checkpoint) -> List<Exposure> {
   claim @histories.of(hive) is some(past) and result == point.met(past)
 
-  point.history(@histories.of(hive) else panic("the load was checked"))
+  point.history(@histories.of(hive) else panic("the load was validated"))
 }
 
 internal fn Evidence.applicant(self, hive: Name, point: Checkpoint) -> Applicant {
@@ -130,7 +130,7 @@ pub fn decide(apiary: Apiary, route: Route) -> Clearance fails Invalid {
     }
   }
 
-  apiary.check_route(route)
+  apiary.validate_route(route)
   evidence = Evidence(apiary)
   itineraries = Itineraries(apiary, route)
   clearance = judge(apiary, evidence, route, itineraries)
@@ -169,7 +169,7 @@ pub fn decide(apiary: Apiary, route: Route) -> Clearance fails Invalid {
   clearance
 }
 
-// Decides on a route that has been checked.
+// Decides on a route that has been validated.
 internal fn judge(
   apiary: Apiary,
   evidence: Evidence,

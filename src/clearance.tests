@@ -73,7 +73,7 @@ test "a hive whose records don't reach back far enough isn't taken to be clean" 
   expect travel(records, ["A"], [("moor", 111)]).verdict == :clear
 }
 
-test "a route is checked before it's judged" {
+test "a route is validated before it's judged" {
   expect travel(quiet_records(), [], [("moor", 110)]) fails Invalid { .. }
   expect travel(quiet_records(), ["A"], []) fails Invalid { .. }
 }

@@ -74,7 +74,7 @@ pub fn plan(apiary: Apiary, route: Route) -> Plan fails Invalid {
       and goes_as_far_as_it_can(remaining, apiary, known, route)
   }
 
-  apiary.check_route(route)
+  apiary.validate_route(route)
   evidence = Evidence(apiary)
   left_behind = find_left_behind(apiary, evidence, route)
   planned = remaining_route(route, left_behind)

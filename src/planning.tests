@@ -34,7 +34,7 @@ test "a hive waits at the last of its moves, by date and then as they're listed"
   expect result.route is none and result.clearance is none
 }
 
-test "a route is checked before it's planned" {
+test "a route is validated before it's planned" {
   expect plan_for(quiet_records(), ["Z"], [("moor", 110)]) fails Invalid { .. }
 }
 
