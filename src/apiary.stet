@@ -1,9 +1,11 @@
-// Validates records and routes. A name that matched nothing would read as "never
-// exposed", so every name has to be declared, and the rest of the library takes only an Apiary.
+// Validates records and routes. A name that matched nothing would read as "never exposed", so every
+// name has to be declared, and the rest of the library takes only an Apiary.
 pub module
 
 import ./calendar { Day, Weekday }
-import ./records { DaysOff, Hive, Name, Records, Region, Route, Rule, Zone }
+import ./records {
+  Certificate, DaysOff, Hive, Move, Name, Records, Region, Route, Rule, Swap, Zone,
+}
 
 pub type Apiary {
   pub readonly records: Records,
@@ -37,23 +39,10 @@ spec fn makes_sense(records: Records, hives: Map<Name, Hive>) -> Bool {
     every rule in region.rules { is_rule(records, rule) }
   })
     and (every zone in records.zones { is_zone(records, zone) })
-    and (every hive in records.hives {
-      is_site(records, hive.site)
-        and hive.since.number <= records.as_of.number
-        and has_begun(hives, hive.split_from else hive.id, hive.since)
-    })
-    and (every move in records.moves {
-      is_site(records, move.site) and is_event(records, hives, move.hives, move.date)
-    })
-    and (every swap in records.swaps {
-      swap.hives.size >= 2 and is_event(records, hives, swap.hives, swap.date)
-    })
-    and every issued in records.certificates {
-      is_event(records, hives, issued.hives, issued.date)
-        and not issued.hazards.is_empty()
-        and issued.hazards.all_distinct(name => name)
-        and every hazard in issued.hazards { records.hazards.has(hazard) }
-    }
+    and (every hive in records.hives { is_hive(records, hives, hive) })
+    and (every move in records.moves { is_move(records, hives, move) })
+    and (every swap in records.swaps { is_swap(records, hives, swap) })
+    and every issued in records.certificates { is_certificate(records, hives, issued) }
 }
 
 spec fn is_rule(records: Records, rule: Rule) -> Bool {
@@ -72,6 +61,27 @@ spec fn is_zone(records: Records, zone: Zone) -> Bool {
       any region in records.regions { region.id == name }
     })
     and zone.from.number <= (zone.to else zone.from).number
+}
+
+spec fn is_hive(records: Records, hives: Map<Name, Hive>, hive: Hive) -> Bool {
+  is_site(records, hive.site)
+    and hive.since.number <= records.as_of.number
+    and if hive.split_from is some(parent) { has_begun(hives, parent, hive.since) }
+}
+
+spec fn is_move(records: Records, hives: Map<Name, Hive>, move: Move) -> Bool {
+  is_site(records, move.site) and is_event(records, hives, move.hives, move.date)
+}
+
+spec fn is_swap(records: Records, hives: Map<Name, Hive>, swap: Swap) -> Bool {
+  swap.hives.size >= 2 and is_event(records, hives, swap.hives, swap.date)
+}
+
+spec fn is_certificate(records: Records, hives: Map<Name, Hive>, issued: Certificate) -> Bool {
+  is_event(records, hives, issued.hives, issued.date)
+    and not issued.hazards.is_empty()
+    and issued.hazards.all_distinct(name => name)
+    and every hazard in issued.hazards { records.hazards.has(hazard) }
 }
 
 // No day off is listed twice, and some weekday is left to work on.
@@ -201,9 +211,12 @@ pub fn Apiary.validate_route(self, route: Route) fails Invalid {
   // With nothing to test, a load would clear by default.
   if route.load.is_empty() { fail Invalid { place: "load", problem: :too_few_hives } }
   if route.stops.is_empty() { fail Invalid { place: "stops", problem: :no_stops } }
-  validator = Validator { records: @records, hives: @hives, region_by_site: @region_by_site }
-  validator.validate_event("load", route.load, @records.as_of)
+  validate_unique("load", route.load)
+  for name in route.load {
+    if not @hives.has(name) { fail Invalid { place: "load", problem: :unknown_hive(name) } }
+  }
 
+  validator = Validator { records: @records, hives: @hives, region_by_site: @region_by_site }
   var earliest = @records.as_of
   for at, stop in route.stops {
     place = "stops[{at}]"
@@ -338,42 +351,23 @@ fn Validator.validate_records(self) {
   claim if succeeds { makes_sense(@records, @hives) }
 
   for at, region in @records.regions {
-    for nth, rule in region.rules {
-      @validate_hazard("regions[{at}]", rule.hazard)
-      if rule.needs == :no_exposure and rule.wait_days > 0 {
-        fail Invalid { place: "regions[{at}].rules[{nth}]", problem: :wait_without_inspection }
-      }
-    }
+    for nth, rule in region.rules { @validate_rule("regions[{at}]", nth, rule) }
   }
 
   for at, zone in @records.zones { @validate_zone("zones[{at}]", zone) }
+  for at, hive in @records.hives { @validate_hive("hives[{at}]", hive) }
+  for at, move in @records.moves { @validate_move("moves[{at}]", move) }
+  for at, swap in @records.swaps { @validate_swap("swaps[{at}]", swap) }
+  for at, issued in @records.certificates { @validate_certificate("certificates[{at}]", issued) }
+}
 
-  for at, hive in @records.hives {
-    @validate_site("hives[{at}]", hive.site)
-    @validate_event("hives[{at}]", [hive.split_from else hive.id], hive.since)
-  }
+// `place` is the rule's region, and `nth` its position there.
+fn Validator.validate_rule(self, place: Str, nth: Size, rule: Rule) {
+  claim if succeeds { is_rule(@records, rule) }
 
-  for at, move in @records.moves {
-    @validate_site("moves[{at}]", move.site)
-    @validate_event("moves[{at}]", move.hives, move.date)
-  }
-
-  for at, swap in @records.swaps {
-    if swap.hives.size < 2 {
-      fail Invalid { place: "swaps[{at}]", problem: :too_few_hives }
-    }
-
-    @validate_event("swaps[{at}]", swap.hives, swap.date)
-  }
-
-  for at, certificate in @records.certificates {
-    if certificate.hazards.is_empty() {
-      fail Invalid { place: "certificates[{at}]", problem: :no_hazards }
-    }
-
-    validate_unique("certificates[{at}]", certificate.hazards)
-    for hazard in certificate.hazards { @validate_hazard("certificates[{at}]", hazard) }
-    @validate_event("certificates[{at}]", certificate.hives, certificate.date)
+  @validate_hazard(place, rule.hazard)
+  if rule.needs == :no_exposure and rule.wait_days > 0 {
+    fail Invalid { place: "{place}.rules[{nth}]", problem: :wait_without_inspection }
   }
 }
 
@@ -403,18 +397,56 @@ fn Validator.has_site_in(self, regions: [Name]) -> Bool {
   @records.regions.any(region => regions.has(region.id) and not region.sites.is_empty())
 }
 
-// Checks something that happened to these hives. A certificate with a date in the future would
-// excuse every exposure until then.
+fn Validator.validate_hive(self, place: Str, hive: Hive) {
+  claim if succeeds { is_hive(@records, @hives, hive) }
+
+  @validate_site(place, hive.site)
+  @validate_not_in_future(place, hive.since)
+  if hive.split_from is some(parent) { @validate_has_begun(place, parent, hive.since) }
+}
+
+fn Validator.validate_move(self, place: Str, move: Move) {
+  claim if succeeds { is_move(@records, @hives, move) }
+
+  @validate_site(place, move.site)
+  @validate_event(place, move.hives, move.date)
+}
+
+fn Validator.validate_swap(self, place: Str, swap: Swap) {
+  claim if succeeds { is_swap(@records, @hives, swap) }
+
+  if swap.hives.size < 2 { fail Invalid { place, problem: :too_few_hives } }
+  @validate_event(place, swap.hives, swap.date)
+}
+
+fn Validator.validate_certificate(self, place: Str, issued: Certificate) {
+  claim if succeeds { is_certificate(@records, @hives, issued) }
+
+  if issued.hazards.is_empty() { fail Invalid { place, problem: :no_hazards } }
+  validate_unique(place, issued.hazards)
+  for hazard in issued.hazards { @validate_hazard(place, hazard) }
+  @validate_event(place, issued.hives, issued.date)
+}
+
+// An event is a move, a swap or an inspection, which happened to these hives on `date`.
 fn Validator.validate_event(self, place: Str, hives: [Name], date: Day) {
   claim if succeeds { is_event(@records, @hives, hives, date) }
 
   if hives.is_empty() { fail Invalid { place, problem: :too_few_hives } }
-  if date > @records.as_of { fail Invalid { place, problem: :in_the_future(date) } }
+  @validate_not_in_future(place, date)
   validate_unique(place, hives)
-  for name in hives {
-    hive = @hives.get(name) else fail Invalid { place, problem: :unknown_hive(name) }
-    if date < hive.since { fail Invalid { place, problem: :before_hive_began(name) } }
-  }
+  for name in hives { @validate_has_begun(place, name, date) }
+}
+
+// The records end at `as_of`. A certificate with a later date, for one, would excuse every exposure
+// until then.
+fn Validator.validate_not_in_future(self, place: Str, date: Day) {
+  if date > @records.as_of { fail Invalid { place, problem: :in_the_future(date) } }
+}
+
+fn Validator.validate_has_begun(self, place: Str, name: Name, date: Day) {
+  hive = @hives.get(name) else fail Invalid { place, problem: :unknown_hive(name) }
+  if date < hive.since { fail Invalid { place, problem: :before_hive_began(name) } }
 }
 
 fn Validator.validate_site(self, place: Str, site: Name) {
