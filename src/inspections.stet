@@ -53,9 +53,10 @@ pub fn plan(needs: [Need]) -> List<Inspection> {
   // So if the needs begin and end on working days, the visits do.
   claim every visit in result { has_ends_of(visit.window, needs) }
 
-  share_visits(merge_for_each_hive(needs)).sorted_by(visit => visit.window.last)
+  gather(merge_for_each_hive(needs)).sorted_by(visit => visit.window.last)
 }
 
+// The visits that each hive would get if it were alone become its needs.
 fn merge_for_each_hive(needs: [Need]) -> List<Need> {
   claim every need in needs {
     any strict in result { implies(strict, need) }
@@ -68,21 +69,48 @@ fn merge_for_each_hive(needs: [Need]) -> List<Need> {
   claim every strict in result { has_ends_of(strict.window, needs) }
 
   var merged = List<Need>()
-  for need in needs.sorted_by(need => (need.hive[..], need.hazard[..], need.window.last)) {
-    if edit merged.last() is some(last)
-        and last.hive == need.hive
-        and last.hazard == need.hazard
-        and overlap(last.window, need.window) is some(both) {
-      last.window = both
-    } else {
-      merged.push(need)
+  groups = by_hive(needs)
+  for at, own in groups {
+    invariant every done in groups[..at] {
+      every need in done {
+        any strict in merged { implies(strict, need) }
+      }
     }
+
+    invariant every strict in merged {
+      has_ends_of(strict.window, needs) and any need in needs { implies(strict, need) }
+    }
+
+    hive = own[0].hive
+    visits = gather(own)
+
+    // Each visit lists some hive, which can only be this one.
+    prove every visit in visits { visit.hives.has(visit.hives[0]) and visit.hives[0] == hive }
+    merged.append(visits.map(visit => Need { hive, hazard: visit.hazard, window: visit.window }))
   }
 
   merged
 }
 
-fn share_visits(needs: [Need]) -> List<Inspection> {
+// Each hive's needs, in order of its name.
+fn by_hive(needs: [Need]) -> List<List<Need>> {
+  claim every need in needs {
+    any own in result { own.has(need) }
+  }
+
+  claim every own in result {
+    every need in own { needs.has(need) and need.hive == own[0].hive }
+  }
+
+  needs.sorted_by(need => need.hive[..]).group_by(need => need.hive).values()
+}
+
+// Meets the needs with as few visits as there can be, by taking each hazard's in order of deadline.
+// The need that opens a visit has the earliest deadline of those that are left, so a later need can
+// only put off the visit's first day. One that doesn't fit begins after that deadline, and so after
+// every earlier visit's. No two needs that open a visit have a day in common, so fewer wouldn't do.
+// A visit lists a hive once for each need that it meets.
+fn gather(needs: [Need]) -> List<Inspection> {
   claim every need in needs {
     any visit in result { meets(visit, need) }
   }
