@@ -71,12 +71,14 @@ fn merge_for_each_hive(needs: [Need]) -> List<Need> {
   var merged = List<Need>()
   groups = by_hive(needs)
   for at, own in groups {
+    // The hives so far have had each of their needs merged.
     invariant every done in groups[..at] {
       every need in done {
         any strict in merged { implies(strict, need) }
       }
     }
 
+    // Nothing has been made up.
     invariant every strict in merged {
       has_ends_of(strict.window, needs) and any need in needs { implies(strict, need) }
     }

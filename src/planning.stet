@@ -227,6 +227,7 @@ fn prospect_of_waiting(
         and clearance.are_inspections_for(to_arrange, evidence, hive, point)
     }
   } by {
+    // The checkpoint is right for the stops that were made, so both kinds of refusal agree there.
     checkpoints.next_comes_after(point, apiary, last, made)
     clearance.refusals_agree(apiary, evidence, hive, made, point)
   }

@@ -121,12 +121,10 @@ fn linked_groups(links: Links) -> List<List<Name>> {
 
   var pools = List<List<Name>>(), seen = Set<Name>()
   starts = givers_first(links)
-  for at, start in starts {
+  for start in starts {
     invariant every hive: Name {
       seen.has(hive) == any pool in pools { pool.has(hive) }
     }
-
-    invariant every hive in starts[..at] { seen.has(hive) }
 
     if not seen.has(start) { pools.push(gather(links, start, edit seen)) }
   }

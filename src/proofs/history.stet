@@ -384,7 +384,6 @@ proof fn step_invents_nothing(stages: Stages, work: Work, steps: [Step], at: Int
 
   prove stages.end.is_rooted(stages.start, work, day)
   prove stages.end.has_swapped_only(steps[..at + 1], day)
-  prove stages.end.adds_only(stages.middle, work, day)
   additions_add_up(stages.start, stages.earlier, stages.middle, work, day)
 
   // The splits and the swaps each add only what the work explains, and so the whole step does.
