@@ -21,8 +21,6 @@
 ## Other rules
 ### Exposure
 - Only zones, splits and swaps expose a hive. Sharing a site or a truck doesn't.
-- The time before a hive's records begin counts as exposure to every hazard, up to and including the
-  first recorded day, and is passed on like any other.
 - A frame swap doesn't restart a region's look-back, which counts from the last day in the zone,
   whichever hive stood there. While the look-back lasts, a certificate has to be dated after the swap.
 - On the day of a move, a hive stands at both sites. There are no days in transit, so to have a load
@@ -42,15 +40,13 @@
   with it, needs a certificate of its own.
 - An exposure from before the look-back can't spoil a certificate, even where every hive needs one,
   and even if the frames that carried it came after the inspection.
-- An inspection on the day of arrival is in time. One on the day of an exposure doesn't excuse it.
-- An inspection can be arranged only for a working day, from `as_of` on. Hives share a visit only if
-  a working day would do for them all.
+- An inspection on the day of arrival is in time.
+- Hives share a visit only if a working day would do for them all.
 - A certificate has no expiry of its own. Each rule's look-back says how old it may be.
 
 ### Routes
 - Every stop is an entry, even after a move inside one region.
-- A hive stays where its records leave it until its first stop, and then at each stop until its next.
-  It meets that site's zones up to and including the day that it moves.
+- Until its first stop, a hive stands where its records leave it.
 - A zone at a stop counts against the later stops, and not against entry to that one.
 - In `check`, a hive that's refused at any of its stops must stay for the whole route, and gets no
   inspection. Each stop's own verdict supposes that its hives made all of their earlier stops.
@@ -59,10 +55,11 @@
 - A hive that's left behind is tried only at the later stops that the given route has for it.
 - An entry's reasons are only the rules that refuse the hive, and not those that an inspection would
   meet on the stop's own date.
-- The day on which a hive could enter is the first, and a later one may not do, since a zone may begin
-  where it waits. It takes no account of the hive's later stops, and is never after 9999-12-31.
-- That day may be a day off, if the hive needs no inspection by then, or one on an earlier working day
-  would do.
+- A day after the one on which a hive could enter may not do, since a zone may begin where it waits. The
+  day that's given takes no account of the hive's later stops, and is never after 9999-12-31. It may be a
+  day off, if the hive needs no inspection by then, or one on an earlier working day would do.
+- Entries are in order of stop, and then in the load's order, which the planned route keeps too. An
+  entry's inspections keep the rules' order, and the text repeats no line.
 - In the text, hives share an entry only at the same stop, and if they need the same inspections.
   `check`'s report numbers the stops of the planned route, and not those of the given one.
 - An entry lists the inspections that `check` would, even where one visit would do for two lines. That
@@ -75,6 +72,5 @@
   hives begin. Zones may have any dates. No stop can be before `as_of`.
 - Names are compared exactly. An unknown field, a repeated name, an empty load or route, and a zone
   that covers no site are refused.
-- A stop's `hives` can't be empty or name a hive outside the load, and each hive of the load has to
-  make a stop.
+- A stop's `hives` can't be empty.
 - `days_off` and its lists may be left out, but can't be `null`.
